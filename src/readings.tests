@@ -1,0 +1,22 @@
+const plain = Reading { value: 5, revision: 0, shift: 0, packet: 7 }
+
+test "a correction wins, even with worse timing" {
+  correction = Reading { value: -1, revision: 1, shift: 4000, packet: 0 }
+  expect contest(plain, correction) == Outcome { winner: correction, loser: plain }
+  expect contest(correction, plain) == Outcome { winner: correction, loser: plain }
+}
+
+test "within a revision, the better timing wins" {
+  off_grid = Reading { ..plain, value: 9, shift: each(-1, 1), packet: 8 }
+  expect contest(off_grid, plain) == Outcome { winner: plain, loser: off_grid }
+}
+
+test "between equals, the packet decides and not the value" {
+  rival = Reading { ..plain, value: each(-100, 100), packet: 8 }
+  expect contest(plain, rival).winner == rival
+}
+
+test "a repeat, or another packet with the same value, isn't a conflict" {
+  expect contest(plain, plain) == Outcome { winner: plain, loser: none }
+  expect contest(plain, Reading { ..plain, revision: 3 }).loser is none
+}
