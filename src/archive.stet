@@ -1,0 +1,111 @@
+// The archive on disk. Each channel has a folder, with these files for each day:
+//
+//     2027-01-05.samples  a slot for each tick, at 16 times the tick's position in the day
+//     2027-01-05.losers   the readings that lost, if there are any
+//
+// A writer holds the channel's folder locked, and a reader shares that lock. Nobody holds two
+// locks, or waits for a pipe or a terminal while holding one.
+import io
+import time
+import ./batches { Changes, Cluster, Day }
+import ./channels { Channel }
+import ./grid { Span }
+import ./loser_log
+import ./packets { Packet }
+import ./runs { Run }
+import ./slots { slot_size }
+
+// A reader takes the lock for this many ticks at a time, which is 1 MiB.
+const ticks_per_read = 65_536
+
+pub type Archive { top: io.Folder }
+
+pub fn Archive.open_to_read(path: Path) -> Archive { Archive { top: io.Folder.open_to_read(path) } }
+
+pub fn Archive.open_or_create(path: Path) -> Archive {
+  Archive { top: io.Folder.open_or_create(path) }
+}
+
+fn samples_name(day: Day) -> Text { "{day.date}.samples" }
+fn losers_name(day: Day) -> Text { "{day.date}.losers" }
+
+// Where a tick's slot is in its day's file.
+fn offset_of(tick: Int, channel: Channel) -> Int {
+  grid.day_and_index(tick, channel.rate).1 * slot_size
+}
+
+// Files a batch of packets, and returns once they're durable.
+pub fn Archive.file(self, batch: [Packet]) -> Changes {
+  var total = Changes {}
+  for day, clusters in batches.clusters_by_day(batch) {
+    @top.make_folders("{day.channel}")
+    changes = file_day(@top.subfolder("{day.channel}"), day, clusters, batch)
+    total.added += changes.added
+    total.repaired += changes.repaired
+    total.losers.extend(changes.losers)
+  }
+
+  total
+}
+
+fn file_day(folder: io.Folder, day: Day, clusters: [Cluster], batch: [Packet]) -> Changes {
+  _lock = folder.lock()
+  file = folder.open_to_write(samples_name(day))
+  var changes = Changes {}, changed_runs = List<Run>()
+  for cluster in clusters {
+    var run = read_run(file, day, cluster.span), is_changed = false
+    for member in cluster.members {
+      if batches.merge(edit run, batch[member], edit changes) { is_changed = true }
+    }
+
+    if is_changed { changed_runs.push(run) }
+  }
+
+  // The losers go first, since some of them are about to be written over.
+  if not changes.losers.is_empty() { loser_log.append(folder, losers_name(day), changes.losers) }
+  for run in changed_runs { file.write_at(offset_of(run.start, day.channel), run.bytes) }
+  file.sync()
+  changes
+}
+
+fn read_run(file: io.File, day: Day, span: Span) -> Run {
+  var run = Run.empty(span)
+
+  // What's past the end of the file stays zero, like a hole.
+  _ = file.read_at(offset_of(span.start, day.channel), edit run.bytes)
+  run
+}
+
+// Passes on the parts of a window that the channel has files for, in order. The rest is missing.
+pub fn Archive.each_run<E>(self, channel: Channel, window: Span, visit: fn(Run) fails E) {
+  folder = @folder_of(channel) else return
+  for day in days_with(folder, channel, ".samples") {
+    var start = max(window.start, day.span().start)
+    end = min(window.end, day.span().end)
+    while start < end {
+      span = Span { start, end: min(start + ticks_per_read, end) }
+      visit(read_in_turn(folder, day, span) else break)
+      start = span.end
+    }
+  }
+}
+
+// Returns none if the file ends before the span begins.
+fn read_in_turn(folder: io.Folder, day: Day, span: Span) -> Run? {
+  _lock = folder.lock(shared: true)
+  file = folder.open(samples_name(day))
+  if file.size() <= offset_of(span.start, day.channel) { return none }
+  read_run(file, day, span)
+}
+
+// Returns none for a channel that has never reported.
+fn Archive.folder_of(self, channel: Channel) -> io.Folder? {
+  @top.subfolder("{channel}") catch io.Error { reason: :missing, .. } { return none }
+}
+
+// Returns the days that have a file with this ending, in order.
+fn days_with(folder: io.Folder, channel: Channel, ending: Str) -> List<Day> {
+  folder.list_names().filter_map(name => {
+    Day { channel, date: try time.Date.parse(try name.strip_suffix(ending)) }
+  })
+}

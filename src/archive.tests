@@ -1,0 +1,55 @@
+import system { FakeDisk }
+
+with Fs, Disk, FileInfo, FileControl = FakeDisk.new()
+
+const channel = Channel { name: "A", rate: 1 }
+const first_day: Path = "quakes/A@1/1970-01-01"
+
+fn packet(start: Int, values: [i32], revision: Int = 0) -> Packet {
+  Packet { channel, start, shift: 0, revision, fingerprint: 0, values }
+}
+
+fn Archive.held(self, start: Int, end: Int) -> List<(Int, Int)> {
+  var found = List<(Int, Int)>()
+  @each_run(
+    channel,
+    Span { start, end },
+    run => for tick in run.start..run.end() {
+      if run.slot_at(tick) is :held(reading) { found.push((tick, Int(reading.value))) }
+    },
+  )
+
+  found
+}
+
+test "a late packet goes at the offset that its time dictates" {
+  archive = Archive.open_or_create("quakes")
+  _ = archive.file([packet(1000, [7])])
+  _ = archive.file([packet(2, [0, -1])])
+  bytes = io.read("{first_day}.samples")
+  expect bytes.size == 1001 * 16 and bytes.le32(1000 * 16) == 7
+  expect bytes[4 * 16..1000 * 16].all(byte => byte == 0)
+  expect archive.held(0, 100_000) == [(2, 0), (3, -1), (1000, 7)]
+  expect archive.held(3, 1000) == [(3, -1)]
+}
+
+test "a packet that crosses midnight goes in two files" {
+  archive = Archive.open_or_create("quakes")
+  expect archive.file([packet(86_399, [1, 2])]).added == 2
+  expect io.list_names("quakes/A@1") == ["1970-01-01.samples", "1970-01-02.samples"]
+  expect archive.held(-100_000, 200_000) == [(86_399, 1), (86_400, 2)]
+}
+
+test "a channel that has never reported has nothing" {
+  expect Archive.open_or_create("quakes").held(0, 10).is_empty()
+}
+
+test "a loser is logged, after what's left of a torn record is cut off" {
+  archive = Archive.open_or_create("quakes")
+  _ = archive.file([packet(5, [1])])
+  io.save("{first_day}.losers", "torn")
+  expect archive.file([packet(5, [2], revision: 1)]).losers.size == 1
+  log = io.read("{first_day}.losers")
+  expect log.size == 32 and log.le64(0) == 5 and log.le32(16) == 1
+  expect archive.held(0, 10) == [(5, 2)]
+}
