@@ -1,0 +1,84 @@
+// The recorder. Each source has a task that reads it, and one more task files what they've read.
+// Whatever arrives during one write makes up the next batch, so a busy recorder syncs less often.
+import cli
+import io
+import queue
+import tasks
+import ./archive { Archive }
+import ./packets { Arrival, Packet, Splitter }
+
+// Each delivery comes from one read of at most 64 KB, so this bounds a batch's memory.
+const max_waiting = 64
+
+// What one read of a source held.
+data Delivery { source: Text, arrivals: List<Arrival> }
+
+pub data Tally { packets: Int = 0, refused: Int = 0, added: Int = 0, losers: Int = 0 }
+
+// Files the packets from these sources, until they've all ended.
+pub fn record(archive: Archive, sources: [cli.FileOrDash]) -> Tally {
+  queue.Queue<Delivery>.new(max_waiting).with_handle(deliveries => {
+    (tally, _) = tasks.all(
+      () => file_deliveries(archive, deliveries),
+      () => {
+        tasks.each_index(sources.size, i => read_source(sources[i], deliveries))
+        queue.close(deliveries)
+      },
+    )
+
+    tally
+  })
+}
+
+fn read_source(
+  source: cli.FileOrDash,
+  deliveries: concurrent fn(take queue.Request<Delivery>) -> queue.Response<Delivery>,
+) {
+  var reader = io.reader_or_stdin(source.path()), splitter = Splitter.new()
+  while reader.next() is some(chunk) {
+    delivery = Delivery { source: source.text(), arrivals: splitter.add(chunk) }
+    if not queue.put(deliveries, delivery) { return }
+  }
+
+  last = splitter.finish() else return
+  _ = queue.put(deliveries, Delivery { source: source.text(), arrivals: [last] })
+}
+
+fn file_deliveries(
+  archive: Archive,
+  deliveries: concurrent fn(take queue.Request<Delivery>) -> queue.Response<Delivery>,
+) -> Tally {
+  var tally = Tally {}
+  while queue.pop_many(deliveries, max_waiting) is :ok(waiting) {
+    batch = accepted_packets(waiting, edit tally)
+    changes = archive.file(batch)
+    tally.packets += batch.size
+    tally.added += changes.added
+    tally.losers += changes.losers.size
+    if changes.repaired > 0 {
+      Log.line("seismic: wrote over {changes.repaired.with_noun("damaged slot", "damaged slots")}")
+    }
+  }
+
+  tally
+}
+
+// Reports the rest.
+fn accepted_packets(waiting: [Delivery], edit tally: Tally) -> List<Packet> {
+  var batch = List<Packet>()
+  for delivery in waiting {
+    for arrival in delivery.arrivals {
+      match arrival {
+        :packet(packet) => batch.push(packet)
+        :refused(offset, refusal) => {
+          Log.line(
+            "seismic: {delivery.source}: refused the packet at byte {offset}: {refusal.message}"
+          )
+          tally.refused += 1
+        }
+      }
+    }
+  }
+
+  batch
+}
