@@ -76,6 +76,12 @@ fn read_run(file: io.File, day: Day, span: Span) -> Run {
   run
 }
 
+// Returns the channels that have reported, in the order of their names.
+pub fn Archive.channels(self) -> List<Channel> {
+  @top.list()
+    .filter_map(entry => if entry.stat.kind is :file { none } else { Channel.read(entry.name) })
+}
+
 // Passes on the parts of a window that the channel has files for, in order. The rest is missing.
 pub fn Archive.each_run<E>(self, channel: Channel, window: Span, visit: fn(Run) fails E) {
   folder = @folder_of(channel) else return

@@ -4,13 +4,15 @@ import io
 import ./archive { Archive }
 import ./channels { Channel }
 import ./extract
+import ./gaps
 import ./recorder
 import ./windows { Instant, Window }
 
 // Files seismic samples by time, however late they come, and tells missing ones from zeros.
 type Command =
-  | record(archive: cli.File, sources: Sources)            // file the packets from pipes or files
+  | record(archive: cli.File, sources: Sources)  // file the packets from pipes or files
   | extract(archive: cli.File, channel: Channel, Extract)  // print a window of samples as CSV
+  | gaps(archive: cli.File, channels: List<Channel>, Window)  // list the stretches that are missing
 
 Command is cli.Cli
 
@@ -38,6 +40,7 @@ fn run_record(path: Path, sources: [cli.FileOrDash]) -> u8 {
 
 fn run_extract(path: Path, channel: Channel, options: Extract) -> u8 {
   source = Archive.open_to_read(path)
+  warn_of_unknown(source, [channel])
   window = Window { from: options.from, to: options.to }.span(channel.rate)
   var damaged = 0
   io.with_stdout(add => {
@@ -45,6 +48,32 @@ fn run_extract(path: Path, channel: Channel, options: Extract) -> u8 {
   })
 
   report_damage(damaged)
+}
+
+fn run_gaps(path: Path, named: [Channel], window: Window) -> u8 {
+  source = Archive.open_to_read(path)
+  var damaged = 0
+  io.with_stdout(add => {
+    add(gaps.header)
+    for channel in named_or_all(source, named) {
+      damaged += gaps.print(source, channel, window.span(channel.rate), add)
+    }
+  })
+
+  report_damage(damaged)
+}
+
+fn named_or_all(source: Archive, named: [Channel]) -> List<Channel> {
+  warn_of_unknown(source, named)
+  if named.is_empty() { source.channels() } else { copy named }
+}
+
+// A station that has been dead from the start is all missing, but so is a misspelled one.
+fn warn_of_unknown(source: Archive, named: [Channel]) {
+  known = source.channels()
+  for channel in named {
+    if not known.has(channel) { Log.line("seismic: {channel} has never reported") }
+  }
 }
 
 fn report_damage(count: Int) -> u8 {
@@ -56,6 +85,7 @@ fn run(command: Command) -> u8 {
   match command {
     :record(path, sources) => run_record(path.path(), sources)
     :extract(path, channel, options) => run_extract(path.path(), channel, options)
+    :gaps(path, named, window) => run_gaps(path.path(), named, window)
   }
 }
 

@@ -94,3 +94,46 @@ test "a mistake on the command line is refused" with scenarios {
     expect run_command("extract quakes A@1 {window(1, 0)}").stderr.contains("--from is after --to")
   })
 }
+
+test "gaps lists each missing stretch of each channel" with scenarios {
+  with_tool(() => {
+    record(packet(5, "0") + packet(1, "0 0") + seal("B@2 {at(0)} 0 1 2 3"))
+    write_file("quakes/notes.txt", "not a channel")
+    expect run_command("gaps quakes {window(0, 8)}") == CommandResult {
+      stdout: """
+        channel,from,to,samples
+        A@1,{at(0)},{at(1)},1
+        A@1,{at(3)},{at(5)},2
+        A@1,{at(6)},{at(8)},2
+        B@2,1970-01-01T00:00:01.500Z,{at(8)},13
+
+        """,
+    }
+
+    expect run_command("gaps quakes A@1 {window(1, 3)}").stdout == gaps.header
+    expect run_command("gaps quakes {window(4, 4)}").stdout == gaps.header
+  })
+}
+
+test "a gap is one row, however many days and files it crosses" with scenarios {
+  with_tool(() => {
+    record(packet(0, "1") + seal("A@1 1970-01-04T00:00:01Z 0 1"))
+    expect run_command("gaps quakes --from 0000-01-01 --to 9999-12-31").stdout == """
+      channel,from,to,samples
+      A@1,0000-01-01T00:00:00.000Z,{at(0)},62167219200
+      A@1,{at(1)},1970-01-04T00:00:01.000Z,259200
+      A@1,1970-01-04T00:00:02.000Z,9999-12-31T00:00:00.000Z,253401955198
+
+      """
+  })
+}
+
+test "a channel that has never reported is one long gap" with scenarios {
+  with_tool(() => {
+    record("")
+    expect run_command("gaps quakes C@10 {window(0, 2)}") == CommandResult {
+      stdout: "{gaps.header}C@10,{at(0)},{at(2)},20\n",
+      stderr: "seismic: \"C@10\" has never reported\n",
+    }
+  })
+}

@@ -1,4 +1,5 @@
 // The stretch of time that a query asks about.
+import cli
 import time
 import ./grid { Rate, Span }
 
@@ -25,5 +26,7 @@ pub data Window {
   from: Instant,  // the start of the window, as a date or an RFC 3339 time
   to: Instant,    // its end, which isn't part of it
 } where not from.is_after(to), "--from is after --to"
+
+pub Window is cli.Cli { from as "--from TIME", to as "--to TIME" }
 
 pub fn Window.span(self, rate: Rate) -> Span { grid.span_between(@from.at, @to.at, rate) }

@@ -1,0 +1,79 @@
+// Finds the stretches of a window that have no samples.
+import io
+import ./archive { Archive }
+import ./channels { Channel }
+import ./grid { Span }
+import ./runs { Run }
+
+spec fn has_sample(run: Run, tick: Int) -> Bool {
+  run.start <= tick < run.end() and run.slot_at(tick) is :held(_)
+}
+
+spec fn is_listed(gaps: [Span], tick: Int) -> Bool {
+  any gap in gaps { gap.start <= tick < gap.end }
+}
+
+// A gap can go on from one run to the next, so the last one stays open, from `open_from` on.
+pub data Found { closed: List<Span>, open_from: Int, damaged: Int }
+
+// Finds the gaps up to the end of a run, given that all from `open_from` to its start is missing.
+pub fn find(run: Run, open_from: Int) -> Found {
+  require open_from <= run.start
+
+  // Every missing tick is in a gap, and no other is.
+  claim every tick in open_from..run.end() {
+    has_sample(run, tick) != (is_listed(result.closed, tick) or tick >= result.open_from)
+  }
+
+  claim open_from <= result.open_from <= run.end()
+  claim every gap in result.closed { open_from <= gap.start < gap.end < result.open_from }
+
+  var closed = List<Span>(), from = open_from, damaged = 0
+  for tick in run.start..run.end() {
+    invariant open_from <= from <= tick
+    invariant every gap in closed { open_from <= gap.start < gap.end < from }
+    invariant every done in open_from..tick {
+      has_sample(run, done) != (is_listed(closed, done) or done >= from)
+    }
+
+    match run.slot_at(tick) {
+      :held(_) => {
+        if from < tick { closed.push(Span { start: from, end: tick }) }
+        from = tick + 1
+      }
+      :damaged => damaged += 1
+      :missing => {}
+    }
+  }
+
+  Found { closed, open_from: from, damaged }
+}
+
+pub const header = "channel,from,to,samples\n"
+
+fn row(channel: Channel, gap: Span) -> Text {
+  (from, to) = (grid.time_text(gap.start, channel.rate), grid.time_text(gap.end, channel.rate))
+  "{channel},{from},{to},{gap.size()}\n"
+}
+
+// Returns the number of damaged slots, which are listed as gaps.
+pub fn print(
+  archive: Archive,
+  channel: Channel,
+  window: Span,
+  add: fn([u8]) fails io.Error,
+) -> Int {
+  var open_from = window.start, damaged = 0
+  archive.each_run(channel, window, run => {
+    found = find(run, open_from)
+    for gap in found.closed { add(row(channel, gap)) }
+    open_from = found.open_from
+    damaged += found.damaged
+  })
+
+  if open_from < window.end {
+    add(row(channel, Span { start: open_from, end: window.end }))
+  }
+
+  damaged
+}
