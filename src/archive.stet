@@ -10,7 +10,7 @@ import time
 import ./batches { Changes, Cluster, Day }
 import ./channels { Channel }
 import ./grid { Span }
-import ./loser_log
+import ./loser_log { Review }
 import ./packets { Packet }
 import ./runs { Run }
 import ./slots { slot_size }
@@ -102,6 +102,21 @@ fn read_in_turn(folder: io.Folder, day: Day, span: Span) -> Run? {
   file = folder.open(samples_name(day))
   if file.size() <= offset_of(span.start, day.channel) { return none }
   read_run(file, day, span)
+}
+
+// Passes on the conflicts within a window, a day at a time.
+pub fn Archive.each_review<E>(self, channel: Channel, window: Span, visit: fn(Review) fails E) {
+  folder = @folder_of(channel) else return
+  for day in days_with(folder, channel, ".losers") {
+    (start, end) = (max(window.start, day.span().start), min(window.end, day.span().end))
+    if start < end { visit(review_in_turn(folder, day, Span { start, end })) }
+  }
+}
+
+fn review_in_turn(folder: io.Folder, day: Day, window: Span) -> Review {
+  _lock = folder.lock(shared: true)
+  file = folder.open(samples_name(day))
+  loser_log.review(folder.open(losers_name(day)), window, span => read_run(file, day, span))
 }
 
 // Returns none for a channel that has never reported.

@@ -3,6 +3,7 @@ import cli
 import io
 import ./archive { Archive }
 import ./channels { Channel }
+import ./conflicts
 import ./extract
 import ./gaps
 import ./recorder
@@ -13,6 +14,7 @@ type Command =
   | record(archive: cli.File, sources: Sources)  // file the packets from pipes or files
   | extract(archive: cli.File, channel: Channel, Extract)  // print a window of samples as CSV
   | gaps(archive: cli.File, channels: List<Channel>, Window)  // list the stretches that are missing
+  | conflicts(archive: cli.File, channels: List<Channel>, Window)  // list the values that lost
 
 Command is cli.Cli
 
@@ -63,6 +65,19 @@ fn run_gaps(path: Path, named: [Channel], window: Window) -> u8 {
   report_damage(damaged)
 }
 
+fn run_conflicts(path: Path, named: [Channel], window: Window) -> u8 {
+  source = Archive.open_to_read(path)
+  var damaged = 0
+  io.with_stdout(add => {
+    add(conflicts.header)
+    for channel in named_or_all(source, named) {
+      damaged += conflicts.print(source, channel, window.span(channel.rate), add)
+    }
+  })
+
+  report_damage(damaged)
+}
+
 fn named_or_all(source: Archive, named: [Channel]) -> List<Channel> {
   warn_of_unknown(source, named)
   if named.is_empty() { source.channels() } else { copy named }
@@ -86,6 +101,7 @@ fn run(command: Command) -> u8 {
     :record(path, sources) => run_record(path.path(), sources)
     :extract(path, channel, options) => run_extract(path.path(), channel, options)
     :gaps(path, named, window) => run_gaps(path.path(), named, window)
+    :conflicts(path, named, window) => run_conflicts(path.path(), named, window)
   }
 }
 

@@ -41,7 +41,7 @@ test "the details keep a timestamp that fell between samples" with scenarios {
   with_tool(() => {
     line = seal("B@4 1970-01-01T00:00:00.7Z 2 8 9")
     record(line)
-    fingerprint = line.trim().last_bytes(6)
+    fingerprint = fingerprint_of(line)
     expect run_command(
       "extract quakes B@4 --details --from 1970-01-01T00:00:00.3Z --to 1970-01-01T00:00:01.1Z"
     ).stdout == """
@@ -135,5 +135,111 @@ test "a channel that has never reported is one long gap" with scenarios {
       stdout: "{gaps.header}C@10,{at(0)},{at(2)},20\n",
       stderr: "seismic: \"C@10\" has never reported\n",
     }
+  })
+}
+
+fn fingerprint_of(line: Str) -> Text { copy line.trim().last_bytes(6) }
+
+test "a correction wins in either order, and the loser is kept once" with scenarios {
+  (first, correction) = (packet(1, "0 9 9"), packet(2, "0 9 4", revision: 1))
+  lines = if each(true, false) { [first, correction, first] } else { [correction, first, first] }
+  with_tool(() => {
+    for line in lines { record(line) }
+    expect values(0, 6) == "NaN 0 0 9 4 NaN"
+    row = "A@1,{at(2)},0,1,0,{fingerprint_of(correction)},9,0,0,{fingerprint_of(first)}\n"
+    expect run_command("conflicts quakes {window(0, 6)}")
+      == CommandResult { stdout: conflicts.header + row }
+    expect run_command("conflicts quakes {window(0, 2)}").stdout == conflicts.header
+    expect run_command("conflicts quakes {window(3, 6)}").stdout == conflicts.header
+  })
+}
+
+test "a damaged record of a loser is reported" with scenarios {
+  with_tool(() => {
+    record(packet(0, "1") + packet(0, "2", revision: 1))
+    losers_file = "quakes/A@1/1970-01-01.losers"
+    var bytes = read_file_bytes(losers_file) else panic("it was just recorded")
+    bytes[each(0, 16)] ^= 4
+    write_file(losers_file, bytes)
+    result = run_command("conflicts quakes {window(0, 1)}")
+    expect result.exit_code == 3 and result.stdout == conflicts.header
+  })
+}
+
+// The model keeps every packet, and works out each instant from README.md's rules. The packets are
+// few and close, on both sides of a midnight, so that they often overlap.
+type Value = Int where -1 <= it <= 1
+type Values = List<Value> where 1 <= it.size <= 4
+type Tenths = Int where 0 <= it < 60
+type FewRevisions = Int where 0 <= it <= 1
+data Sent { tenths: Tenths, revision: FewRevisions, values: Values, ends_run: Bool }
+type History = List<Sent> where it.size <= 8
+data Said { value: Int, revision: Int, shift: Int, packet: Text }
+
+fn model_time(second: Int, fraction: Str = "000") -> Text {
+  whole = if second < 3 {
+    "1969-12-31T23:59:{57 + second}"
+  } else {
+    "1970-01-01T00:00:0{second - 3}"
+  }
+
+  "{whole}.{fraction}Z"
+}
+
+fn Sent.line(self) -> Text {
+  time = model_time(@tenths / 10, "{@tenths % 10}")
+  seal("A@1 {time} {@revision} {@values.map(value => "{value}").join(" ")}")
+}
+
+fn Said.text(self) -> Text { "{@value},{@revision},{@shift},{@packet}" }
+
+// The best comes first.
+fn said_about(second: Int, history: [Sent]) -> List<Said> {
+  history
+    .filter_map(sent => {
+      nearest = (sent.tenths + 5) / 10
+      Said {
+        value: try sent.values.get(second - nearest),
+        revision: sent.revision,
+        shift: (sent.tenths - nearest * 10) * 100_000_000,
+        packet: fingerprint_of(sent.line()),
+      }
+    })
+    .sorted_by(said => (said.revision, -said.shift.abs(), said.shift, said.packet[..]))
+    .reversed()
+}
+
+test "every query agrees with a model that ignores the order of arrival" (history: History)
+    with scenarios {
+  var samples = "time,value,revision,shift_ns,packet\n"
+  var missing: Text = gaps.header, lost: Text = conflicts.header
+  for second in 0..12 {
+    said = said_about(second, history)
+    samples.add("{model_time(second)},{said.first()?.text() else "NaN,,,"}\n")
+    if said.is_empty() and (second == 0 or not said_about(second - 1, history).is_empty()) {
+      var end = second
+      while end < 12 and said_about(end, history).is_empty() { end += 1 }
+      missing.add("A@1,{model_time(second)},{model_time(end)},{end - second}\n")
+    }
+
+    for value in -1..=1 {
+      if said.first_where(one => one.value == value) is some(loser) and value != said[0].value {
+        lost.add("A@1,{model_time(second)},{said[0].text()},{loser.text()}\n")
+      }
+    }
+  }
+
+  with_tool(() => {
+    var input = ""
+    for sent in history {
+      input.add(sent.line())
+      if sent.ends_run { record(replace(edit input, "")) }
+    }
+
+    record(input)
+    asked = "quakes A@1 --from {model_time(0)} --to {model_time(12)}"
+    expect run_command("extract {asked} --details").stdout == samples
+    expect run_command("gaps {asked}").stdout == missing
+    expect run_command("conflicts {asked}").stdout == lost
   })
 }

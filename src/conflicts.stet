@@ -1,0 +1,32 @@
+// Lists the values that lost, each beside the sample that was kept.
+import io
+import ./archive { Archive }
+import ./channels { Channel }
+import ./extract { details_text, value_text }
+import ./grid { Span }
+import ./loser_log { Conflict }
+
+pub const header = "channel,time,kept,kept_revision,kept_shift_ns,kept_packet,"
+  + "lost,lost_revision,lost_shift_ns,lost_packet\n"
+
+fn row(channel: Channel, conflict: Conflict) -> Text {
+  kept = "{value_text(conflict.kept)},{details_text(conflict.kept)}"
+  lost = "{conflict.lost.value},{details_text(:held(conflict.lost))}"
+  "{channel},{grid.time_text(conflict.tick, channel.rate)},{kept},{lost}\n"
+}
+
+// Returns the number of damaged records and slots that it met.
+pub fn print(
+  archive: Archive,
+  channel: Channel,
+  window: Span,
+  add: fn([u8]) fails io.Error,
+) -> Int {
+  var damaged = 0
+  archive.each_review(channel, window, review => {
+    for conflict in review.conflicts { add(row(channel, conflict)) }
+    damaged += review.damaged
+  })
+
+  damaged
+}
