@@ -4,7 +4,7 @@
 //     2027-01-05.losers   the readings that lost, if there are any
 //
 // A writer holds the channel's folder locked, and a reader shares that lock. Nobody holds two
-// locks, or waits for a pipe or a terminal while holding one.
+// channels' locks, or waits for a pipe or a terminal while holding one.
 import io
 import time
 import ./batches { Changes, Cluster, Day }
@@ -24,6 +24,15 @@ pub fn Archive.open_to_read(path: Path) -> Archive { Archive { top: io.Folder.op
 
 pub fn Archive.open_or_create(path: Path) -> Archive {
   Archive { top: io.Folder.open_or_create(path) }
+}
+
+// Reserves a named pipe for this recorder until the result is dropped, or returns none if another
+// has it. The lock is kept in the archive, since a recorder only has leave to read the pipe.
+pub fn Archive.reserve_pipe(self, pipe: io.Stat) -> io.File? {
+  @top.make_folders(".pipes", durable: false)
+  file = @top.open_to_write(".pipes/{pipe.device}-{pipe.inode}", durable: false)
+  file.lock(0s) catch io.Error { reason: :busy, .. } { return none }
+  file
 }
 
 fn samples_name(day: Day) -> Text { "{day.date}.samples" }

@@ -1,17 +1,19 @@
 // The command line. README.md describes the commands and the exit codes.
 import cli
 import io
+import sockets
 import ./archive { Archive }
 import ./channels { Channel }
 import ./conflicts
 import ./extract
 import ./gaps
 import ./recorder
+import ./sources { Source }
 import ./windows { Instant, Window }
 
 // Files seismic samples by time, however late they come, and tells missing ones from zeros.
 type Command =
-  | record(archive: cli.File, sources: Sources)  // file the packets from pipes or files
+  | record(archive: cli.File, sources: Sources, Record)  // file the packets from pipes or files
   | extract(archive: cli.File, channel: Channel, Extract)  // print a window of samples as CSV
   | gaps(archive: cli.File, channels: List<Channel>, Window)  // list the stretches that are missing
   | conflicts(archive: cli.File, channels: List<Channel>, Window)  // list the values that lost
@@ -19,6 +21,10 @@ type Command =
 Command is cli.Cli
 
 type Sources = List<cli.FileOrDash> where it.size > 0
+
+data Record {
+  once: Bool,  // stop when each pipe's writers have left, and don't wait for more
+}
 
 data Extract {
   from: Instant,  // the start of the window, as a date or an RFC 3339 time
@@ -31,12 +37,21 @@ Extract is cli.Cli { from as "--from TIME", to as "--to TIME" }
 const failed: u8 = 1
 const met_damage: u8 = 3
 
-fn run_record(path: Path, sources: [cli.FileOrDash]) -> u8 {
-  tally = recorder.record(Archive.open_or_create(path), sources)
+// How long a recorder that's told to stop may take to file what it has read.
+const grace = 30s
+
+fn run_record(path: Path, operands: [cli.FileOrDash], options: Record) -> u8 {
+  target = Archive.open_or_create(path)
+  inputs = operands.map(operand => Source.open(operand, target))
+  (tally, received) = sockets.until_signal([:int, :term, :hup], grace, () => {
+    recorder.record(target, inputs, follows: not options.once)
+  })
+
   Console.print(
     "packets filed: {tally.packets}, refused: {tally.refused}, new samples: {tally.added}, "
       + "conflicts: {tally.losers}"
   )
+  if received is some(signal) { Signals.exit_with_signal(signal) }
   if tally.refused > 0 { met_damage } else { 0 }
 }
 
@@ -98,7 +113,7 @@ fn report_damage(count: Int) -> u8 {
 
 fn run(command: Command) -> u8 {
   match command {
-    :record(path, sources) => run_record(path.path(), sources)
+    :record(path, operands, options) => run_record(path.path(), operands, options)
     :extract(path, channel, options) => run_extract(path.path(), channel, options)
     :gaps(path, named, window) => run_gaps(path.path(), named, window)
     :conflicts(path, named, window) => run_conflicts(path.path(), named, window)

@@ -1,7 +1,9 @@
 // These tests run the real main on a simulated machine. They use the first seconds of 1970, because
 // every byte of a simulated file takes memory, even in a hole.
 import crc
-import server/scenarios { CommandResult, read_file_bytes, run_command, write_file }
+import server/scenarios {
+  CommandResult, read_file_bytes, run_command, start_command, wait, write_file,
+}
 
 fn with_tool(scene: fn()) { scenarios.run(main, autostart: false, scene) }
 
@@ -241,5 +243,18 @@ test "every query agrees with a model that ignores the order of arrival" (histor
     expect run_command("extract {asked} --details").stdout == samples
     expect run_command("gaps {asked}").stdout == missing
     expect run_command("conflicts {asked}").stdout == lost
+  })
+}
+
+test "a recorder files each packet as it comes, and a signal loses none" with scenarios {
+  with_tool(() => {
+    process = start_command("record quakes -")
+    process.type_text(packet(0, "1"))
+    wait(1s)
+    expect values(0, 2) == "1 NaN"
+    process.type_text(packet(1, "2"))
+    process.signal(:term)
+    expect process.wait_for_exit(1m) == 143
+    expect values(0, 2) == "1 2"
   })
 }

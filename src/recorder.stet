@@ -1,11 +1,10 @@
 // The recorder. Each source has a task that reads it, and one more task files what they've read.
 // Whatever arrives during one write makes up the next batch, so a busy recorder syncs less often.
-import cli
-import io
 import queue
 import tasks
 import ./archive { Archive }
-import ./packets { Arrival, Packet, Splitter }
+import ./packets { Arrival, Packet }
+import ./sources { Source }
 
 // Each delivery comes from one read of at most 64 KB, so this bounds a batch's memory.
 const max_waiting = 64
@@ -15,33 +14,37 @@ data Delivery { source: Text, arrivals: List<Arrival> }
 
 pub data Tally { packets: Int = 0, refused: Int = 0, added: Int = 0, losers: Int = 0 }
 
-// Files the packets from these sources, until they've all ended.
-pub fn record(archive: Archive, sources: [cli.FileOrDash]) -> Tally {
+// Files the packets from these sources, until they've all ended or the task is canceled. What has
+// been read is filed even after a cancel, or after a source has failed.
+pub fn record(archive: Archive, sources: [Source], follows: Bool) -> Tally {
   queue.Queue<Delivery>.new(max_waiting).with_handle(deliveries => {
     (tally, _) = tasks.all(
-      () => file_deliveries(archive, deliveries),
+      () => tasks.uncanceled(forever, () => file_deliveries(archive, deliveries)) catch e {
+        queue.close(deliveries)  // The readers may be waiting for room.
+        fail e
+      },
       () => {
-        tasks.each_index(sources.size, i => read_source(sources[i], deliveries))
+        read_sources(sources, follows, deliveries) catch e {
+          queue.close(deliveries)
+          fail e
+        }
+
         queue.close(deliveries)
       },
     )
-
     tally
   })
 }
 
-fn read_source(
-  source: cli.FileOrDash,
+fn read_sources(
+  sources: [Source],
+  follows: Bool,
   deliveries: concurrent fn(take queue.Request<Delivery>) -> queue.Response<Delivery>,
 ) {
-  var reader = io.reader_or_stdin(source.path()), splitter = Splitter.new()
-  while reader.next() is some(chunk) {
-    delivery = Delivery { source: source.text(), arrivals: splitter.add(chunk) }
-    if not queue.put(deliveries, delivery) { return }
-  }
-
-  last = splitter.finish() else return
-  _ = queue.put(deliveries, Delivery { source: source.text(), arrivals: [last] })
+  tasks.each_index(sources.size, i => sources[i].read(follows, arrivals => {
+    delivery = Delivery { source: sources[i].name, arrivals }
+    tasks.uncanceled(forever, () => queue.put(deliveries, delivery))
+  }))
 }
 
 fn file_deliveries(

@@ -1,0 +1,68 @@
+// Reads the packets from one source, which is a named pipe, a file or standard input.
+import cli
+import io
+import tasks
+import ./archive { Archive }
+import ./packets { Arrival, Splitter }
+
+pub type Source {
+  pub readonly name: Text,
+  path: Path? = none,
+  // This keeps a named pipe open between writers, so that none of them finds it without a reader.
+  held_open: io.File? = none,
+  reservation: io.File? = none,
+}
+
+pub data PipeTaken { name: Text }
+
+pub PipeTaken is Shown {
+  fn text(self) -> LogLine { "{@name}: another recorder is reading this pipe" }
+}
+
+// Fails if another recorder has the pipe, since each of them would get scraps of the packets.
+pub fn Source.open(operand: cli.FileOrDash, archive: Archive) -> Source {
+  path = operand.path() else return Source { name: "-" }
+  file = io.open(path)
+  if not is_named_pipe(path) { return Source { name: operand.text(), path } }
+  reservation = archive.reserve_pipe(file.stat()) else fail PipeTaken { name: operand.text() }
+  Source { name: operand.text(), path, held_open: file, reservation }
+}
+
+// A shell's <(command) is a pipe too, but it has no name by which another writer could come.
+fn is_named_pipe(path: Path) -> Bool {
+  if io.stat(path)?.kind != :pipe { return false }
+  real = io.real_path(path) catch io.Error { reason: :missing, .. } { return false }
+  not real.contains("pipe:[")
+}
+
+// Passes on what arrives, until the source ends, `deliver` returns false or the task is canceled.
+// With `follows`, a named pipe doesn't end when its writers leave, but waits for the next.
+pub fn Source.read(self, follows: Bool, deliver: fn(take List<Arrival>) -> Bool) {
+  loop {
+    var reader = io.reader_or_stdin(@path), splitter = Splitter.new()
+    while next_chunk(edit reader) is some(chunk) {
+      if not deliver(splitter.add(chunk)) { return }
+    }
+
+    is_stopping = tasks.is_canceled()
+    if is_stopping and not deliver(splitter.add(last_words(edit reader))) { return }
+    if splitter.finish() is some(last) and not deliver([last]) { return }
+    if is_stopping or not (follows and @path is some(path) and is_named_pipe(path)) { return }
+  }
+}
+
+// Returns none at the end, or once the task is canceled.
+fn next_chunk(edit reader: io.Reader) -> List<u8>? {
+  if tasks.is_canceled() { return none }
+  reader.next() catch io.Error { reason: :canceled, .. } { none }
+}
+
+// Returns what's still in the pipe when the recorder is stopped, which its writer takes for sent.
+// Linux lets a pipe hold up to 1 MiB.
+fn last_words(edit reader: io.Reader) -> List<u8> {
+  _ = tasks.uncanceled(100ms, () => {
+    reader.fill(1 << 20) catch io.Error { reason: :busy | :canceled, .. } { 0 }
+  })
+
+  copy reader.buffered()
+}

@@ -1,0 +1,78 @@
+#!/usr/bin/env python3
+"""Runs the recorder on real named pipes, with writers that come and go."""
+import os
+import signal
+import subprocess
+import time
+import zlib
+
+PROGRAM = os.environ["PROGRAM"]
+signal.alarm(120)  # Opening a pipe would wait forever for a recorder that has died.
+
+
+def packet(second, value):
+    body = f"A@1 2027-01-05T00:{second // 60:02}:{second % 60:02}Z 0 {value}"
+    return f"${body}*{zlib.crc32(body.encode()):08x}\n"
+
+
+def send(pipe, text):
+    with open(pipe, "w") as writer:
+        writer.write(text)
+
+
+def values(count):
+    window = ["--from", "2027-01-05", "--to", "2027-01-05T01:00:00Z"]
+    done = subprocess.run([PROGRAM, "extract", "quakes", "A@1", *window], capture_output=True)
+    return [row.split(",")[1] for row in done.stdout.decode().splitlines()[1 : count + 1]]
+
+
+def wait_for(expected):
+    deadline = time.monotonic() + 30
+    while values(len(expected)) != expected:
+        assert time.monotonic() < deadline, values(len(expected))
+        time.sleep(0.02)
+
+
+def start(*arguments):
+    command = ["timeout", "-s", "KILL", "120", PROGRAM, "record", "quakes", *arguments]
+    return subprocess.Popen(command, stdout=subprocess.PIPE, stderr=subprocess.PIPE, text=True)
+
+
+for name in ["north", "south", "silent"]:
+    os.mkfifo(name)
+
+recorder = start("silent", "north", "south")
+try:
+    # A pipe that nobody writes to doesn't hold up the others.
+    send("north", packet(2, 0))
+    send("south", packet(0, 5))
+    wait_for(["5", "NaN", "0"])
+
+    # A station dies in the middle of a number, and calls again.
+    send("north", packet(1, 123456)[:-13])
+    send("north", packet(3, 7))
+    wait_for(["5", "NaN", "0", "7"])
+
+    rival = start("north")
+    assert rival.wait() == 1 and "another recorder" in rival.stderr.read()
+
+    # Nothing is lost between one writer and the next, or in the pipe when the recorder is stopped.
+    for second in range(4, 2000):
+        send("north", packet(second, second))
+finally:
+    recorder.send_signal(signal.SIGTERM)
+
+summary, log = recorder.communicate()
+assert recorder.returncode in (-signal.SIGTERM, 143), (recorder.returncode, log)
+assert summary == "packets filed: 1999, refused: 1, new samples: 1999, conflicts: 0\n", summary
+assert values(2000)[4:] == [str(second) for second in range(4, 2000)]
+
+# With --once, the recorder ends when its writer leaves.
+recorder = start("--once", "south")
+send("south", packet(1, 6))
+assert recorder.wait() == 0 and values(2) == ["5", "6"]
+
+# So it does for a pipe that has no name.
+script = 'timeout 60 "$0" record quakes <(printf %s "$1")'
+subprocess.run(["bash", "-c", script, PROGRAM, packet(2000, 9)], check=True)
+assert values(2001)[-1] == "9"
