@@ -1,8 +1,10 @@
 // These tests run the real main on a simulated machine. They use the first seconds of 1970, because
 // every byte of a simulated file takes memory, even in a hole.
 import crc
+import tasks
 import server/scenarios {
-  CommandResult, read_file_bytes, run_command, start_command, wait, write_file,
+  CommandResult, check_concurrent, power_loss, read_file_bytes, run_command, start_command, wait,
+  write_file,
 }
 
 fn with_tool(scene: fn()) { scenarios.run(main, autostart: false, scene) }
@@ -256,5 +258,80 @@ test "a recorder files each packet as it comes, and a signal loses none" with sc
     process.signal(:term)
     expect process.wait_for_exit(1m) == 143
     expect values(0, 2) == "1 2"
+  })
+}
+
+// Commands that may run at the same time. The two files overlap, and disagree at second 1.
+table Concurrent | arguments: Str {
+  record_one     | "record quakes one"
+  record_other   | "record quakes other"
+  extract        | "extract quakes A@1 --from 1970-01-01 --to 1970-01-01T00:00:05Z"
+  gaps           | "gaps quakes --from 1970-01-01 --to 1970-01-01T00:00:05Z"
+  conflicts      | "conflicts quakes --from 1970-01-01 --to 1970-01-01T00:00:05Z"
+}
+
+test "two commands at once act as if one ran after the other" with scenarios {
+  (first, second) = (each(Concurrent.all), each(Concurrent.record_one, :record_other))
+  with_tool(() => {
+    record(packet(0, "0 1"))
+    write_file("one", packet(1, "2 2", revision: 1))
+    write_file("other", packet(1, "3 2 3", revision: 2))
+    reads: List<Text> = [Concurrent.extract.arguments, Concurrent.conflicts.arguments]
+    if each(true, false) {
+      check_concurrent(first.arguments, second.arguments, reads)
+    } else {
+      check_concurrent(second.arguments, first.arguments, reads)
+    }
+  })
+}
+
+// Returns each conflict as SECOND:KEPT>LOST.
+fn disputes() -> Text {
+  rows = run_command("conflicts quakes {window(0, 10)}").stdout.lines()
+  rows[1..]
+    .map(row => {
+      cells = row.split(',').list()
+      "{cells[1][18..19]}:{cells[2]}>{cells[6]}"
+    })
+    .join(" ")
+}
+
+test "three recorders at once leave every sample and every loser" with scenarios {
+  with_tool(() => {
+    simulate(
+      only: [],
+      () => tasks.each_index(3, i => record(packet(i, "{i} {i} {i}", revision: i))),
+    )
+    expect values(0, 6) == "0 1 2 2 2 NaN"
+    expect disputes() == "1:1>0 2:2>0 2:2>1 3:2>1"
+  })
+}
+
+test "whatever fails, no sample is made up and no value is lost" with scenarios {
+  with_tool(() => {
+    record(packet(0, "0 1 1", revision: 1))
+
+    // These beat a sample, lose to one, fill a gap, and leave one.
+    write_file("late", packet(1, "2", revision: 2) + packet(2, "3 0") + packet(5, "4"))
+    result = simulate(() => run_command("record quakes late"))
+    (finished, all_disputes) = ("0 2 1 0 NaN 4", "1:2>1 2:1>3")
+    if result.exit_code == 0 {
+      power_loss()
+      expect values(0, 6) == finished and disputes() == all_disputes
+    }
+
+    now = values(0, 6).words().map(word => copy word)
+    expect now[0] == "0" and now[2] == "1" and now[4] == "NaN"
+    expect now[3] is "0" | "NaN" and now[5] is "4" | "NaN"
+
+    // The beaten sample is up for review, or else it's still in place. It's read afresh, since the
+    // simulation may cut the power between two commands, and so undo a write that wasn't synced.
+    expect now[1] is "1" | "2"
+    expect disputes().contains("1:2>1") or values(1, 2) == "1"
+
+    // Sending the packets again finishes the work, for good.
+    expect run_command("record quakes late").exit_code == 0
+    power_loss()
+    expect values(0, 6) == finished and disputes() == all_disputes
   })
 }
