@@ -1,7 +1,8 @@
 // The archive on disk. Each channel has a folder, with these files for each day:
 //
-//     2027-01-05.samples  a slot for each tick, at 16 times the tick's position in the day
-//     2027-01-05.losers   the readings that lost, if there are any
+//     2027-01-05.samples   a slot for each tick, at 16 times the tick's position in the day
+//     2027-01-05.losers    the readings that lost, if there are any
+//     2027-01-05.unsynced  an empty file, while the samples have changes that may not be durable
 //
 // A writer holds the channel's folder locked, and a reader shares that lock. Nobody holds two
 // channels' locks, or waits for a pipe or a terminal while holding one.
@@ -14,6 +15,7 @@ import ./loser_log { Review }
 import ./packets { Packet }
 import ./runs { Run }
 import ./slots { slot_size }
+import ./sparse_copy
 
 // A reader takes the lock for this many ticks at a time, which is 1 MiB.
 const ticks_per_read = 65_536
@@ -37,6 +39,7 @@ pub fn Archive.reserve_pipe(self, pipe: io.Stat) -> io.File? {
 
 fn samples_name(day: Day) -> Text { "{day.date}.samples" }
 fn losers_name(day: Day) -> Text { "{day.date}.losers" }
+fn marker_name(day: Day) -> Text { "{day.date}.unsynced" }
 
 // Where a tick's slot is in its day's file.
 fn offset_of(tick: Int, channel: Channel) -> Int {
@@ -59,6 +62,7 @@ pub fn Archive.file(self, batch: [Packet]) -> Changes {
 
 fn file_day(folder: io.Folder, day: Day, clusters: [Cluster], batch: [Packet]) -> Changes {
   _lock = folder.lock()
+  recover(folder, day)
   file = folder.open_to_write(samples_name(day))
   var changes = Changes {}, changed_runs = List<Run>()
   for cluster in clusters {
@@ -72,9 +76,25 @@ fn file_day(folder: io.Folder, day: Day, clusters: [Cluster], batch: [Packet]) -
 
   // The losers go first, since some of them are about to be written over.
   if not changes.losers.is_empty() { loser_log.append(folder, losers_name(day), changes.losers) }
-  for run in changed_runs { file.write_at(offset_of(run.start, day.channel), run.bytes) }
-  file.sync()
+  if not changed_runs.is_empty() { write_runs(folder, file, day, changed_runs) }
   changes
+}
+
+fn write_runs(folder: io.Folder, file: io.File, day: Day, changed: [Run]) {
+  _ = folder.open_to_write(marker_name(day), durable: false)
+  for run in changed { file.write_at(offset_of(run.start, day.channel), run.bytes) }
+  file.sync()
+  folder.remove(marker_name(day), durable: false)
+}
+
+// A marker means that the last writer was killed, or that its disk failed. After a failed sync,
+// Linux goes on showing bytes that no later sync will save, so a packet that's sent again would
+// pass for filed. Only a new copy of the file is safe. The marker needn't be durable, since a power
+// cut takes those bytes with it.
+fn recover(folder: io.Folder, day: Day) {
+  if not folder.exists(marker_name(day)) { return }
+  if folder.exists(samples_name(day)) { sparse_copy.renew(folder, samples_name(day)) }
+  folder.remove(marker_name(day), durable: false)
 }
 
 fn read_run(file: io.File, day: Day, span: Span) -> Run {

@@ -53,3 +53,16 @@ test "a loser is logged, after what's left of a torn record is cut off" {
   expect log.size == 32 and log.le64(0) == 5 and log.le32(16) == 1
   expect archive.held(0, 10) == [(5, 2)]
 }
+
+// After a failed sync, Linux goes on showing bytes that will never reach the disk.
+test "packets that are sent again after a disk error survive a power cut" {
+  archive = Archive.open_or_create("quakes")
+  _ = archive.file([packet(0, [1])])
+  late = [packet(0, [2], revision: 1), packet(1000, [0])]
+  Disk.failing_changes = [each(0..16)]
+  _ = archive.file(late) catch _ {}
+  Disk.failing_changes = []
+  _ = archive.file(late)
+  Disk.restart(each(0..3))
+  expect Archive.open_to_read("quakes").held(0, 2000) == [(0, 2), (1000, 0)]
+}
