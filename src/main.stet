@@ -9,6 +9,7 @@ import ./extract
 import ./gaps
 import ./recorder
 import ./sources { Source }
+import ./stations
 import ./windows { Instant, Window }
 
 // Files seismic samples by time, however late they come, and tells missing ones from zeros.
@@ -17,6 +18,7 @@ type Command =
   | extract(archive: cli.File, channel: Channel, Extract)  // print a window of samples as CSV
   | gaps(archive: cli.File, channels: List<Channel>, Window)  // list the stretches that are missing
   | conflicts(archive: cli.File, channels: List<Channel>, Window)  // list the values that lost
+  | simulate(channel: Channel, Simulate)  // print the packets of an unreliable station
 
 Command is cli.Cli
 
@@ -33,6 +35,15 @@ data Extract {
 } where not from.is_after(to), "--from is after --to"
 
 Extract is cli.Cli { from as "--from TIME", to as "--to TIME" }
+
+data Simulate {
+  from: Instant,  // when the station starts to measure
+  to: Instant,    // when it stops
+  seed: Int = 1,  // stations with the same seed feel the same tremors
+  perfect: Bool,  // send every packet once, in order and on time
+} where not from.is_after(to), "--from is after --to"
+
+Simulate is cli.Cli { from as "--from TIME", to as "--to TIME" }
 
 const failed: u8 = 1
 const met_damage: u8 = 3
@@ -93,6 +104,14 @@ fn run_conflicts(path: Path, named: [Channel], window: Window) -> u8 {
   report_damage(damaged)
 }
 
+fn run_simulate(channel: Channel, options: Simulate) -> u8 {
+  window = Window { from: options.from, to: options.to }.span(channel.rate)
+
+  // Each packet is a write of its own, so that stations can share a pipe.
+  stations.transmit(channel, window, options.seed, options.perfect, text => io.write_stdout(text))
+  0
+}
+
 fn named_or_all(source: Archive, named: [Channel]) -> List<Channel> {
   warn_of_unknown(source, named)
   if named.is_empty() { source.channels() } else { copy named }
@@ -117,6 +136,7 @@ fn run(command: Command) -> u8 {
     :extract(path, channel, options) => run_extract(path.path(), channel, options)
     :gaps(path, named, window) => run_gaps(path.path(), named, window)
     :conflicts(path, named, window) => run_conflicts(path.path(), named, window)
+    :simulate(channel, options) => run_simulate(channel, options)
   }
 }
 

@@ -335,3 +335,14 @@ test "whatever fails, no sample is made up and no value is lost" with scenarios 
     expect values(0, 6) == finished and disputes() == all_disputes
   })
 }
+
+test "the simulator's packets can be recorded, at either end of time" with scenarios {
+  asked = each(
+    "A@3 --from 0000-01-01 --to 0000-01-01T00:01:00Z",
+    "A@3 --from 9999-12-31 --to 9999-12-31T00:01:00Z",
+  )
+  with_tool(() => {
+    record(run_command("simulate {asked} --perfect").stdout)
+    expect run_command("gaps quakes {asked}").stdout == gaps.header
+  })
+}
