@@ -11,7 +11,7 @@ import time
 import ./batches { Changes, Cluster, Day }
 import ./channels { Channel }
 import ./grid { Span }
-import ./loser_log { Review }
+import ./loser_log { Conflict, Review }
 import ./packets { Packet }
 import ./runs { Run }
 import ./slots { slot_size }
@@ -115,12 +115,10 @@ pub fn Archive.channels(self) -> List<Channel> {
 pub fn Archive.each_run<E>(self, channel: Channel, window: Span, visit: fn(Run) fails E) {
   folder = @folder_of(channel) else return
   for day in days_with(folder, channel, ".samples") {
-    var start = max(window.start, day.span().start)
-    end = min(window.end, day.span().end)
-    while start < end {
-      span = Span { start, end: min(start + ticks_per_read, end) }
+    part = day.span().overlap(window) else continue
+    for start in part.start..part.end by ticks_per_read {
+      span = Span { start, end: min(start + ticks_per_read, part.end) }
       visit(read_in_turn(folder, day, span) else break)
-      start = span.end
     }
   }
 }
@@ -133,13 +131,29 @@ fn read_in_turn(folder: io.Folder, day: Day, span: Span) -> Run? {
   read_run(file, day, span)
 }
 
-// Passes on the conflicts within a window, a day at a time.
-pub fn Archive.each_review<E>(self, channel: Channel, window: Span, visit: fn(Review) fails E) {
-  folder = @folder_of(channel) else return
+// Passes on the conflicts within a window, in order. Returns how many damaged slots it met.
+pub fn Archive.each_conflict<E>(
+  self,
+  channel: Channel,
+  window: Span,
+  visit: fn(Conflict) fails E,
+) -> Int {
+  folder = @folder_of(channel) else return 0
+  var damaged = 0
   for day in days_with(folder, channel, ".losers") {
-    (start, end) = (max(window.start, day.span().start), min(window.end, day.span().end))
-    if start < end { visit(review_in_turn(folder, day, Span { start, end })) }
+    var rest = day.span().overlap(window) else continue
+    while rest.size() > 0 {
+      review = review_in_turn(folder, day, rest)
+      for conflict in review.conflicts { visit(conflict) }
+      rest = review.rest
+      damaged += review.damaged_samples
+
+      // Every review finds the same ones.
+      if rest.size() == 0 { damaged += review.damaged_records }
+    }
   }
+
+  damaged
 }
 
 fn review_in_turn(folder: io.Folder, day: Day, window: Span) -> Review {

@@ -66,3 +66,19 @@ test "packets that are sent again after a disk error survive a power cut" {
   Disk.restart(each(0..3))
   expect Archive.open_to_read("quakes").held(0, 2000) == [(0, 2), (1000, 0)]
 }
+
+test "conflicts are listed once and in order, however many reviews that takes" {
+  archive = Archive.open_or_create("quakes")
+  fast = Channel { name: "F", rate: 100 }
+  starts = [(1 << 20) - 1, 0, (1 << 20) + 5]
+  _ = archive.file(starts.flat_map(start => [
+    Packet { ..packet(start, [1, 1]), channel: fast },
+    Packet { ..packet(start, [2, 2]), channel: fast },
+  ]))
+
+  io.open_to_write("quakes/F@100/1970-01-01.losers").add([u8(1); 32])
+  var ticks = List<Int>()
+  expect archive.each_conflict(fast, Span { start: 0, end: 1 << 30 }, one => ticks.push(one.tick))
+    == 1
+  expect ticks == starts.sorted().flat_map(start => [start, start + 1])
+}

@@ -22,11 +22,5 @@ pub fn print(
   window: Span,
   add: fn([u8]) fails io.Error,
 ) -> Int {
-  var damaged = 0
-  archive.each_review(channel, window, review => {
-    for conflict in review.conflicts { add(row(channel, conflict)) }
-    damaged += review.damaged
-  })
-
-  damaged
+  archive.each_conflict(channel, window, conflict => add(row(channel, conflict)))
 }

@@ -20,6 +20,12 @@ pub data Span { start: Int, end: Int } where start <= end
 
 pub fn Span.size(self) -> Int { @end - @start }
 
+// Returns none if they have no tick in common.
+pub fn Span.overlap(self, other: Span) -> Span? {
+  (start, end) = (max(@start, other.start), min(@end, other.end))
+  if start < end { Span { start, end } } else { none }
+}
+
 // The time of a tick in nanoseconds since 1970, rounded down.
 pub spec fn nanos_at(tick: Int, rate: Int) -> Int { (tick * nanos_per_second).floor_div(rate) }
 

@@ -31,14 +31,29 @@ pub fn append(folder: io.Folder, name: Str, losers: [Loser]) {
 
 pub data Conflict { tick: Int, kept: Slot, lost: Reading }
 
-// `damaged` counts the records that can't be read, and the conflicts whose kept slots can't.
-pub data Review { conflicts: List<Conflict>, damaged: Int }
+// A review covers at most this many ticks, so that a day that's all in dispute needn't fit in
+// memory.
+const ticks_per_review = 1 << 20
 
-// Returns each value that lost within a window, in the order of time and then of value.
-// `read_samples` reads a part of the window from the day's samples.
+pub data Review {
+  conflicts: List<Conflict> = [],
+  rest: Span,                // what's left of the window, from its next loser on
+  damaged_samples: Int = 0,  // among those that were kept
+  damaged_records: Int = 0,  // in the whole log, since their ticks can't be trusted
+}
+
+// Returns each value that lost in the first part of a window, in the order of time and then of
+// value. `read_samples` reads a part of the window from the day's samples.
 pub fn review(log: io.File, window: Span, read_samples: fn(Span) -> Run fails io.Error) -> Review {
-  (losers, unreadable) = read_losers(log, window)
-  var found = Review { conflicts: [], damaged: unreadable }
+  var found = Review { rest: Span { start: window.end, end: window.end } }, losers = List<Loser>()
+  found.damaged_records = each_loser(log, loser => if window.start <= loser.tick < window.end {
+    if loser.tick - window.start < ticks_per_review {
+      losers.push(loser)
+    } else {
+      found.rest.start = min(found.rest.start, loser.tick)
+    }
+  })
+
   var samples = Run.empty(Span { start: window.start, end: window.start })
   for loser in best_of_each_value(losers) {
     if loser.tick >= samples.end() {
@@ -47,23 +62,21 @@ pub fn review(log: io.File, window: Span, read_samples: fn(Span) -> Run fails io
 
     kept = samples.slot_at(loser.tick)
     if kept is :held(winner) and winner.value == loser.reading.value { continue }
-    if kept is :damaged { found.damaged += 1 }
+    if kept is :damaged { found.damaged_samples += 1 }
     found.conflicts.push(Conflict { tick: loser.tick, kept, lost: loser.reading })
   }
 
   found
 }
 
-// Also returns the number of damaged records, which may belong to any time of the day.
-fn read_losers(log: io.File, window: Span) -> (List<Loser>, Int) {
-  var losers = List<Loser>(), damaged = 0, reader = log.reader()
+// Returns the number of damaged records.
+fn each_loser(log: io.File, visit: fn(Loser)) -> Int {
+  var damaged = 0, reader = log.reader()
   while reader.fill(record_size) >= record_size {
     record = reader.buffered()[..record_size]
     tick = Int.wrap(record.load_le64(0))
     match slots.decode(tick, record[16..]) {
-      :held(reading) => if window.start <= tick < window.end {
-        losers.push(Loser { tick, reading })
-      }
+      :held(reading) => visit(Loser { tick, reading })
       :damaged => damaged += 1
       :missing => {}  // A power cut can leave zeros in place of records that weren't synced.
     }
@@ -71,7 +84,7 @@ fn read_losers(log: io.File, window: Span) -> (List<Loser>, Int) {
     reader.skip(record_size)
   }
 
-  (losers, damaged)
+  damaged
 }
 
 // Which of the readings that share a value get logged depends on their order of arrival. But the
