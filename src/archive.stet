@@ -8,7 +8,7 @@
 // channels' locks, or waits for a pipe or a terminal while holding one.
 import io
 import time
-import ./batches { Changes, Cluster, Day }
+import ./batches { Changes, Cluster, Day, Loser }
 import ./channels { Channel }
 import ./grid { Span }
 import ./loser_log { Conflict, Review }
@@ -43,6 +43,8 @@ fn marker_name(day: Day) -> Text { "{day.date}.unsynced" }
 
 // Where a tick's slot is in its day's file.
 fn offset_of(tick: Int, channel: Channel) -> Int {
+  claim result == 16 * tick.floor_mod(86_400 * channel.rate)
+
   grid.day_and_index(tick, channel.rate).1 * slot_size
 }
 
@@ -74,13 +76,17 @@ fn file_day(folder: io.Folder, day: Day, clusters: [Cluster], batch: [Packet]) -
     if is_changed { changed_runs.push(run) }
   }
 
-  // The losers go first, since some of them are about to be written over.
-  if not changes.losers.is_empty() { loser_log.append(folder, losers_name(day), changes.losers) }
-  if not changed_runs.is_empty() { write_runs(folder, file, day, changed_runs) }
+  save(folder, file, day, changed_runs, changes.losers)
   changes
 }
 
-fn write_runs(folder: io.Folder, file: io.File, day: Day, changed: [Run]) {
+fn save(folder: io.Folder, file: io.File, day: Day, changed: [Run], losers: [Loser]) {
+  // No sample is written over until the losers are durable.
+  claim before io.File.write_at(_, _, _) { losers.is_empty() or loser_log.append returned _ }
+
+  if not losers.is_empty() { loser_log.append(folder, losers_name(day), losers) }
+  if changed.is_empty() { return }
+
   _ = folder.open_to_write(marker_name(day), durable: false)
   for run in changed { file.write_at(offset_of(run.start, day.channel), run.bytes) }
   file.sync()
