@@ -22,7 +22,9 @@ type Command =
 
 Command is cli.Cli
 
-type Sources = List<cli.FileOrDash> where it.size > 0
+type Sources = List<cli.FileOrDash>
+  where it.size > 0 and it.count(source => source.path() is none) <= 1,
+    "needs at least one source, and - at most once"
 
 data Record {
   once: Bool,  // stop when each pipe's writers have left, and don't wait for more

@@ -94,6 +94,7 @@ test "a mistake on the command line is refused" with scenarios {
       == CommandResult { exit_code: 1, stderr: "seismic: \"nowhere\": no such file or folder\n" }
     expect run_command("record quakes nothing").exit_code == 1
     expect run_command("record quakes").exit_code == 2
+    expect run_command("record quakes - -").exit_code == 2
     expect run_command("extract quakes A {window(0, 1)}").exit_code == 2
     expect run_command("extract quakes A@1 {window(1, 0)}").stderr.contains("--from is after --to")
   })
