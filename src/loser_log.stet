@@ -15,6 +15,7 @@ const record_size = 32
 // Returns once the losers are durable.
 pub fn append(folder: io.Folder, name: Str, losers: [Loser]) {
   claim if succeeds { io.Appender.sync returned _ }
+  claim before io.Appender.sync(_) { io.Appender.add returned _ }
 
   var records = List<u8>()
   for loser in losers {

@@ -76,3 +76,10 @@ assert recorder.wait() == 0 and values(2) == ["5", "6"]
 script = 'timeout 60 "$0" record quakes <(printf %s "$1")'
 subprocess.run(["bash", "-c", script, PROGRAM, packet(2000, 9)], check=True)
 assert values(2001)[-1] == "9"
+
+# A recorder that can't write says so and ends, though its other pipe is still silent.
+os.mkdir("quakes/A@1/2027-01-05.losers")
+recorder = start("silent", "south")
+send("south", packet(0, 99))
+assert recorder.wait() == 1 and "2027-01-05.losers" in recorder.stderr.read()
+assert values(1) == ["5"]
