@@ -20,3 +20,26 @@
    kill takes away nothing that was already filed.
 6. **The list of gaps is exact.** It has every missing sample, and no other.
 7. **Recorders and readers that share the archive don't spoil each other's work.**
+
+## Other rules
+- A channel's name has 1 to 64 letters, digits, `.`, `_` or `-`, and begins with a letter or a digit.
+- Days are UTC, from the year 0 to 9999, and have no leap seconds. A packet that's stamped in a leap
+  second contests the second after it. A packet from the future is filed like any other.
+- A packet is taken or refused whole. One of over 1 MiB is refused. A refused one is reported on
+  standard error, and isn't kept.
+- Packets that agree on a value aren't a conflict. A value that lost is listed once for its instant,
+  with the best-ranked packet that had it.
+- The recorder's closing count of conflicts includes a loser that was sent again, and so does the
+  `.losers` file, which is never trimmed.
+- A damaged slot counts as missing, and the next packet for its time takes its place.
+- A recorder files and syncs packets as they come. At SIGINT, SIGTERM or SIGHUP it takes up to 30 s
+  to file what's been sent, and then ends by that signal. A kill loses what it hadn't yet written,
+  which then shows as missing.
+- A recorder stops with exit code 1 if a source can't be read or the archive can't be written.
+- Two recorders of one archive can't read the same named pipe. The second is refused.
+- After a kill or a disk error, the next write to that day first copies its file, and needs the room.
+- A long query lets recorders in as it goes, so it may show a packet that arrives meanwhile, or part
+  of one.
+- A channel that has never reported is all missing, with a warning. With no channel named, `gaps`
+  and `conflicts` cover only those that have reported.
+- Links inside the archive aren't followed.
