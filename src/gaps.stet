@@ -30,6 +30,7 @@ pub fn find(run: Run, open_from: Int) -> Found {
 
   var closed = List<Span>(), from = open_from, damaged = 0
   for tick in run.start..run.end() {
+    // The claims hold for the ticks so far, with `from` just past the latest sample.
     invariant open_from <= from <= tick
     invariant every gap in closed { open_from <= gap.start < gap.end < from }
     invariant every done in open_from..tick {
