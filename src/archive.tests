@@ -67,6 +67,18 @@ test "packets that are sent again after a disk error survive a power cut" {
   expect Archive.open_to_read("quakes").held(0, 2000) == [(0, 2), (1000, 0)]
 }
 
+test "the write that follows a kill keeps every sample, and clears away what the kill left" {
+  archive = Archive.open_or_create("quakes")
+
+  // The second is in the middle of a block, and the third is past the file's first MiB.
+  _ = archive.file([packet(0, [1]), packet(300, [0]), packet(80_000, [3])])
+  io.save("{first_day}.unsynced", "")
+  if each(false, true) { io.save("{first_day}.samples.copy", "half a copy") }
+  _ = archive.file([packet(7, [4])])
+  expect archive.held(0, 86_400) == [(0, 1), (7, 4), (300, 0), (80_000, 3)]
+  expect io.list_names("quakes/A@1") == ["1970-01-01.samples"]
+}
+
 test "conflicts are listed once and in order, however many reviews that takes" {
   archive = Archive.open_or_create("quakes")
   fast = Channel { name: "F", rate: 100 }

@@ -3,6 +3,7 @@
 import filecmp
 import os
 import random
+import shutil
 import subprocess
 import time
 
@@ -48,6 +49,19 @@ assert all(value in (true, b"NaN") for value, true in zip(morning("calm"), truth
 assert 0 < missing("calm") < 1_000_000
 status = os.stat(f"calm/{SAMPLES}")
 assert status.st_blocks * 512 < status.st_size - missing("calm") * 8
+
+# The copy that follows a kill keeps the whole day. Only one packet is sent again, since sending them
+# all would put back whatever the copy lost.
+shutil.copytree("calm", "renewed")
+for leftover in ["2027-01-05.unsynced", "2027-01-05.samples.copy"]:
+    open(f"renewed/{CHANNEL}/{leftover}", "w").close()
+with open("repeat", "wb") as out:
+    out.write(lines[0])
+run("record", "renewed", "repeat")
+assert sorted(os.listdir(f"renewed/{CHANNEL}")) == ["2027-01-05.losers", "2027-01-05.samples"]
+assert filecmp.cmp(f"calm/{SAMPLES}", f"renewed/{SAMPLES}", shallow=False)
+assert os.stat(f"renewed/{SAMPLES}").st_blocks * 512 < status.st_size - missing("calm") * 8
+shutil.rmtree("renewed")
 
 # Three more get the same packets in other orders, and are killed again and again.
 sources = ["a", "b", "c"]
