@@ -1,0 +1,50 @@
+import system { FakeDisk }
+
+with Fs, Disk, FileInfo, FileControl = FakeDisk.new()
+
+fn loser(tick: Int, value: i32, revision: Int = 0) -> Loser {
+  Loser { tick, reading: Reading { value, revision, shift: 0, packet: 0 } }
+}
+
+fn logged(folder: io.Folder) -> List<Loser> {
+  var losers = List<Loser>()
+  expect each_loser(folder.open("log"), one => losers.push(one)) == 0
+  losers
+}
+
+// Reviews a day that has no samples, so every loser is a conflict.
+fn reviewed(folder: io.Folder, window: Span) -> List<Loser> {
+  review(folder.open("log"), window, span => Run.empty(span)).conflicts
+    .map(conflict => Loser { tick: conflict.tick, reading: conflict.lost })
+}
+
+test "what's appended reads back in order, after a power cut" (first: [Loser], second: [Loser]) {
+  for losers in [first, second] { append(io.Folder.open_or_create("quakes"), "log", losers) }
+  Disk.restart(0)
+  expect logged(io.Folder.open_to_read("quakes")) == first + second
+}
+
+test "every loser of a large batch is logged and reviewed" {
+  folder = io.Folder.open_or_create("quakes")
+  losers = List.filled_by(70_000, i => loser(i / 2 - 100, i32(i)))
+  append(folder, "log", losers)
+  expect logged(folder) == losers
+  expect reviewed(folder, Span { start: -100, end: 35_000 }) == losers
+}
+
+test "a record of zeros, or part of one at the end, isn't damage and hides no loser" {
+  folder = io.Folder.open_or_create("quakes")
+  folder.save("log", [u8(0); 32])
+  append(folder, "log", [loser(5, 0)])
+  folder.open_to_write("log").add([u8(1); 31])
+  expect logged(folder) == [loser(5, 0)]
+}
+
+test "a value that lost several times is reviewed once, with its best reading" {
+  folder = io.Folder.open_or_create("quakes")
+  best = loser(5, 1, revision: 2)
+  var losers: List<Loser> = [loser(5, 1), loser(6, 1), loser(5, 2), loser(5, 1, revision: 1)]
+  losers.insert(each(0..=4), best)
+  append(folder, "log", losers)
+  expect reviewed(folder, Span { start: 0, end: 10 }) == [best, loser(5, 2), loser(6, 1)]
+}
