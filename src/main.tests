@@ -286,6 +286,19 @@ test "two commands at once act as if one ran after the other" with scenarios {
   })
 }
 
+// A review that read the log before the recorder, and the samples after it, would list 1 as lost to
+// 3, and leave out 2.
+test "a review sees the losers and the samples of one moment" with scenarios {
+  with_tool(() => {
+    record(packet(1, "1") + packet(1, "2", revision: 1))
+    write_file("one", packet(1, "3", revision: 2))
+    if each(false, true) { write_file("quakes/A@1/1970-01-01.unsynced", "") }
+    (review, recorder) = (Concurrent.conflicts.arguments, Concurrent.record_one.arguments)
+    (first, second) = each((review, recorder), (recorder, review))
+    check_concurrent(first, second, [Concurrent.conflicts.arguments])
+  })
+}
+
 // Returns each conflict as SECOND:KEPT>LOST.
 fn disputes() -> Text {
   rows = run_command("conflicts quakes {window(0, 10)}").stdout.lines()

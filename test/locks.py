@@ -1,0 +1,52 @@
+#!/usr/bin/env python3
+"""Holds a channel's real flock, as a backup might, to see who waits for it and who doesn't."""
+import fcntl
+import os
+import subprocess
+import zlib
+
+PROGRAM = os.environ["PROGRAM"]
+DAY = ["--from", "2027-01-05", "--to", "2027-01-06"]
+QUERIES = [[query, "quakes", "A@1", *DAY] for query in ["extract", "gaps", "conflicts"]]
+
+
+def recorder(channel, revision):
+    """Returns a command that files 20,000 samples, each with the value `revision`."""
+    body = f"{channel} 2027-01-05T00:00:00Z {revision}" + f" {revision}" * 20_000
+    with open(f"{channel}-{revision}", "w") as out:
+        out.write(f"${body}*{zlib.crc32(body.encode()):08x}\n")
+    return ["record", "quakes", out.name]
+
+
+def start(arguments, stdout=subprocess.DEVNULL):
+    return subprocess.Popen(["timeout", "60", PROGRAM, *arguments], stdout=stdout)
+
+
+def check(mode, waiting, free):
+    folder = os.open("quakes/A@1", os.O_RDONLY)
+    fcntl.flock(folder, mode)
+    blocked = [start(arguments) for arguments in waiting]
+    for arguments in free:
+        assert start(arguments).wait() == 0, arguments
+    try:
+        blocked[0].wait(timeout=1)
+    except subprocess.TimeoutExpired:
+        pass
+    assert [process.poll() for process in blocked] == [None] * len(blocked)
+    os.close(folder)
+    assert [process.wait() for process in blocked] == [0] * len(blocked)
+
+
+for revision in [0, 1]:
+    assert start(recorder("A@1", revision)).wait() == 0
+
+check(fcntl.LOCK_EX, waiting=[*QUERIES, recorder("A@1", 2)], free=[recorder("B@1", 0)])
+check(fcntl.LOCK_SH, waiting=[recorder("A@1", 3)], free=QUERIES)
+
+# A query that's stuck on a full pipe, as under a pager, doesn't keep the recorders out.
+for revision, query in [(4, QUERIES[0]), (5, QUERIES[2])]:
+    stuck = start(query, stdout=subprocess.PIPE)
+    stuck.stdout.read(1000)
+    assert start(recorder("A@1", revision)).wait() == 0 and stuck.poll() is None
+    stuck.communicate()
+    assert stuck.returncode == 0
