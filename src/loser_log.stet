@@ -63,7 +63,8 @@ pub fn review(log: io.File, window: Span, read_samples: fn(Span) -> Run fails io
 
     kept = samples.slot_at(loser.tick)
     if kept is :held(winner) and winner.value == loser.reading.value { continue }
-    if kept is :damaged { found.damaged_samples += 1 }
+    is_first_of_tick = found.conflicts.last()?.tick != loser.tick
+    if kept is :damaged and is_first_of_tick { found.damaged_samples += 1 }
     found.conflicts.push(Conflict { tick: loser.tick, kept, lost: loser.reading })
   }
 

@@ -88,6 +88,63 @@ test "a damaged slot counts as missing until its packet comes again" with scenar
   })
 }
 
+fn damage(file: Str, offset: Int) {
+  var bytes = read_file_bytes(file) else panic("it was just recorded")
+  bytes[offset] ^= 4
+  write_file(file, bytes)
+}
+
+fn damage_report(count: Int) -> Text { "seismic: damaged slots, which count as missing: {count}\n" }
+
+test "gaps lists a damaged slot as missing, and reports it" with scenarios {
+  with_tool(() => {
+    // What's read after the damage, of another day and another channel, is sound.
+    record(packet(0, "1 2 3 4") + seal("A@1 1970-01-02T00:00:00Z 0 1") + seal("B@1 {at(0)} 0 1"))
+    for second in [1, 3] { damage(samples_file, 16 * second) }
+    expect run_command("gaps quakes --from 1970-01-01 --to 1970-01-02T00:00:01Z") == CommandResult {
+      exit_code: 3,
+      stdout: """
+        channel,from,to,samples
+        A@1,{at(1)},{at(2)},1
+        A@1,{at(3)},1970-01-02T00:00:00.000Z,86397
+        B@1,{at(1)},1970-01-02T00:00:01.000Z,86400
+
+        """,
+      stderr: damage_report(2),
+    }
+
+    expect run_command("gaps quakes A@1 {window(2, 3)}") == CommandResult { stdout: gaps.header }
+  })
+}
+
+test "conflicts lists the losers of a damaged winner, and reports its slot once" with scenarios {
+  (first, second) = (packet(0, "1"), packet(0, "2"))
+  with_tool(() => {
+    record(first + second + packet(0, "3", revision: 1) + seal("B@1 {at(0)} 0 1"))
+    damage(samples_file, 0)
+    expect run_command("conflicts quakes {window(0, 1)}") == CommandResult {
+      exit_code: 3,
+      stdout: conflicts.header
+        + "A@1,{at(0)},NaN,,,,1,0,0,{fingerprint_of(first)}\n"
+        + "A@1,{at(0)},NaN,,,,2,0,0,{fingerprint_of(second)}\n",
+      stderr: damage_report(1),
+    }
+  })
+}
+
+test "a file that's cut off within a slot has lost that sample, and no other" with scenarios {
+  with_tool(() => {
+    record(packet(0, "1 2"))
+    bytes = read_file_bytes(samples_file) else panic("it was just recorded")
+    write_file(samples_file, bytes[..each(17..32)])
+    expect values(0, 3) == "1 NaN NaN"
+    expect run_command("gaps quakes {window(0, 3)}").stderr == damage_report(1)
+    expect run_command("record quakes -", input: packet(1, "2")).stderr
+      == "seismic: wrote over 1 damaged slot\n"
+    expect values(0, 3) == "1 2 NaN"
+  })
+}
+
 test "a mistake on the command line is refused" with scenarios {
   with_tool(() => {
     expect run_command("extract nowhere A@1 {window(0, 1)}")
@@ -162,10 +219,7 @@ test "a correction wins in either order, and the loser is kept once" with scenar
 test "a damaged record of a loser is reported" with scenarios {
   with_tool(() => {
     record(packet(0, "1") + packet(0, "2", revision: 1))
-    losers_file = "quakes/A@1/1970-01-01.losers"
-    var bytes = read_file_bytes(losers_file) else panic("it was just recorded")
-    bytes[each(0, 16)] ^= 4
-    write_file(losers_file, bytes)
+    damage("quakes/A@1/1970-01-01.losers", each(0, 16))
     result = run_command("conflicts quakes {window(0, 1)}")
     expect result.exit_code == 3 and result.stdout == conflicts.header
   })

@@ -1,6 +1,7 @@
 // The recorder. Each source has a task that reads it, and one more task files what they've read.
 // Whatever arrives during one write makes up the next batch, so a busy recorder syncs less often.
 import queue
+import system
 import tasks
 import ./archive { Archive }
 import ./packets { Arrival, Packet }
@@ -59,7 +60,8 @@ fn file_deliveries(
     tally.added += changes.added
     tally.losers += changes.losers.size
     if changes.repaired > 0 {
-      Log.line("seismic: wrote over {changes.repaired.with_noun("damaged slot", "damaged slots")}")
+      slots = changes.repaired.with_noun("damaged slot", "damaged slots")
+      Log.line("seismic: wrote over {system.unquoted_line(slots)}")
     }
   }
 
