@@ -2,6 +2,7 @@
 // every byte of a simulated file takes memory, even in a hole.
 import crc
 import tasks
+import unix
 import server/scenarios {
   CommandResult, check_concurrent, power_loss, read_file_bytes, run_command, start_command, wait,
   write_file,
@@ -304,14 +305,17 @@ test "every query agrees with a model that ignores the order of arrival" (histor
 }
 
 test "a recorder files each packet as it comes, and a signal loses none" with scenarios {
+  (signal, exit_code) = each((unix.SignalKind.hup, 129), (:int, 130), (:term, 143))
   with_tool(() => {
     process = start_command("record quakes -")
     process.type_text(packet(0, "1"))
     wait(1s)
     expect values(0, 2) == "1 NaN"
     process.type_text(packet(1, "2"))
-    process.signal(:term)
-    expect process.wait_for_exit(1m) == 143
+    process.signal(signal)
+    expect process.wait_for_exit(1m) == exit_code
+    expect process.stdout() == "packets filed: 2, refused: 0, new samples: 2, conflicts: 0\n"
+    power_loss()
     expect values(0, 2) == "1 2"
   })
 }

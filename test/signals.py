@@ -1,0 +1,70 @@
+#!/usr/bin/env python3
+"""Stops a recorder that has fallen behind, so that what's been sent is in its queue and its pipe."""
+import fcntl
+import os
+import signal
+import subprocess
+import time
+import zlib
+
+PROGRAM = os.environ["PROGRAM"]
+DAY = ["--from", "2027-01-05", "--to", "2027-01-06"]
+signal.alarm(120)
+
+
+def packet(second):
+    body = f"A@1 2027-01-05T{second // 3600:02}:{second // 60 % 60:02}:{second % 60:02}Z 0 {second}"
+    return f"${body}*{zlib.crc32(body.encode()):08x}".ljust(2000).encode() + b"\n"
+
+
+def fill(pipe, sent, reopens):
+    """Sends packets until the pipe has stayed full for a while, and returns how many have gone."""
+    writer, last_sent = os.open(pipe, os.O_WRONLY | os.O_NONBLOCK), time.monotonic()
+    while time.monotonic() < last_sent + 0.5:
+        try:
+            os.write(writer, packet(sent))
+        except BlockingIOError:
+            time.sleep(0.01)
+            continue
+        sent, last_sent = sent + 1, time.monotonic()
+        if reopens:
+            os.close(writer)
+            time.sleep(0.001)
+            writer = os.open(pipe, os.O_WRONLY | os.O_NONBLOCK)
+    os.close(writer)
+    return sent
+
+
+def as_from_a_terminal():
+    """Under nohup, or in the background, the recorder would be born ignoring some signals."""
+    for number in [signal.SIGHUP, signal.SIGINT]:
+        signal.signal(number, signal.SIG_DFL)
+
+
+for number in [signal.SIGHUP, signal.SIGINT, signal.SIGTERM]:
+    for reopens in [False, True]:
+        archive, pipe = f"quakes-{number.name}-{reopens}", f"pipe-{number.name}-{reopens}"
+        os.mkfifo(pipe)
+        command = [PROGRAM, "record", archive, pipe]
+        recorder = subprocess.Popen(command, stdout=subprocess.PIPE, text=True, preexec_fn=as_from_a_terminal)
+        try:
+            # Once this has been filed, the recorder is listening for signals.
+            with open(pipe, "wb") as writer:
+                writer.write(packet(0))
+            while not os.path.exists(f"{archive}/A@1/2027-01-05.samples"):
+                time.sleep(0.01)
+
+            folder = os.open(f"{archive}/A@1", os.O_RDONLY)
+            fcntl.flock(folder, fcntl.LOCK_SH)
+            sent = fill(pipe, 1, reopens)
+            recorder.send_signal(number)
+            time.sleep(0.2)
+            os.close(folder)
+            summary, _ = recorder.communicate(timeout=40)
+        finally:
+            recorder.kill()
+
+        assert recorder.returncode == -number, (number, recorder.returncode)
+        assert summary == f"packets filed: {sent}, refused: 0, new samples: {sent}, conflicts: 0\n", (sent, summary)
+        rows = subprocess.check_output([PROGRAM, "extract", archive, "A@1", *DAY], text=True).splitlines()
+        assert [row.split(",")[1] for row in rows[1 : sent + 2]] == [*map(str, range(sent)), "NaN"]
