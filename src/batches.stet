@@ -4,8 +4,9 @@ import time
 import ./channels { Channel }
 import ./grid { Span }
 import ./packets { Packet }
-import ./readings { Reading }
+import ./readings { Outcome, Reading }
 import ./runs { Run }
+import ./slots { Slot }
 
 // One channel's day, which is one file.
 pub data Day { channel: Channel, date: time.Date }
@@ -50,10 +51,63 @@ pub data Loser { tick: Int, reading: Reading }
 // whose slots were damaged.
 pub data Changes { added: Int = 0, repaired: Int = 0, losers: List<Loser> = [] }
 
+// How a packet's contest for a tick would end, or none if it has no value for that tick of the run.
+spec fn outcome_at(run: Run, packet: Packet, tick: Int) -> Outcome? {
+  if not (run.start <= tick < run.end()) { return none }
+  readings.contest(run.slot_at(tick).reading(), try packet.says(tick))
+}
+
+spec fn slot_after(run: Run, packet: Packet, tick: Int) -> Slot {
+  if outcome_at(run, packet, tick) is some(outcome) { return :held(outcome.winner) }
+  if run.start <= tick < run.end() { run.slot_at(tick) } else { :missing }
+}
+
 // Merges the part of a packet that's within a run. Returns whether that changed the run.
 pub fn merge(edit run: Run, packet: Packet, edit changes: Changes) -> Bool {
+  // Each value contests its own tick, and no other tick changes.
+  claim run.start == old run.start and run.bytes.size == old run.bytes.size
+  claim every tick in run.start..run.end() {
+    run.slot_at(tick) == slot_after(old run, packet, tick)
+  }
+
+  // Each loser is added to the list, and nothing else is.
+  claim (old changes.losers).is_prefix_of(changes.losers)
+  claim every tick in run.start..run.end() {
+    if outcome_at(old run, packet, tick)?.loser is some(reading) {
+      changes.losers.has(Loser { tick, reading })
+    }
+  }
+
+  claim every i in old changes.losers.size..changes.losers.size {
+    outcome_at(old run, packet, changes.losers[i].tick)?.loser == changes.losers[i].reading
+  }
+
+  // A run that's changed won't be left unwritten.
+  claim result
+    or every tick in run.start..run.end() { run.slot_at(tick) == (old run).slot_at(tick) }
+
   var is_changed = false
   for tick in max(run.start, packet.start)..min(run.end(), packet.span().end) {
+    invariant run.start == old run.start and run.bytes.size == old run.bytes.size
+    invariant every other in run.start..run.end() {
+      run.slot_at(other)
+        == if other < tick { slot_after(old run, packet, other) } else { (old run).slot_at(other) }
+    }
+
+    invariant (old changes.losers).is_prefix_of(changes.losers)
+    invariant every done in run.start..tick {
+      if outcome_at(old run, packet, done)?.loser is some(reading) {
+        changes.losers.has(Loser { tick: done, reading })
+      }
+    }
+
+    invariant every i in old changes.losers.size..changes.losers.size {
+      outcome_at(old run, packet, changes.losers[i].tick)?.loser == changes.losers[i].reading
+    }
+
+    invariant is_changed
+      or every other in run.start..run.end() { run.slot_at(other) == (old run).slot_at(other) }
+
     (before, outcome) = run.offer(tick, packet.reading_at(tick))
     if before != :held(outcome.winner) { is_changed = true }
     if before is not :held(_) { changes.added += 1 }

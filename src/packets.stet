@@ -23,7 +23,15 @@ pub data Packet {
 
 pub fn Packet.span(self) -> Span { Span { start: @start, end: @start + @values.size } }
 
+// What a packet says of a tick. Its nth value is for the nth tick from its start.
+pub spec fn Packet.says(self, tick: Int) -> Reading? {
+  value = try @values.get(tick - @start)
+  Reading { value, revision: @revision, shift: @shift, packet: @fingerprint }
+}
+
 pub fn Packet.reading_at(self, tick: Int) -> Reading {
+  claim result == @says(tick)
+
   Reading {
     value: @values[tick - @start],
     revision: @revision,

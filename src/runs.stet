@@ -33,6 +33,10 @@ pub fn Run.offer(edit self, tick: Int, reading: Reading) -> (Slot, Outcome) {
     if @start + i / slot_size != tick { @bytes[i] == (old @bytes)[i] }
   }
 
+  claim every other in @start..@end() {
+    other == tick or @slot_at(other) == (old self).slot_at(other)
+  }
+
   before = @slot_at(tick)
   outcome = readings.contest(before.reading(), reading)
   at = (tick - @start) * slot_size
