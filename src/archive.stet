@@ -68,12 +68,8 @@ fn file_day(folder: io.Folder, day: Day, clusters: [Cluster], batch: [Packet]) -
   file = folder.open_to_write(samples_name(day))
   var changes = Changes {}, changed_runs = List<Run>()
   for cluster in clusters {
-    var run = read_run(file, day, cluster.span), is_changed = false
-    for member in cluster.members {
-      if batches.merge(edit run, batch[member], edit changes) { is_changed = true }
-    }
-
-    if is_changed { changed_runs.push(run) }
+    var run = read_run(file, day, cluster.span)
+    if batches.merge_all(edit run, cluster.members, batch, edit changes) { changed_runs.push(run) }
   }
 
   save(folder, file, day, changed_runs, changes.losers)

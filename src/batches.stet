@@ -4,7 +4,7 @@ import time
 import ./channels { Channel }
 import ./grid { Span }
 import ./packets { Packet }
-import ./readings { Outcome, Reading }
+import ./readings { Outcome, Reading, held_after }
 import ./runs { Run }
 import ./slots { Slot }
 
@@ -113,6 +113,85 @@ pub fn merge(edit run: Run, packet: Packet, edit changes: Changes) -> Bool {
     if before is not :held(_) { changes.added += 1 }
     if before is :damaged { changes.repaired += 1 }
     if outcome.loser is some(reading) { changes.losers.push(Loser { tick, reading }) }
+  }
+
+  is_changed
+}
+
+// What these packets of a batch say of a tick, in their order.
+pub spec fn said_of(tick: Int, members: [Int], batch: [Packet]) -> [Reading] {
+  last = members.last() else return []
+  earlier = said_of(tick, members[..members.size - 1], batch)
+  if batch.get(last) is some(packet) and packet.says(tick) is some(reading) {
+    earlier + [reading]
+  } else {
+    earlier
+  }
+}
+
+// Whether a value is its tick's sample, or else is among the losers.
+pub spec fn is_kept(value: i32, tick: Int, run: Run, losers: [Loser]) -> Bool {
+  run.start <= tick < run.end()
+    and run.slot_at(tick) is :held(winner)
+    and (winner.value == value
+      or any loser in losers { loser.tick == tick and loser.reading.value == value })
+}
+
+// Merges these packets of a batch into a run. Returns whether that changed the run.
+pub fn merge_all(edit run: Run, members: [Int], batch: [Packet], edit changes: Changes) -> Bool {
+  claim run.start == old run.start and run.bytes.size == old run.bytes.size
+
+  // If a tick held the winner of all that had arrived for it, it still does. That's the winner that
+  // `order_is_ignored` is about, so it doesn't matter how the packets were split into batches.
+  claim every earlier: List<Reading> {
+    every tick in run.start..run.end() {
+      if (old run).slot_at(tick).reading() == held_after(earlier) {
+        run.slot_at(tick).reading() == held_after(earlier + said_of(tick, members, batch))
+      }
+    }
+  }
+
+  // No value is lost, whether it was in the run, in a packet or among the losers.
+  claim (old changes.losers).is_prefix_of(changes.losers)
+  claim every tick in run.start..run.end() {
+    if (old run).slot_at(tick) is :held(held) { is_kept(held.value, tick, run, changes.losers) }
+  }
+
+  claim every member in members {
+    every tick in run.start..run.end() {
+      if batch[member].says(tick) is some(said) { is_kept(said.value, tick, run, changes.losers) }
+    }
+  }
+
+  claim result
+    or every tick in run.start..run.end() { run.slot_at(tick) == (old run).slot_at(tick) }
+
+  var is_changed = false
+  for at, member in members {
+    invariant run.start == old run.start and run.bytes.size == old run.bytes.size
+    invariant every earlier: List<Reading> {
+      every tick in run.start..run.end() {
+        if (old run).slot_at(tick).reading() == held_after(earlier) {
+          run.slot_at(tick).reading() == held_after(earlier + said_of(tick, members[..at], batch))
+        }
+      }
+    }
+
+    invariant (old changes.losers).is_prefix_of(changes.losers)
+    invariant every tick in run.start..run.end() {
+      if (old run).slot_at(tick) is :held(held) { is_kept(held.value, tick, run, changes.losers) }
+    }
+
+    invariant every done in members[..at] {
+      0 <= done < batch.size and every tick in run.start..run.end() {
+        if batch[done].says(tick) is some(said) { is_kept(said.value, tick, run, changes.losers) }
+      }
+    }
+
+    invariant is_changed
+      or every tick in run.start..run.end() { run.slot_at(tick) == (old run).slot_at(tick) }
+
+    if merge(edit run, batch[member], edit changes) { is_changed = true }
   }
 
   is_changed

@@ -48,7 +48,7 @@ pub fn contest(held: Reading?, offered: Reading) -> Outcome {
 }
 
 // What a tick holds after these readings have arrived in this order.
-spec fn held_after(arrivals: [Reading]) -> Reading? {
+pub spec fn held_after(arrivals: [Reading]) -> Reading? {
   claim (result is none) == (arrivals.size == 0)
   claim if result is some(winner) {
     arrivals.has(winner) and every other in arrivals { not other.outranks(winner) }
