@@ -12,18 +12,53 @@ import ./slots { Slot }
 
 const record_size = 32
 
-// Returns once the losers are durable.
-pub fn append(folder: io.Folder, name: Str, losers: [Loser]) {
-  claim if succeeds { io.Appender.sync returned _ }
-  claim before io.Appender.sync(_) { io.Appender.add returned _ }
+// Returns a record's tick, and what it has for that tick.
+fn read_record(record: [u8]) -> (Int, Slot) {
+  require record.size == record_size
+
+  tick = Int.wrap(record.load_le64(0))
+  (tick, slots.decode(tick, record[16..]))
+}
+
+// Whether these records read back as just these losers.
+spec fn spells(records: [u8], losers: [Loser]) -> Bool {
+  records.size == losers.size * record_size and every i in 0..losers.size {
+    read_record(records[i * record_size..(i + 1) * record_size])
+      == (losers[i].tick, :held(losers[i].reading))
+  }
+}
+
+fn records_of(losers: [Loser]) -> List<u8> {
+  claim spells(result, losers)
 
   var records = List<u8>()
-  for loser in losers {
+  for at, loser in losers {
+    invariant spells(records, losers[..at])
+
     records.put_le64(u64.wrap(loser.tick))
     records.put_le64(0)
     records.extend(slots.encode(loser.tick, loser.reading))
   }
 
+  records
+}
+
+// Returns once the losers are durable.
+pub fn append(folder: io.Folder, name: Str, losers: [Loser]) {
+  claim if succeeds { io.Appender.sync returned _ }
+  claim before io.Appender.sync(_) { io.Appender.add returned _ }
+
+  // Every loser is added to this log, in line with its earlier records.
+  claim before io.Appender.sync(synced) {
+    synced.file.name == folder.name_of(name)
+      and spells(synced.added, losers)
+      and synced.size % record_size == 0
+  }
+
+  // No whole record is cut off.
+  claim before io.Appender.cut_to(torn, size) { torn.size - record_size < size <= torn.size }
+
+  records = records_of(losers)
   var log = folder.open_appender(name)
   log.cut_to(log.size - log.size % record_size)  // A failed write may have left part of a record.
   log.add(records)
@@ -75,9 +110,8 @@ pub fn review(log: io.File, window: Span, read_samples: fn(Span) -> Run fails io
 fn each_loser(log: io.File, visit: fn(Loser)) -> Int {
   var damaged = 0, reader = log.reader()
   while reader.fill(record_size) >= record_size {
-    record = reader.buffered()[..record_size]
-    tick = Int.wrap(record.load_le64(0))
-    match slots.decode(tick, record[16..]) {
+    (tick, slot) = read_record(reader.buffered()[..record_size])
+    match slot {
       :held(reading) => visit(Loser { tick, reading })
       :damaged => damaged += 1
       :missing => {}  // A power cut can leave zeros in place of records that weren't synced.
