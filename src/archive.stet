@@ -63,6 +63,28 @@ pub fn Archive.file(self, batch: [Packet]) -> Changes {
 }
 
 fn file_day(folder: io.Folder, day: Day, clusters: [Cluster], batch: [Packet]) -> Changes {
+  // Each cluster is merged whole into what the file has for its span.
+  claim before batches.merge_all(run, _, _, _) { last read_run returned run }
+  claim before save(_, _, _, _, _) {
+    every cluster in clusters {
+      any batches.merge_all(run, members, packets, _) returned _ {
+        run.start == cluster.span.start
+          and run.end() == cluster.span.end
+          and members == cluster.members
+          and packets == batch
+      }
+    }
+  }
+
+  // Each run that changed is saved, along with each loser.
+  claim if succeeds { save(folder, _, day, _, _) returned _ }
+  claim before save(_, target, _, _, _) { target.name == folder.name_of(samples_name(day)) }
+  claim before save(_, _, _, changed, losers) {
+    every batches.merge_all(run, _, _, merged) returned is_changed {
+      (not is_changed or changed.has(run)) and merged.losers.is_prefix_of(losers)
+    }
+  }
+
   _lock = folder.lock()
   recover(folder, day)
   file = folder.open_to_write(samples_name(day))
@@ -76,9 +98,38 @@ fn file_day(folder: io.Folder, day: Day, clusters: [Cluster], batch: [Packet]) -
   changes
 }
 
+spec fn is_logged(day: Day, losers: [Loser]) -> Bool {
+  any loser_log.append(_, name, logged) returned _ { name == losers_name(day) and logged == losers }
+}
+
 fn save(folder: io.Folder, file: io.File, day: Day, changed: [Run], losers: [Loser]) {
   // No sample is written over until the losers are durable.
-  claim before io.File.write_at(_, _, _) { losers.is_empty() or loser_log.append returned _ }
+  claim before io.File.write_at(_, _, _) { losers.is_empty() or is_logged(day, losers) }
+  claim if succeeds { losers.is_empty() or is_logged(day, losers) }
+
+  // Each run is written at its own time and then synced, and nothing else is written.
+  claim before io.File.write_at(target, at, bytes) {
+    target.name == file.name and any run in changed {
+      at == offset_of(run.start, day.channel) and bytes == run.bytes
+    }
+  }
+
+  claim if succeeds {
+    every run in changed {
+      io.File.write_at(_, offset_of(run.start, day.channel), run.bytes) returned _
+    }
+  }
+
+  claim if succeeds {
+    after io.File.write_at(_, _, _) returned _ { io.File.sync returned _ }
+  }
+
+  // The marker is there from before the first write until after the sync.
+  claim before io.File.write_at(_, _, _) {
+    io.Folder.open_to_write(path: marker_name(day)) returned _ and not io.Folder.remove called
+  }
+
+  claim before io.Folder.remove(_, _, _) { io.File.sync returned _ }
 
   if not losers.is_empty() { loser_log.append(folder, losers_name(day), losers) }
   if changed.is_empty() { return }
