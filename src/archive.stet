@@ -48,10 +48,31 @@ fn offset_of(tick: Int, channel: Channel) -> Int {
   grid.day_and_index(tick, channel.rate).1 * slot_size
 }
 
+// The offset is the tick's position in the day that `clusters_by_day` puts it in.
+pub proof fn offset_is_in_its_day(tick: Int, day: Day) {
+  require day.span().has(tick)
+
+  claim offset_of(tick, day.channel) == 16 * (tick - day.span().start)
+}
+
+spec fn is_filed(day: Day, clusters: [Cluster], batch: [Packet]) -> Bool {
+  file_day(_, day, clusters, batch) returned _
+}
+
 // Files a batch of packets, and returns once they're durable.
 pub fn Archive.file(self, batch: [Packet]) -> Changes {
+  // No day of the batch is left out.
+  claim if succeeds {
+    every day, clusters in batches.clusters_by_day(batch) { is_filed(day, clusters, batch) }
+  }
+
   var total = Changes {}
-  for day, clusters in batches.clusters_by_day(batch) {
+  days = batches.clusters_by_day(batch)
+  for day, clusters in days {
+    invariant every done, its_clusters in days {
+      _rest.has(done) or is_filed(done, its_clusters, batch)
+    }
+
     @top.make_folders("{day.channel}")
     changes = file_day(@top.subfolder("{day.channel}"), day, clusters, batch)
     total.added += changes.added

@@ -17,12 +17,89 @@ pub fn Day.span(self) -> Span { grid.span_of_day(@date, @channel.rate) }
 // in the batch. A cluster has no gap in it, so writing it never fills a hole.
 pub data Cluster { span: Span, members: List<Int> }
 
+spec fn is_covered(tick: Int, member: Int, clusters: [Cluster]) -> Bool {
+  any cluster in clusters { cluster.span.has(tick) and cluster.members.has(member) }
+}
+
+spec fn is_sorted_in(tick: Int, member: Int, days: Map<Day, List<Cluster>>) -> Bool {
+  any _, clusters in days { is_covered(tick, member, clusters) }
+}
+
+spec fn are_apart(clusters: [Cluster]) -> Bool {
+  every i in 0..clusters.size {
+    every j in 0..i { clusters[j].span.end < clusters[i].span.start }
+  }
+}
+
+spec fn belongs(cluster: Cluster, day: Day, batch: [Packet]) -> Bool {
+  day.span().start <= cluster.span.start
+    and cluster.span.end <= day.span().end
+    and every member in cluster.members {
+      0 <= member < batch.size and batch[member].channel == day.channel
+    }
+}
+
 pub fn clusters_by_day(batch: [Packet]) -> Map<Day, List<Cluster>> {
+  // Each value of each packet is in a cluster, of its own channel and day.
+  claim every member in 0..batch.size {
+    every tick in batch[member].start..batch[member].start + batch[member].values.size {
+      is_sorted_in(tick, member, result)
+    }
+  }
+
+  claim every day, clusters in result {
+    every cluster in clusters { belongs(cluster, day, batch) }
+  }
+
+  // No two clusters of a file share a tick, so writing one can't undo another.
+  claim every _, clusters in result { are_apart(clusters) }
+
   var days = Map<Day, List<Cluster>>()
-  for member in List.filled_by(batch.size, i => i).sorted_by(i => batch[i].start) {
+  order = List.filled_by(batch.size, i => i).sorted_by(i => batch[i].start)
+  prove every member in 0..batch.size { order.has(member) }
+  prove every member in order { 0 <= member < batch.size }
+  for at, member in order {
+    invariant every done in order[..at] {
+      every tick in batch[done].start..batch[done].start + batch[done].values.size {
+        is_sorted_in(tick, done, days)
+      }
+    }
+
+    invariant every day, clusters in days {
+      every cluster in clusters { belongs(cluster, day, batch) }
+    }
+
+    invariant every _, clusters in days { are_apart(clusters) }
+    invariant every day, clusters in days {
+      every cluster in clusters {
+        at > 0 and cluster.span.start <= max(batch[order[at - 1]].start, day.span().start)
+      }
+    }
+
     packet = batch[member]
     var start = packet.start
     while start < packet.span().end {
+      invariant every done in order[..at] {
+        every tick in batch[done].start..batch[done].start + batch[done].values.size {
+          is_sorted_in(tick, done, days)
+        }
+      }
+
+      invariant every tick in packet.start..start { is_sorted_in(tick, member, days) }
+      invariant every day, clusters in days {
+        every cluster in clusters { belongs(cluster, day, batch) }
+      }
+
+      invariant every _, clusters in days { are_apart(clusters) }
+      invariant every day, clusters in days {
+        every cluster in clusters { cluster.span.start <= max(packet.start, day.span().start) }
+      }
+
+      invariant start >= packet.start
+      invariant start == packet.start
+        or start >= packet.span().end
+        or start.floor_mod(86_400 * packet.channel.rate) == 0
+
       date =
         grid.date_of(start, packet.channel.rate) else panic("a parsed packet's ticks have dates")
       day = Day { channel: packet.channel, date }
@@ -37,6 +114,17 @@ pub fn clusters_by_day(batch: [Packet]) -> Map<Day, List<Cluster>> {
 
 // Spans have to be added in the order of their starts.
 fn add_member(edit clusters: List<Cluster>, span: Span, member: Int) {
+  proved require every cluster in clusters { cluster.span.start <= span.start }
+
+  claim every tick in span.start..span.end { is_covered(tick, member, clusters) }
+  claim every tick: Int {
+    every other: Int {
+      if is_covered(tick, other, old clusters) { is_covered(tick, other, clusters) }
+    }
+  }
+
+  claim if are_apart(old clusters) { are_apart(clusters) }
+
   if edit clusters.last() is some(last) and span.start <= last.span.end {
     last.span.end = max(last.span.end, span.end)
     last.members.push(member)

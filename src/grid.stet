@@ -20,6 +20,8 @@ pub data Span { start: Int, end: Int } where start <= end
 
 pub fn Span.size(self) -> Int { @end - @start }
 
+pub spec fn Span.has(self, tick: Int) -> Bool { @start <= tick < @end }
+
 // Returns none if they have no tick in common.
 pub fn Span.overlap(self, other: Span) -> Span? {
   (start, end) = (max(@start, other.start), min(@end, other.end))
@@ -75,12 +77,16 @@ pub fn day_and_index(tick: Int, rate: Rate) -> (Int, Int) {
 }
 
 pub fn span_of_day(day: time.Date, rate: Rate) -> Span {
+  claim result.start == day.day_number() * 86_400 * rate and result.size() == 86_400 * rate
+
   start = day.day_number() * ticks_per_day(rate)
   Span { start, end: start + ticks_per_day(rate) }
 }
 
 // Returns none for a tick that's outside the years 0 to 9999.
 pub fn date_of(tick: Int, rate: Rate) -> time.Date? {
+  claim if result is some(date) { span_of_day(date, rate).has(tick) }
+
   time.Date.from_day_number(try time.DayNumber.of(day_and_index(tick, rate).0))
 }
 
