@@ -4,6 +4,18 @@ import io
 const block_size = 4096
 
 pub fn renew(folder: io.Folder, name: Str) {
+  // The file is only replaced by a whole copy of it.
+  claim before io.Folder.rename(_, source, target, _, _) {
+    target == name and any copy_blocks(from, to) returned _ {
+      (any io.Folder.open(_, path) returned file { path == name and file.name == from.name })
+        and (any io.Folder.create_new(_, path, _, _, _) returned file {
+          path == source and file.name == to.name
+        })
+    }
+  }
+
+  claim if succeeds { io.Folder.rename(durable: true) returned _ }
+
   draft = "{name}.copy"
   folder.remove(draft, durable: false)  // A kill may have left one.
   copy_blocks(folder.open(name), folder.create_new(draft, replacing: name)) catch e {
@@ -14,14 +26,59 @@ pub fn renew(folder: io.Folder, name: Str) {
   folder.rename(draft, name)
 }
 
+spec fn is_written(offset: Int) -> Bool {
+  any io.File.write_at(_, at, bytes) returned _ { at <= offset < at + bytes.size }
+}
+
 fn copy_blocks(from: io.File, to: io.File) {
+  // The original is only read, so `io.holds` isn't made false from here.
+  claim never uses files except [files.read, io.File.resize, io.File.write_at, io.File.sync]
+  claim before io.File.write_at(target, _, _) { target.name == to.name }
+  claim before io.File.resize(target, _) { target.name == to.name }
+
+  // The copy has the original's size, and all of its bytes but zeros, each in its place.
+  claim every contents: List<u8> {
+    if succeeds and io.holds(from.name, contents) {
+      io.File.resize(_, contents.size) returned _
+        and every offset in 0..contents.size { contents[offset] == 0 or is_written(offset) }
+    }
+  }
+
+  claim before io.File.write_at(_, offset, bytes) {
+    every contents: List<u8> {
+      if io.holds(from.name, contents) { appears_at(contents, bytes, offset) }
+    }
+  }
+
+  claim if succeeds {
+    after io.File.write_at(_, _, _) returned _ { io.File.sync returned _ }
+  }
+
   var buffer = List.filled(256 * block_size, u8(0)), at = 0
   size = from.size()
   to.resize(size)
   while at < size {
+    invariant at >= 0
+    invariant every contents: List<u8> {
+      if io.holds(from.name, contents) {
+        size == contents.size
+          and at <= size
+          and every offset in 0..at { contents[offset] == 0 or is_written(offset) }
+      }
+    }
+
     count = from.read_at(at, edit buffer)
     if count == 0 { fail from.error(:changed) }
+    spec first = at
     for block in buffer[..count].chunks(block_size) {
+      invariant first <= at <= first + count
+      invariant _rest.remaining().flat_map(b => b) == buffer[at - first..count]
+      invariant every contents: List<u8> {
+        if io.holds(from.name, contents) {
+          every offset in 0..at { contents[offset] == 0 or is_written(offset) }
+        }
+      }
+
       if block.any(byte => byte != 0) { to.write_at(at, block) }
       at += block.size
     }
