@@ -172,10 +172,23 @@ fn recover(folder: io.Folder, day: Day) {
 }
 
 fn read_run(file: io.File, day: Day, span: Span) -> Run {
-  var run = Run.empty(span)
+  // The run has the file's bytes for its span, and zeros for what's past the file's end.
+  claim never uses files except [files.read]
+  claim if succeeds {
+    result.start == span.start and result.bytes.size == span.size() * slot_size
+  }
 
-  // What's past the end of the file stays zero, like a hole.
-  _ = file.read_at(offset_of(span.start, day.channel), edit run.bytes)
+  claim every contents: List<u8> {
+    if succeeds and io.holds(file.name, contents) {
+      every i in 0..result.bytes.size {
+        result.bytes[i] == (contents.get(offset_of(span.start, day.channel) + i) else 0)
+      }
+    }
+  }
+
+  var run = Run.empty(span)
+  count = file.read_at(offset_of(span.start, day.channel), edit run.bytes)
+  run.bytes[count..].fill(0)  // A short read doesn't promise to leave the rest alone.
   run
 }
 

@@ -28,6 +28,12 @@ pub fn find(run: Run, open_from: Int) -> Found {
   claim open_from <= result.open_from <= run.end()
   claim every gap in result.closed { open_from <= gap.start < gap.end < result.open_from }
 
+  // The gaps are in order, and a sample parts each from the next.
+  claim every i in 1..result.closed.size { result.closed[i - 1].end < result.closed[i].start }
+
+  // Damage doesn't go unreported, and isn't made up.
+  claim (result.damaged > 0) == any tick in run.start..run.end() { run.slot_at(tick) is :damaged }
+
   var closed = List<Span>(), from = open_from, damaged = 0
   for tick in run.start..run.end() {
     // The claims hold for the ticks so far, with `from` just past the latest sample.
@@ -36,6 +42,10 @@ pub fn find(run: Run, open_from: Int) -> Found {
     invariant every done in open_from..tick {
       has_sample(run, done) != (is_listed(closed, done) or done >= from)
     }
+
+    invariant every i in 1..closed.size { closed[i - 1].end < closed[i].start }
+    invariant damaged >= 0
+      and (damaged > 0) == any done in run.start..tick { run.slot_at(done) is :damaged }
 
     match run.slot_at(tick) {
       :held(_) => {

@@ -7,6 +7,9 @@ pub data Run { start: Int, bytes: List<u8> }
 
 // A run in which every tick is missing.
 pub fn Run.empty(span: Span) -> Run {
+  claim result.start == span.start and result.end() == span.end
+  claim every tick in span.start..span.end { result.slot_at(tick) is :missing }
+
   Run { start: span.start, bytes: List.filled(span.size() * slot_size, u8(0)) }
 }
 

@@ -47,8 +47,8 @@ pub fn encode(tick: Int, reading: Reading) -> [u8; 16] {
 pub fn decode(tick: Int, bytes: [u8]) -> Slot {
   require bytes.size == slot_size
 
-  // A hole, filled in or not, is missing.
-  claim if bytes.all(byte => byte == 0) { result is :missing }
+  // A hole, filled in or not, is missing, and anything else is a sample or is damaged.
+  claim (result is :missing) == bytes.all(byte => byte == 0)
 
   // A write to an empty slot that stopped before its last byte doesn't leave a sample.
   claim if bytes[15] == 0 { result is not :held(_) }
@@ -63,4 +63,11 @@ pub fn decode(tick: Int, bytes: [u8]) -> Slot {
     shift: Shift.of(i32.wrap(shift)) else return :damaged,
     packet: Int(origin) % (1 << 24),
   })
+}
+
+// Only the very bytes that are written for a sample read as that sample.
+pub proof fn nothing_else_is_a_sample(tick: Int, bytes: [u8]) {
+  require bytes.size == slot_size
+
+  claim if decode(tick, bytes) is :held(reading) { bytes == encode(tick, reading) }
 }
