@@ -9,6 +9,7 @@ import ./extract
 import ./gaps
 import ./recorder
 import ./sources { Source }
+import ./sparse_copy
 import ./stations
 import ./windows { Instant, Window }
 
@@ -140,6 +141,31 @@ fn run(command: Command) -> u8 {
     :conflicts(path, named, window) => run_conflicts(path.path(), named, window)
     :simulate(channel, options) => run_simulate(channel, options)
   }
+}
+
+// In the whole program, samples are only written by `save` and by the copy that follows a kill.
+claim never uses io.File.write_at except [archive.save, sparse_copy.renew]
+
+// A day's files are only opened once the lock has been taken, and only changed once it has been
+// taken alone. That it's the channel's lock, and is still held, is left to the tests.
+claim before io.Folder.open(_, _) inside archive.file_day,
+    archive.read_in_turn,
+    archive.review_in_turn {
+  io.Folder.lock returned _
+}
+
+claim before archive.read_run(_, _, _) inside archive.file_day,
+    archive.read_in_turn,
+    archive.review_in_turn {
+  io.Folder.lock returned _
+}
+
+claim before archive.recover(_, _) inside archive.file_day {
+  io.Folder.lock(shared: false) returned _
+}
+
+claim before archive.save(_, _, _, _, _) inside archive.file_day {
+  io.Folder.lock(shared: false) returned _ and archive.recover returned _
 }
 
 fn main() -> u8 {
