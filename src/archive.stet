@@ -69,10 +69,6 @@ pub fn Archive.file(self, batch: [Packet]) -> Changes {
   var total = Changes {}
   days = batches.clusters_by_day(batch)
   for day, clusters in days {
-    invariant every done, its_clusters in days {
-      _rest.has(done) or is_filed(done, its_clusters, batch)
-    }
-
     @top.make_folders("{day.channel}")
     changes = file_day(@top.subfolder("{day.channel}"), day, clusters, batch)
     total.added += changes.added

@@ -21,8 +21,13 @@ spec fn is_covered(tick: Int, member: Int, clusters: [Cluster]) -> Bool {
   any cluster in clusters { cluster.span.has(tick) and cluster.members.has(member) }
 }
 
-spec fn is_sorted_in(tick: Int, member: Int, days: Map<Day, List<Cluster>>) -> Bool {
+spec fn is_placed(tick: Int, member: Int, days: Map<Day, List<Cluster>>) -> Bool {
   any _, clusters in days { is_covered(tick, member, clusters) }
+}
+
+spec fn is_placed_whole(member: Int, batch: [Packet], days: Map<Day, List<Cluster>>) -> Bool {
+  packet = batch.get(member) else return false
+  every tick in packet.start..packet.start + packet.values.size { is_placed(tick, member, days) }
 }
 
 spec fn are_apart(clusters: [Cluster]) -> Bool {
@@ -31,25 +36,28 @@ spec fn are_apart(clusters: [Cluster]) -> Bool {
   }
 }
 
-spec fn belongs(cluster: Cluster, day: Day, batch: [Packet]) -> Bool {
-  day.span().start <= cluster.span.start
-    and cluster.span.end <= day.span().end
-    and every member in cluster.members {
-      0 <= member < batch.size and batch[member].channel == day.channel
+// Each cluster is within its day, and only has packets of that day's channel.
+spec fn are_at_home(days: Map<Day, List<Cluster>>, batch: [Packet]) -> Bool {
+  every day, clusters in days {
+    every cluster in clusters {
+      day.span().start <= cluster.span.start
+        and cluster.span.end <= day.span().end
+        and every member in cluster.members { batch.get(member)?.channel == day.channel }
     }
+  }
+}
+
+// No cluster starts after this tick, except at a midnight.
+spec fn have_begun_by(tick: Int, days: Map<Day, List<Cluster>>) -> Bool {
+  every day, clusters in days {
+    every cluster in clusters { cluster.span.start <= max(tick, day.span().start) }
+  }
 }
 
 pub fn clusters_by_day(batch: [Packet]) -> Map<Day, List<Cluster>> {
   // Each value of each packet is in a cluster, of its own channel and day.
-  claim every member in 0..batch.size {
-    every tick in batch[member].start..batch[member].start + batch[member].values.size {
-      is_sorted_in(tick, member, result)
-    }
-  }
-
-  claim every day, clusters in result {
-    every cluster in clusters { belongs(cluster, day, batch) }
-  }
+  claim every member in 0..batch.size { is_placed_whole(member, batch, result) }
+  claim are_at_home(result, batch)
 
   // No two clusters of a file share a tick, so writing one can't undo another.
   claim every _, clusters in result { are_apart(clusters) }
@@ -59,42 +67,23 @@ pub fn clusters_by_day(batch: [Packet]) -> Map<Day, List<Cluster>> {
   prove every member in 0..batch.size { order.has(member) }
   prove every member in order { 0 <= member < batch.size }
   for at, member in order {
-    invariant every done in order[..at] {
-      every tick in batch[done].start..batch[done].start + batch[done].values.size {
-        is_sorted_in(tick, done, days)
-      }
-    }
-
-    invariant every day, clusters in days {
-      every cluster in clusters { belongs(cluster, day, batch) }
-    }
-
+    invariant every done in order[..at] { is_placed_whole(done, batch, days) }
+    invariant are_at_home(days, batch)
     invariant every _, clusters in days { are_apart(clusters) }
-    invariant every day, clusters in days {
-      every cluster in clusters {
-        at > 0 and cluster.span.start <= max(batch[order[at - 1]].start, day.span().start)
-      }
+    invariant if at == 0 {
+      days.is_empty()
+    } else {
+      have_begun_by(batch[order[at - 1]].start, days)
     }
 
     packet = batch[member]
     var start = packet.start
     while start < packet.span().end {
-      invariant every done in order[..at] {
-        every tick in batch[done].start..batch[done].start + batch[done].values.size {
-          is_sorted_in(tick, done, days)
-        }
-      }
-
-      invariant every tick in packet.start..start { is_sorted_in(tick, member, days) }
-      invariant every day, clusters in days {
-        every cluster in clusters { belongs(cluster, day, batch) }
-      }
-
+      invariant every done in order[..at] { is_placed_whole(done, batch, days) }
+      invariant every tick in packet.start..start { is_placed(tick, member, days) }
+      invariant are_at_home(days, batch)
       invariant every _, clusters in days { are_apart(clusters) }
-      invariant every day, clusters in days {
-        every cluster in clusters { cluster.span.start <= max(packet.start, day.span().start) }
-      }
-
+      invariant have_begun_by(packet.start, days)
       invariant start >= packet.start
       invariant start == packet.start
         or start >= packet.span().end
@@ -207,7 +196,7 @@ pub fn merge(edit run: Run, packet: Packet, edit changes: Changes) -> Bool {
 }
 
 // What these packets of a batch say of a tick, in their order.
-pub spec fn said_of(tick: Int, members: [Int], batch: [Packet]) -> [Reading] {
+spec fn said_of(tick: Int, members: [Int], batch: [Packet]) -> [Reading] {
   last = members.last() else return []
   earlier = said_of(tick, members[..members.size - 1], batch)
   if batch.get(last) is some(packet) and packet.says(tick) is some(reading) {
@@ -218,7 +207,7 @@ pub spec fn said_of(tick: Int, members: [Int], batch: [Packet]) -> [Reading] {
 }
 
 // Whether a value is its tick's sample, or else is among the losers.
-pub spec fn is_kept(value: i32, tick: Int, run: Run, losers: [Loser]) -> Bool {
+spec fn is_kept(value: i32, tick: Int, run: Run, losers: [Loser]) -> Bool {
   run.start <= tick < run.end()
     and run.slot_at(tick) is :held(winner)
     and (winner.value == value

@@ -43,10 +43,6 @@ pub fn find(run: Run, open_from: Int) -> Found {
       has_sample(run, done) != (is_listed(closed, done) or done >= from)
     }
 
-    invariant every i in 1..closed.size { closed[i - 1].end < closed[i].start }
-    invariant damaged >= 0
-      and (damaged > 0) == any done in run.start..tick { run.slot_at(done) is :damaged }
-
     match run.slot_at(tick) {
       :held(_) => {
         if from < tick { closed.push(Span { start: from, end: tick }) }

@@ -58,7 +58,6 @@ fn copy_blocks(from: io.File, to: io.File) {
   size = from.size()
   to.resize(size)
   while at < size {
-    invariant at >= 0
     invariant every contents: List<u8> {
       if io.holds(from.name, contents) {
         size == contents.size
@@ -71,13 +70,7 @@ fn copy_blocks(from: io.File, to: io.File) {
     if count == 0 { fail from.error(:changed) }
     spec first = at
     for block in buffer[..count].chunks(block_size) {
-      invariant first <= at <= first + count
       invariant _rest.remaining().flat_map(b => b) == buffer[at - first..count]
-      invariant every contents: List<u8> {
-        if io.holds(from.name, contents) {
-          every offset in 0..at { contents[offset] == 0 or is_written(offset) }
-        }
-      }
 
       if block.any(byte => byte != 0) { to.write_at(at, block) }
       at += block.size
