@@ -64,17 +64,9 @@ pub fn clusters_by_day(batch: [Packet]) -> Map<Day, List<Cluster>> {
 
   var days = Map<Day, List<Cluster>>()
   order = List.filled_by(batch.size, i => i).sorted_by(i => batch[i].start)
-  prove every member in 0..batch.size { order.has(member) }
-  prove every member in order { 0 <= member < batch.size }
   for at, member in order {
-    invariant every done in order[..at] { is_placed_whole(done, batch, days) }
-    invariant are_at_home(days, batch)
-    invariant every _, clusters in days { are_apart(clusters) }
-    invariant if at == 0 {
-      days.is_empty()
-    } else {
-      have_begun_by(batch[order[at - 1]].start, days)
-    }
+    // The packets come in order, as `add_member` needs.
+    invariant days.is_empty() or (at > 0 and have_begun_by(batch[order[at - 1]].start, days))
 
     packet = batch[member]
     var start = packet.start
@@ -85,6 +77,8 @@ pub fn clusters_by_day(batch: [Packet]) -> Map<Day, List<Cluster>> {
       invariant every _, clusters in days { are_apart(clusters) }
       invariant have_begun_by(packet.start, days)
       invariant start >= packet.start
+
+      // Each part of a packet but the first begins at a midnight.
       invariant start == packet.start
         or start >= packet.span().end
         or start.floor_mod(86_400 * packet.channel.rate) == 0

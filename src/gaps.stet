@@ -39,6 +39,8 @@ pub fn find(run: Run, open_from: Int) -> Found {
     // The claims hold for the ticks so far, with `from` just past the latest sample.
     invariant open_from <= from <= tick
     invariant every gap in closed { open_from <= gap.start < gap.end < from }
+
+    // The gap that's still open counts as listed.
     invariant every done in open_from..tick {
       has_sample(run, done) != (is_listed(closed, done) or done >= from)
     }
