@@ -94,3 +94,39 @@ test "conflicts are listed once and in order, however many reviews that takes" {
     == 1
   expect ticks == starts.sorted().flat_map(start => [start, start + 1])
 }
+
+fn Archive.lost(self, start: Int, end: Int) -> List<Int> {
+  var ticks = List<Int>()
+  _ = @each_conflict(channel, Span { start, end }, conflict => ticks.push(conflict.tick))
+  ticks
+}
+
+fn archive_with_disputes(ticks: [Int]) -> Archive {
+  archive = Archive.open_or_create("quakes")
+  _ = archive.file(ticks.flat_map(tick => [packet(tick, [1]), packet(tick, [2])]))
+  archive
+}
+
+test "a window on one day passes over the files of the others" {
+  archive = archive_with_disputes([0, 86_400, 2 * 86_400])
+  expect archive.held(86_400, 2 * 86_400) == [(86_400, 2)]
+  expect archive.lost(86_400, 2 * 86_400) == [86_400]
+}
+
+test "a damaged winner is counted, though the later days are sound" {
+  archive = archive_with_disputes([0, 86_400])
+  io.open_to_write("{first_day}.samples").write_at(0, [9])
+  expect archive.each_conflict(channel, Span { start: 0, end: 2 * 86_400 }, _ => {}) == 1
+}
+
+test "a disk error fails a query, and never passes for an outage or for agreement" {
+  archive = archive_with_disputes([0, 86_400])
+  calls = each(0..=100)
+  Disk.failing_calls = [calls]
+  answers = (archive.held(0, 100_000), archive.lost(0, 100_000)) catch _ {
+    expect calls < 100  // So no call was left out.
+    return
+  }
+
+  expect answers == ([(0, 2), (86_400, 2)], [0, 86_400])
+}

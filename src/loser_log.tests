@@ -40,6 +40,15 @@ test "a record of zeros, or part of one at the end, isn't damage and hides no lo
   expect logged(folder) == [loser(5, 0)]
 }
 
+test "a damaged record hides no other" {
+  folder = io.Folder.open_or_create("quakes")
+  append(folder, "log", [loser(5, 1), loser(6, 1), loser(7, 1), loser(8, 1)])
+  for record in [0, 2] { folder.open_to_write("log").write_at(record * 32 + 16, [9]) }
+  var losers = List<Loser>()
+  expect each_loser(folder.open("log"), one => losers.push(one)) == 2
+  expect losers == [loser(6, 1), loser(8, 1)]
+}
+
 test "a value that lost several times is reviewed once, with its best reading" {
   folder = io.Folder.open_or_create("quakes")
   best = loser(5, 1, revision: 2)

@@ -59,6 +59,15 @@ test "the details keep a timestamp that fell between samples" with scenarios {
   })
 }
 
+test "a window that starts within a second before 1970 has the right times" with scenarios {
+  with_tool(() => {
+    record(seal("B@2 {at(0)} 0 7"))
+    expect run_command(
+      "extract quakes B@2 --from 1969-12-31T23:59:59.5Z --to 1970-01-01T00:00:00.5Z"
+    ).stdout == "time,value\n1969-12-31T23:59:59.500Z,NaN\n{at(0)},7\n"
+  })
+}
+
 test "a refused packet is reported, and the others are filed" with scenarios {
   with_tool(() => {
     expect run_command("record quakes -", input: packet(0, "123")[..32] + packet(1, "5"))
@@ -161,7 +170,7 @@ test "a mistake on the command line is refused" with scenarios {
 test "gaps lists each missing stretch of each channel" with scenarios {
   with_tool(() => {
     record(packet(5, "0") + packet(1, "0 0") + seal("B@2 {at(0)} 0 1 2 3"))
-    write_file("quakes/notes.txt", "not a channel")
+    for name in ["notes.txt", "C@1"] { write_file("quakes/{name}", "not a channel") }
     expect run_command("gaps quakes {window(0, 8)}") == CommandResult {
       stdout: """
         channel,from,to,samples
@@ -269,16 +278,16 @@ fn said_about(second: Int, history: [Sent]) -> List<Said> {
     .reversed()
 }
 
-test "every query agrees with a model that ignores the order of arrival" (history: History)
-    with scenarios {
+// Returns what extract, gaps and conflicts should print for a window.
+fn model_answers(history: [Sent], from: Int, to: Int) -> List<Text> {
   var samples = "time,value,revision,shift_ns,packet\n"
   var missing: Text = gaps.header, lost: Text = conflicts.header
-  for second in 0..12 {
+  for second in from..to {
     said = said_about(second, history)
     samples.add("{model_time(second)},{said.first()?.text() else "NaN,,,"}\n")
-    if said.is_empty() and (second == 0 or not said_about(second - 1, history).is_empty()) {
+    if said.is_empty() and (second == from or not said_about(second - 1, history).is_empty()) {
       var end = second
-      while end < 12 and said_about(end, history).is_empty() { end += 1 }
+      while end < to and said_about(end, history).is_empty() { end += 1 }
       missing.add("A@1,{model_time(second)},{model_time(end)},{end - second}\n")
     }
 
@@ -289,6 +298,16 @@ test "every query agrees with a model that ignores the order of arrival" (histor
     }
   }
 
+  [samples, missing, lost]
+}
+
+type Second = Int where 0 <= it <= 12
+
+test "every query agrees with a model that ignores the order of arrival" (
+  history: History,
+  a: Second,
+  b: Second,
+) with scenarios {
   with_tool(() => {
     var input = ""
     for sent in history {
@@ -297,10 +316,15 @@ test "every query agrees with a model that ignores the order of arrival" (histor
     }
 
     record(input)
-    asked = "quakes A@1 --from {model_time(0)} --to {model_time(12)}"
-    expect run_command("extract {asked} --details").stdout == samples
-    expect run_command("gaps {asked}").stdout == missing
-    expect run_command("conflicts {asked}").stdout == lost
+
+    // These are all of it, just the second day, and any part.
+    for (from, to) in [(0, 12), (3, 12), (min(a, b), max(a, b))] {
+      asked = "quakes A@1 --from {model_time(from)} --to {model_time(to)}"
+      results =
+        ["extract --details", "gaps", "conflicts"].map(query => run_command("{query} {asked}"))
+      expect results.all(result => result.exit_code == 0)
+      expect results.map(result => result.stdout) == model_answers(history, from, to)
+    }
   })
 }
 

@@ -24,7 +24,7 @@ def run(*arguments, text=""):
     return done.stdout
 
 
-wrong, right = "".join(packets(0, -1)), "".join(packets(1, 1))
+wrong, right = "".join(packets(0, -1)), "".join(reversed([*packets(1, 1)]))
 for archive, turns in {"corrected": [wrong, right], "stale": [right + wrong]}.items():
     for text in turns:
         summary = run("record", archive, "-", text=text)
