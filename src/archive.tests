@@ -67,6 +67,21 @@ test "packets that are sent again after a disk error survive a power cut" {
   expect Archive.open_to_read("quakes").held(0, 2000) == [(0, 2), (1000, 0)]
 }
 
+test "packets that are sent again survive, even if the copy after a disk error fails too" {
+  archive = Archive.open_or_create("quakes")
+  _ = archive.file([packet(0, [1])])
+  late = [packet(1000, [0])]
+  for failing in [each(0..8), each(0..16)] {
+    Disk.failing_changes = [failing]
+    _ = archive.file(late) catch _ {}
+  }
+
+  Disk.failing_changes = []
+  _ = archive.file(late)
+  Disk.restart(0)
+  expect Archive.open_to_read("quakes").held(0, 2000) == [(0, 1), (1000, 0)]
+}
+
 test "the write that follows a kill keeps every sample, and clears away what the kill left" {
   archive = Archive.open_or_create("quakes")
 

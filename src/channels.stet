@@ -29,6 +29,11 @@ test "a channel reads back from its text" {
   expect "{Channel { name: "a-1_b", rate: 10_000 }}" == "a-1_b@10000"
 }
 
+test "a name may have 64 characters and no more" {
+  expect Channel.read("{"A".repeat(64)}@1") is not none
+  expect Channel.read("{"A".repeat(65)}@1") is none
+}
+
 test "a channel can't name another folder, or have an impossible rate" {
   text = each("", "A", "@1", "..@1", ".a@1", "a/b@1", "a,b@1", "A@0", "A@01", "A@-1", "A@10001")
   expect Channel.read(text) is none

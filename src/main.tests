@@ -4,8 +4,8 @@ import crc
 import tasks
 import unix
 import server/scenarios {
-  CommandResult, check_concurrent, power_loss, read_file_bytes, run_command, start_command, wait,
-  write_file,
+  CommandResult, check_concurrent, power_loss, read_file_bytes, run_command, set_disk_fault,
+  start_command, wait, write_file,
 }
 
 fn with_tool(scene: fn()) { scenarios.run(main, autostart: false, scene) }
@@ -341,6 +341,37 @@ test "a recorder files each packet as it comes, and a signal loses none" with sc
     expect process.stdout() == "packets filed: 2, refused: 0, new samples: 2, conflicts: 0\n"
     power_loss()
     expect values(0, 2) == "1 2"
+  })
+}
+
+test "a recorder that's told to stop waits 30 s for its turn, and no longer" with scenarios {
+  with_tool(() => {
+    record(packet(0, "1"))
+
+    // The first recorder hangs on the disk while it has the lock, and the second waits for that.
+    set_disk_fault(:stalled(samples_file))
+    processes = [1, 2].map(second => {
+      process = start_command("record quakes -")
+      process.type_text(packet(second, "2"))
+      wait(1s)
+      process
+    })
+
+    for process in processes { process.signal(:term) }
+    expect processes[1].wait_for_exit(29s) is none
+    is_in_time = each(true, false)
+    if not is_in_time { expect processes[1].wait_for_exit(2s) == 143 }
+    set_disk_fault(:ok)
+    for process in processes { expect process.wait_for_exit(1s) == 143 }
+    if is_in_time { expect values(0, 3) == "1 2 2" } else { expect values(2, 3) == "NaN" }
+  })
+}
+
+test "the last packet needs no newline, and is refused if it's torn" with scenarios {
+  with_tool(() => {
+    record(packet(0, "1").trim())
+    expect run_command("record quakes -", input: packet(1, "2")[..30]).exit_code == 3
+    expect values(0, 2) == "1 NaN"
   })
 }
 

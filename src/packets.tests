@@ -60,6 +60,13 @@ test "it doesn't matter where the chunks end" {
     == [:packet(parse(example)), :refused(example.size + 3, :no_start), :packet(parse(example))]
 }
 
+test "the largest packet keeps every sample" {
+  count = (max_packet_bytes - seal("A@1 2027-01-05T10:00:00Z 0").size) / 2
+  line = seal("A@1 2027-01-05T10:00:00Z 0{" 7".repeat(count)}")
+  [:packet(packet)] = split([line.bytes]) else panic("it's within the limit")
+  expect packet.values == List.filled(count, i32(7))
+}
+
 test "a line may have 1 MiB and no more" {
   longest = example.pad_end(max_packet_bytes)
   expect split([longest.bytes, " \n".bytes, longest.bytes])

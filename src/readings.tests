@@ -16,6 +16,11 @@ test "between equals, the packet decides and not the value" {
   expect contest(plain, rival).winner == rival
 }
 
+test "if even the fingerprints are equal, the higher value wins" {
+  higher = Reading { ..plain, value: 6 }
+  expect contest(plain, higher).winner == higher and contest(higher, plain).winner == higher
+}
+
 test "a repeat, or another packet with the same value, isn't a conflict" {
   expect contest(plain, plain) == Outcome { winner: plain, loser: none }
   expect contest(plain, Reading { ..plain, revision: 3 }).loser is none

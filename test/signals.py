@@ -20,6 +20,7 @@ def packet(second):
 def fill(pipe, sent, reopens):
     """Sends packets until the pipe has stayed full for a while, and returns how many have gone."""
     writer, last_sent = os.open(pipe, os.O_WRONLY | os.O_NONBLOCK), time.monotonic()
+    fcntl.fcntl(writer, fcntl.F_SETPIPE_SZ, 1 << 20)  # This is the most that Linux allows by default.
     while time.monotonic() < last_sent + 0.5:
         try:
             os.write(writer, packet(sent))
