@@ -367,6 +367,20 @@ test "a recorder that's told to stop waits 30 s for its turn, and no longer" wit
   })
 }
 
+test "a station that goes on sending doesn't hold up a recorder's stop" with scenarios {
+  with_tool(() => {
+    process = start_command("record quakes -")
+    wait(1s)
+    process.type_text(packet(0, "1"))
+    process.signal(:term)
+    for _ in 0..200 {
+      if process.wait_for_exit(5ms) is none { process.type_text(packet(0, "1")) }
+    }
+
+    expect process.exit_code() == 143 and values(0, 1) == "1"
+  })
+}
+
 test "the last packet needs no newline, and is refused if it's torn" with scenarios {
   with_tool(() => {
     record(packet(0, "1").trim())

@@ -57,12 +57,28 @@ fn next_chunk(edit reader: io.Reader) -> List<u8>? {
   reader.next() catch io.Error { reason: :canceled, .. } { none }
 }
 
+// Linux lets a pipe hold this much, and a read takes at least a page of it, if there's that much.
+const pipe_capacity = 1 << 20
+const page_size = 4096
+
 // Returns what's still in the pipe when the recorder is stopped, which its writer takes for sent.
-// Linux lets a pipe hold up to 1 MiB.
+// On a busy machine a time limit can run out while the pipe is still full. So this makes many short
+// tries, and only counts those that found little, which also ends a writer's trickle.
 fn last_words(edit reader: io.Reader) -> List<u8> {
-  _ = tasks.uncanceled(100ms, () => {
-    reader.fill(1 << 20) catch io.Error { reason: :busy | :canceled, .. } { 0 }
-  })
+  var quiet_tries = 0
+  while quiet_tries < 10 {
+    had = reader.buffered().size
+    is_done = tasks.uncanceled(10ms, () => {
+      _ = reader.fill(pipe_capacity) catch io.Error { reason: :busy | :canceled, .. } {
+        return false
+      }
+
+      true
+    })
+
+    if is_done { break }
+    if reader.buffered().size - had < page_size { quiet_tries += 1 }
+  }
 
   copy reader.buffered()
 }

@@ -69,3 +69,29 @@ for number in [signal.SIGHUP, signal.SIGINT, signal.SIGTERM]:
         assert summary == f"packets filed: {sent}, refused: 0, new samples: {sent}, conflicts: 0\n", (sent, summary)
         rows = subprocess.check_output([PROGRAM, "extract", archive, "A@1", *DAY], text=True).splitlines()
         assert [row.split(",")[1] for row in rows[1 : sent + 2]] == [*map(str, range(sent)), "NaN"]
+
+# On an overloaded machine the recorder only runs in short spells, and still empties its pipe.
+os.mkfifo("slow")
+recorder = subprocess.Popen([PROGRAM, "record", "starved", "slow"], stdout=subprocess.PIPE, text=True)
+try:
+    writer = os.open("slow", os.O_WRONLY)
+    fcntl.fcntl(writer, fcntl.F_SETPIPE_SZ, 1 << 20)
+    os.write(writer, packet(0))
+    while not os.path.exists("starved/A@1/2027-01-05.samples"):
+        time.sleep(0.01)
+
+    recorder.send_signal(signal.SIGSTOP)
+    for second in range(1, 500):
+        os.write(writer, packet(second))
+    recorder.terminate()
+    for _ in range(15):
+        recorder.send_signal(signal.SIGCONT)
+        time.sleep(0.0002)
+        recorder.send_signal(signal.SIGSTOP)
+        time.sleep(0.12)
+    recorder.send_signal(signal.SIGCONT)
+    summary, _ = recorder.communicate(timeout=40)
+finally:
+    recorder.kill()
+
+assert summary == "packets filed: 500, refused: 0, new samples: 500, conflicts: 0\n", summary
