@@ -52,6 +52,11 @@ fn file_deliveries(
   archive: Archive,
   deliveries: concurrent fn(take queue.Request<Delivery>) -> queue.Response<Delivery>,
 ) -> Tally {
+  // A batch is handed to the archive whole.
+  claim before Archive.file(_, filed) {
+    last accepted_packets returned accepted and accepted == filed
+  }
+
   var tally = Tally {}
   while queue.pop_many(deliveries, max_waiting) is :ok(waiting) {
     batch = accepted_packets(waiting, edit tally)
@@ -70,6 +75,13 @@ fn file_deliveries(
 
 // Reports the rest.
 fn accepted_packets(waiting: [Delivery], edit tally: Tally) -> List<Packet> {
+  // No packet that has been read is left out.
+  claim every delivery in waiting {
+    every arrival in delivery.arrivals {
+      if arrival is :packet(packet) { result.has(packet) }
+    }
+  }
+
   var batch = List<Packet>()
   for delivery in waiting {
     for arrival in delivery.arrivals {
