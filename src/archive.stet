@@ -81,6 +81,7 @@ pub fn Archive.file(self, batch: [Packet]) -> Changes {
 
 fn file_day(folder: io.Folder, day: Day, clusters: [Cluster], batch: [Packet]) -> Changes {
   // Each cluster is merged whole into what the file has for its span.
+  claim before read_run(source, _, _) { source.name == folder.name_of(samples_name(day)) }
   claim before batches.merge_all(run, _, _, _) { last read_run returned run }
   claim before save(_, _, _, _, _) {
     every cluster in clusters {
@@ -140,6 +141,8 @@ fn save(folder: io.Folder, file: io.File, day: Day, changed: [Run], losers: [Los
   claim if succeeds {
     after io.File.write_at(_, _, _) returned _ { io.File.sync returned _ }
   }
+
+  claim before io.File.sync(target) { target.name == file.name }
 
   // The marker is there from before the first write until after the sync.
   claim before io.File.write_at(_, _, _) {

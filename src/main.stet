@@ -146,7 +146,18 @@ fn run(command: Command) -> u8 {
 // In the whole program, samples are only written by `save` and by the copy that follows a kill.
 claim never uses io.File.write_at except [archive.save, sparse_copy.renew]
 
-// A day's files are only opened once the lock has been taken, and only changed once it has been
+claim never uses files except [
+  files.read,
+  io.Folder.open_or_create,
+  io.Folder.make_folders,
+  io.Folder.open_to_write,
+  io.Folder.lock,
+  Archive.reserve_pipe,
+  archive.save,
+  archive.recover,
+]
+
+// A day's files are only read once the lock has been taken, and only changed once it has been
 // taken alone. That it's the channel's lock, and is still held, is left to the tests.
 claim before io.Folder.open(_, _) inside archive.file_day,
     archive.read_in_turn,

@@ -34,7 +34,8 @@ fn copy_blocks(from: io.File, to: io.File) {
   // The original is only read, so `io.holds` isn't made false from here.
   claim never uses files except [files.read, io.File.resize, io.File.write_at, io.File.sync]
   claim before io.File.write_at(target, _, _) { target.name == to.name }
-  claim before io.File.resize(target, _) { target.name == to.name }
+  claim before io.File.resize(target, _) { target.name == to.name and not io.File.resize called }
+  claim before io.File.sync(target) { target.name == to.name }
 
   // The copy has the original's size, and all of its bytes but zeros, each in its place.
   claim every contents: List<u8> {
