@@ -32,9 +32,11 @@
 - The recorder's closing count of conflicts includes a loser that was sent again, and so does the
   `.losers` file, which is never trimmed.
 - A damaged slot counts as missing, and the next packet for its time takes its place.
+- A query only reports the damage that it meets. `conflicts` looks at the samples that have losers,
+  and at the whole log of each day in its window.
 - A recorder files and syncs packets as they come. At SIGINT, SIGTERM or SIGHUP it takes up to 30 s
-  to file what's been sent, and then ends by that signal. A kill loses what it hadn't yet written,
-  which then shows as missing.
+  to file what's been sent, and then ends by that signal. A disk that hangs can keep it longer. A
+  kill loses what it hadn't yet written, which then shows as missing.
 - A recorder stops with exit code 1 if a source can't be read or the archive can't be written.
 - Two recorders of one archive can't read the same named pipe. The second is refused.
 - After a kill or a disk error, the next write to that day first copies its file, and needs the room.
