@@ -116,6 +116,20 @@ fn Archive.lost(self, start: Int, end: Int) -> List<Int> {
   ticks
 }
 
+// The first error is at the log's sync, and the second at the cut that would have undone it.
+test "losers that are sent again after two disk errors survive a power cut" {
+  archive = Archive.open_or_create("quakes")
+  _ = archive.file([packet(0, [1; 200])])
+  correction = [packet(0, [2; 200], revision: 1)]
+  Disk.failing_changes = [each(0..12), 0]
+  _ = archive.file(correction) catch _ {}
+  Disk.failing_changes = []
+  _ = archive.file(correction)
+  _ = archive.file([packet(300, [1]), packet(300, [2])])
+  Disk.restart(0)
+  expect Archive.open_to_read("quakes").lost(0, 1000) == List.filled_by(200, i => i) + [300]
+}
+
 fn archive_with_disputes(ticks: [Int]) -> Archive {
   archive = Archive.open_or_create("quakes")
   _ = archive.file(ticks.flat_map(tick => [packet(tick, [1]), packet(tick, [2])]))
