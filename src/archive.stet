@@ -120,6 +120,10 @@ spec fn is_logged(day: Day, losers: [Loser]) -> Bool {
   any loser_log.append(_, name, logged) returned _ { name == losers_name(day) and logged == losers }
 }
 
+spec fn is_marked(day: Day) -> Bool {
+  io.Folder.open_to_write(path: marker_name(day)) returned _ and not io.Folder.remove called
+}
+
 fn save(folder: io.Folder, file: io.File, day: Day, changed: [Run], losers: [Loser]) {
   // No sample is written over until the losers are durable.
   claim before io.File.write_at(_, _, _) { losers.is_empty() or is_logged(day, losers) }
@@ -144,12 +148,13 @@ fn save(folder: io.Folder, file: io.File, day: Day, changed: [Run], losers: [Los
 
   claim before io.File.sync(target) { target.name == file.name }
 
-  // The marker is there from before the first write until after the sync.
-  claim before io.File.write_at(_, _, _) {
-    io.Folder.open_to_write(path: marker_name(day)) returned _ and not io.Folder.remove called
+  // The marker is there from before the first write to either file until both are synced.
+  claim before loser_log.append(_, _, _) { is_marked(day) }
+  claim before io.File.write_at(_, _, _) { is_marked(day) }
+  claim before io.Folder.remove(_, _, _) {
+    (losers.is_empty() or is_logged(day, losers))
+      and (changed.is_empty() or io.File.sync returned _)
   }
-
-  claim before io.Folder.remove(_, _, _) { io.File.sync returned _ }
 
   if not losers.is_empty() { loser_log.append(folder, losers_name(day), losers) }
   if changed.is_empty() { return }
@@ -160,11 +165,20 @@ fn save(folder: io.Folder, file: io.File, day: Day, changed: [Run], losers: [Los
   folder.remove(marker_name(day), durable: false)
 }
 
+spec fn is_renewed(name: Str) -> Bool {
+  sparse_copy.renew(_, name) returned _ or io.Folder.exists(_, name) returned false
+}
+
 // A marker means that the last writer was killed, or that its disk failed. After a failed sync,
 // Linux goes on showing bytes that no later sync will save, so a packet that's sent again would
 // pass for filed. Only a new copy of the file is safe. The marker needn't be durable, since a power
 // cut takes those bytes with it.
 fn recover(folder: io.Folder, day: Day) {
+  // The marker stays until each of the day's files has been copied.
+  claim before io.Folder.remove(_, path, _) {
+    path != marker_name(day) or (is_renewed(samples_name(day)) and is_renewed(losers_name(day)))
+  }
+
   if not folder.exists(marker_name(day)) { return }
   if folder.exists(samples_name(day)) { sparse_copy.renew(folder, samples_name(day)) }
   folder.remove(marker_name(day), durable: false)

@@ -130,6 +130,27 @@ test "losers that are sent again after two disk errors survive a power cut" {
   expect Archive.open_to_read("quakes").lost(0, 1000) == List.filled_by(200, i => i) + [300]
 }
 
+test "whichever two changes fail, what's filed in the end survives a power cut" {
+  archive = Archive.open_or_create("quakes")
+  _ = archive.file([packet(0, [1; 200])])
+
+  // This adds blocks to both the samples and the log. The second error may be in the same try as
+  // the first, in the recovery from it, or after that.
+  correction = [packet(0, [2; 300], revision: 1)]
+  Disk.failing_changes = [each(0..14), each(0..32)]
+  for _ in 0..2 {
+    _ = archive.file(correction) catch _ { continue }
+    break
+  }
+
+  Disk.failing_changes = []
+  _ = archive.file(correction)
+  Disk.restart(0)
+  reopened = Archive.open_to_read("quakes")
+  expect reopened.held(0, 1000) == List.filled_by(300, tick => (tick, 2))
+  expect reopened.lost(0, 1000) == List.filled_by(200, tick => tick)
+}
+
 fn archive_with_disputes(ticks: [Int]) -> Archive {
   archive = Archive.open_or_create("quakes")
   _ = archive.file(ticks.flat_map(tick => [packet(tick, [1]), packet(tick, [2])]))
