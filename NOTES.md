@@ -39,7 +39,7 @@
   kill loses what it hadn't yet written, which then shows as missing.
 - A recorder stops with exit code 1 if a source can't be read or the archive can't be written.
 - Two recorders of one archive can't read the same named pipe. The second is refused.
-- After a kill or a disk error, the next write to that day first copies its file, and needs the room.
+- After a kill or a disk error, the next write to that day first copies its files, and needs the room.
 - A long query lets recorders in as it goes, so it may show a packet that arrives meanwhile, or part
   of one.
 - A channel that has never reported is all missing, with a warning. With no channel named, `gaps`

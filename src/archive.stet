@@ -2,7 +2,7 @@
 //
 //     2027-01-05.samples   a slot for each tick, at 16 times the tick's position in the day
 //     2027-01-05.losers    the readings that lost, if there are any
-//     2027-01-05.unsynced  an empty file, while the samples have changes that may not be durable
+//     2027-01-05.unsynced  an empty file, while those two have changes that may not be durable
 //
 // A writer holds the channel's folder locked, and a reader shares that lock. Nobody holds two
 // channels' locks, or waits for a pipe or a terminal while holding one.
@@ -156,12 +156,12 @@ fn save(folder: io.Folder, file: io.File, day: Day, changed: [Run], losers: [Los
       and (changed.is_empty() or io.File.sync returned _)
   }
 
-  if not losers.is_empty() { loser_log.append(folder, losers_name(day), losers) }
-  if changed.is_empty() { return }
+  if changed.is_empty() and losers.is_empty() { return }
 
   _ = folder.open_to_write(marker_name(day), durable: false)
+  if not losers.is_empty() { loser_log.append(folder, losers_name(day), losers) }
   for run in changed { file.write_at(offset_of(run.start, day.channel), run.bytes) }
-  file.sync()
+  if not changed.is_empty() { file.sync() }
   folder.remove(marker_name(day), durable: false)
 }
 
@@ -171,8 +171,8 @@ spec fn is_renewed(name: Str) -> Bool {
 
 // A marker means that the last writer was killed, or that its disk failed. After a failed sync,
 // Linux goes on showing bytes that no later sync will save, so a packet that's sent again would
-// pass for filed. Only a new copy of the file is safe. The marker needn't be durable, since a power
-// cut takes those bytes with it.
+// pass for filed, and a loser that's logged in the same block would be lost with them. Only a new
+// copy of the file is safe. The marker needn't be durable, since a power cut takes those bytes.
 fn recover(folder: io.Folder, day: Day) {
   // The marker stays until each of the day's files has been copied.
   claim before io.Folder.remove(_, path, _) {
@@ -181,6 +181,7 @@ fn recover(folder: io.Folder, day: Day) {
 
   if not folder.exists(marker_name(day)) { return }
   if folder.exists(samples_name(day)) { sparse_copy.renew(folder, samples_name(day)) }
+  if folder.exists(losers_name(day)) { sparse_copy.renew(folder, losers_name(day)) }
   folder.remove(marker_name(day), durable: false)
 }
 
