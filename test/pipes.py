@@ -72,6 +72,18 @@ recorder = start("--once", "south")
 send("south", packet(1, 6))
 assert recorder.wait() == 0 and values(2) == ["5", "6"]
 
+# So it does if the writer was there first and had nothing to send. Opening the other sources gives
+# it time to leave.
+station = subprocess.Popen(["timeout", "60", "sh", "-c", "echo; : > south"], stdout=subprocess.PIPE)
+station.stdout.readline()
+time.sleep(0.2)
+open("empty", "w").close()
+recorder = start("--once", "south", *["empty"] * 300)
+try:
+    assert station.wait() == 0 and recorder.wait(timeout=20) == 0
+finally:
+    recorder.terminate()
+
 # So it does for a pipe that has no name.
 script = 'timeout 60 "$0" record quakes <(printf %s "$1")'
 subprocess.run(["bash", "-c", script, PROGRAM, packet(2000, 9)], check=True)
