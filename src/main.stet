@@ -56,9 +56,9 @@ const grace = 30s
 
 fn run_record(path: Path, operands: [cli.FileOrDash], options: Record) -> u8 {
   target = Archive.open_or_create(path)
-  inputs = operands.map(operand => Source.open(operand, target))
+  var inputs = operands.map(operand => Source.open(operand, target))
   (tally, received) = sockets.until_signal([:int, :term, :hup], grace, () => {
-    recorder.record(target, inputs, follows: not options.once)
+    recorder.record(target, edit inputs, follows: not options.once)
   })
 
   Console.print(

@@ -17,20 +17,20 @@ pub data Tally { packets: Int = 0, refused: Int = 0, added: Int = 0, losers: Int
 
 // Files the packets from these sources, until they've all ended or the task is canceled. What has
 // been read is filed even after a cancel, or after a source has failed.
-pub fn record(archive: Archive, sources: [Source], follows: Bool) -> Tally {
+pub fn record(archive: Archive, edit sources: [Source], follows: Bool) -> Tally {
   queue.Queue<Delivery>.new(max_waiting).with_handle(deliveries => {
-    (tally, _) = tasks.all(
-      () => tasks.uncanceled(forever, () => file_deliveries(archive, deliveries)) catch e {
-        queue.close(deliveries)  // The readers may be waiting for room.
-        fail e
-      },
+    (_, tally) = tasks.all(
       () => {
-        read_sources(sources, follows, deliveries) catch e {
+        read_sources(edit sources, follows, deliveries) catch e {
           queue.close(deliveries)
           fail e
         }
 
         queue.close(deliveries)
+      },
+      () => tasks.uncanceled(forever, () => file_deliveries(archive, deliveries)) catch e {
+        queue.close(deliveries)  // The readers may be waiting for room.
+        fail e
       },
     )
     tally
@@ -38,14 +38,16 @@ pub fn record(archive: Archive, sources: [Source], follows: Bool) -> Tally {
 }
 
 fn read_sources(
-  sources: [Source],
+  edit sources: [Source],
   follows: Bool,
   deliveries: concurrent fn(take queue.Request<Delivery>) -> queue.Response<Delivery>,
 ) {
-  tasks.each_index(sources.size, i => sources[i].read(follows, arrivals => {
-    delivery = Delivery { source: sources[i].name, arrivals }
-    tasks.uncanceled(forever, () => queue.put(deliveries, delivery))
-  }))
+  tasks.each(edit sources, (_, edit source) => {
+    name = copy source.name
+    source.read(follows, arrivals => {
+      tasks.uncanceled(forever, () => queue.put(deliveries, Delivery { source: name, arrivals }))
+    })
+  })
 }
 
 fn file_deliveries(

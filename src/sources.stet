@@ -8,8 +8,8 @@ import ./packets { Arrival, Splitter }
 pub type Source {
   pub readonly name: Text,
   path: Path? = none,
-  // This keeps a named pipe open between writers, so that none of them finds it without a reader.
-  held_open: io.File? = none,
+  // Opening a named pipe lets in a writer that's waiting, and only that handle sees it leave.
+  pipe: io.File? = none,
   reservation: io.File? = none,
 }
 
@@ -25,7 +25,7 @@ pub fn Source.open(operand: cli.FileOrDash, archive: Archive) -> Source {
   file = io.open(path)
   if not is_named_pipe(path) { return Source { name: operand.text(), path } }
   reservation = archive.reserve_pipe(file.stat()) else fail PipeTaken { name: operand.text() }
-  Source { name: operand.text(), path, held_open: file, reservation }
+  Source { name: operand.text(), path, pipe: file, reservation }
 }
 
 // A shell's <(command) is a pipe too, but it has no name by which another writer could come.
@@ -37,9 +37,9 @@ fn is_named_pipe(path: Path) -> Bool {
 
 // Passes on what arrives, until the source ends, `deliver` returns false or the task is canceled.
 // With `follows`, a named pipe doesn't end when its writers leave, but waits for the next.
-pub fn Source.read(self, follows: Bool, deliver: fn(take List<Arrival>) -> Bool) {
+pub fn Source.read(edit self, follows: Bool, deliver: fn(take List<Arrival>) -> Bool) {
   loop {
-    var reader = io.reader_or_stdin(@path), splitter = Splitter.new()
+    var reader = @reader(), splitter = Splitter.new()
     while next_chunk(edit reader) is some(chunk) {
       if not deliver(splitter.add(chunk)) { return }
     }
@@ -47,8 +47,16 @@ pub fn Source.read(self, follows: Bool, deliver: fn(take List<Arrival>) -> Bool)
     is_stopping = tasks.is_canceled()
     if is_stopping and not deliver(splitter.add(last_words(edit reader))) { return }
     if splitter.finish() is some(last) and not deliver([last]) { return }
-    if is_stopping or not (follows and @path is some(path) and is_named_pipe(path)) { return }
+    path = @path else return
+    if is_stopping or not (follows and is_named_pipe(path)) { return }
+
+    // The old handle is closed last, so that no writer finds the pipe without a reader.
+    @pipe = io.open(path)
   }
+}
+
+fn Source.reader(self) -> io.Reader {
+  if @pipe is some(pipe) { pipe.reader() } else { io.reader_or_stdin(@path) }
 }
 
 // Returns none at the end, or once the task is canceled.
