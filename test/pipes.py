@@ -89,6 +89,23 @@ script = 'timeout 60 "$0" record quakes <(printf %s "$1")'
 subprocess.run(["bash", "-c", script, PROGRAM, packet(2000, 9)], check=True)
 assert values(2001)[-1] == "9"
 
+# A station that calls again on a finished pipe waits for the next recorder, and loses nothing.
+recorder = start("--once", "north", "south")
+send("north", packet(2001, 1))
+wait_for([*values(2001), "1"])
+time.sleep(0.5)
+station = subprocess.Popen(["timeout", "60", "sh", "-c", 'printf %s "$0" > north', packet(2002, 2)])
+time.sleep(0.5)
+send("south", "")
+assert recorder.wait() == 0
+recorder = start("north")
+try:
+    assert station.wait() == 0
+    wait_for([*values(2002), "2"])
+finally:
+    recorder.terminate()
+    recorder.wait()
+
 # A recorder that can't write says so and ends, though its other pipe is still silent.
 os.mkdir("quakes/A@1/2027-01-05.losers")
 recorder = start("silent", "south")
