@@ -37,6 +37,9 @@
 - A recorder files and syncs packets as they come. At SIGINT, SIGTERM or SIGHUP it takes up to 30 s
   to file what's been sent, and then ends by that signal. A disk that hangs can keep it longer. A
   kill loses what it hadn't yet written, which then shows as missing.
+- A recorder closes a named pipe as soon as it's done with it, so a station that calls later waits
+  for the next recorder, or gets an error. What's written in the instant before that can be lost,
+  and so can what's written to standard input during a stop.
 - A recorder stops with exit code 1 if a source can't be read or the archive can't be written.
 - Two recorders of one archive can't read the same named pipe. The second is refused.
 - After a kill or a disk error, the next write to that day first copies its files, and needs the room.

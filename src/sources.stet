@@ -45,14 +45,25 @@ pub fn Source.read(edit self, follows: Bool, deliver: fn(take List<Arrival>) -> 
     }
 
     is_stopping = tasks.is_canceled()
-    if is_stopping and not deliver(splitter.add(last_words(edit reader))) { return }
-    if splitter.finish() is some(last) and not deliver([last]) { return }
-    path = @path else return
-    if is_stopping or not (follows and is_named_pipe(path)) { return }
+    var last: List<Arrival> = if is_stopping { splitter.add(last_words(edit reader)) } else { [] }
+    if splitter.finish() is some(arrival) { last.push(arrival) }
 
-    // The old handle is closed last, so that no writer finds the pipe without a reader.
-    @pipe = io.open(path)
+    // This comes before `deliver`, which may wait.
+    if follows and not is_stopping { @await_next_writer() } else { @close() }
+    if not deliver(last) or @pipe is none { return }
   }
+}
+
+// The old handle is closed last, so that no writer finds the pipe without a reader.
+fn Source.await_next_writer(edit self) {
+  if @path is some(path) and is_named_pipe(path) { @pipe = io.open(path) } else { @close() }
+}
+
+// A pipe that's open takes packets even if nobody will read them. Once it's closed, its writers
+// wait for the next recorder, or get an error.
+fn Source.close(edit self) {
+  @pipe = none
+  @reservation = none
 }
 
 fn Source.reader(self) -> io.Reader {
