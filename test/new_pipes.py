@@ -1,5 +1,7 @@
 #!/usr/bin/env python3
 """Makes a named pipe anew under a running recorder, as a station's script may when it restarts."""
+import concurrent.futures
+import itertools
 import os
 import subprocess
 import time
@@ -41,15 +43,48 @@ def filed(archive):
     return [int(value) for row in rows[1:] if (value := row.split(",")[1]) != "NaN"]
 
 
-os.mkfifo("pipe")
-recorder = start("quakes", "pipe")
-try:
-    wait_until(lambda: try_send("pipe", packet(0)), "nobody reads the first pipe")
-    time.sleep(0.5)
-    os.remove("pipe")
-    os.mkfifo("pipe")
-    wait_until(lambda: try_send("pipe", packet(1)), "nobody reads the new pipe")
-finally:
-    recorder.terminate()
-    recorder.wait()
-assert filed("quakes") == [0, 1]
+def check(old_writer, meanwhile):
+    """Whatever went before, the recorder reads the pipe that now has the name, and has it to itself."""
+    archive, pipe = f"quakes-{old_writer}-{meanwhile}", f"pipe-{old_writer}-{meanwhile}"
+    os.mkfifo(pipe)
+    recorder = start(archive, pipe)
+    try:
+        wait_until(lambda: try_send(pipe, b""), "nobody reads the first pipe")
+        with open(pipe, "wb", buffering=0) as writer:
+            writer.write(packet(0))
+            if old_writer == "left":
+                writer.close()
+            time.sleep(0.5)
+            os.remove(pipe)
+            if meanwhile == "at-once":
+                os.mkfifo(pipe)
+            if meanwhile == "file":
+                open(pipe, "w").close()
+            if old_writer == "leaves":
+                writer.close()
+            if meanwhile != "at-once":
+                time.sleep(2.5)
+                os.mkfifo(f"{pipe}.new")
+                os.rename(f"{pipe}.new", pipe)
+            wait_until(lambda: try_send(pipe, packet(1)), "nobody reads the new pipe")
+
+        wait_until(lambda: filed(archive) == [0, 1], "a packet wasn't filed")
+        rival = start(archive, pipe)
+        try:
+            assert rival.wait(timeout=20) == 1 and "another recorder" in rival.stderr.read()
+        finally:
+            rival.terminate()
+        assert try_send(pipe, packet(2))
+    finally:
+        recorder.terminate()
+        _, log = recorder.communicate()
+
+    assert filed(archive) == [0, 1, 2]
+    assert log == f"seismic: {pipe}: the pipe is gone, so waiting for a new one by that name\n", log
+
+
+cases = [*itertools.product(["left", "leaves", "stays"], ["at-once", "nothing", "file"])]
+with concurrent.futures.ThreadPoolExecutor(len(cases)) as pool:
+    outcomes = {case: pool.submit(check, *case) for case in cases}
+failures = {case: outcome.exception() for case, outcome in outcomes.items() if outcome.exception()}
+assert not failures, failures
