@@ -21,7 +21,7 @@ pub fn record(archive: Archive, edit sources: [Source], follows: Bool) -> Tally 
   queue.Queue<Delivery>.new(max_waiting).with_handle(deliveries => {
     (_, tally) = tasks.all(
       () => {
-        read_sources(edit sources, follows, deliveries) catch e {
+        read_sources(archive, edit sources, follows, deliveries) catch e {
           queue.close(deliveries)
           fail e
         }
@@ -38,13 +38,14 @@ pub fn record(archive: Archive, edit sources: [Source], follows: Bool) -> Tally 
 }
 
 fn read_sources(
+  archive: Archive,
   edit sources: [Source],
   follows: Bool,
   deliveries: concurrent fn(take queue.Request<Delivery>) -> queue.Response<Delivery>,
 ) {
   tasks.each(edit sources, (_, edit source) => {
     name = copy source.name
-    source.read(follows, arrivals => {
+    source.read(archive, follows, arrivals => {
       tasks.uncanceled(forever, () => queue.put(deliveries, Delivery { source: name, arrivals }))
     })
   })

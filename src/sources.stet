@@ -19,13 +19,18 @@ pub PipeTaken is Shown {
   fn text(self) -> LogLine { "{@name}: another recorder is reading this pipe" }
 }
 
-// Fails if another recorder has the pipe, since each of them would get scraps of the packets.
 pub fn Source.open(operand: cli.FileOrDash, archive: Archive) -> Source {
   path = operand.path() else return Source { name: "-" }
   file = io.open(path)
-  if not is_named_pipe(path) { return Source { name: operand.text(), path } }
-  reservation = archive.reserve_pipe(file.stat()) else fail PipeTaken { name: operand.text() }
-  Source { name: operand.text(), path, pipe: file, reservation }
+  var source = Source { name: operand.text(), path }
+  if is_named_pipe(path) { source.listen_to(file, archive) }
+  source
+}
+
+// Fails if another recorder has the pipe, since each of them would get scraps of the packets.
+fn Source.listen_to(edit self, take pipe: io.File, archive: Archive) {
+  @reservation = archive.reserve_pipe(pipe.stat()) else fail PipeTaken { name: @name }
+  @pipe = pipe
 }
 
 // A shell's <(command) is a pipe too, but it has no name by which another writer could come.
@@ -35,28 +40,74 @@ fn is_named_pipe(path: Path) -> Bool {
   not real.contains("pipe:[")
 }
 
+// How often a recorder that's waiting looks whether its pipe has been made anew.
+const check_interval = 1s
+
 // Passes on what arrives, until the source ends, `deliver` returns false or the task is canceled.
 // With `follows`, a named pipe doesn't end when its writers leave, but waits for the next.
-pub fn Source.read(edit self, follows: Bool, deliver: fn(take List<Arrival>) -> Bool) {
+pub fn Source.read(
+  edit self,
+  archive: Archive,
+  follows: Bool,
+  deliver: fn(take List<Arrival>) -> Bool,
+) {
   loop {
-    var reader = @reader(), splitter = Splitter.new()
-    while next_chunk(edit reader) is some(chunk) {
-      if not deliver(splitter.add(chunk)) { return }
+    var reader = @reader(), splitter = Splitter.new(), has_ended = false
+    while not has_ended and not tasks.is_canceled() {
+      match @next_chunk(edit reader) {
+        :chunk(bytes) => if not deliver(splitter.add(bytes)) { return }
+        :end => has_ended = true
+        :silence => if @is_replaced() { break }
+      }
     }
 
-    is_stopping = tasks.is_canceled()
-    var last: List<Arrival> = if is_stopping { splitter.add(last_words(edit reader)) } else { [] }
+    is_cut_short = not has_ended or tasks.is_canceled()
+    var last: List<Arrival> = if is_cut_short { splitter.add(last_words(edit reader)) } else { [] }
     if splitter.finish() is some(arrival) { last.push(arrival) }
 
     // This comes before `deliver`, which may wait.
-    if follows and not is_stopping { @await_next_writer() } else { @close() }
-    if not deliver(last) or @pipe is none { return }
+    goes_on = @pipe is not none and (follows or not has_ended) and not tasks.is_canceled()
+    if not goes_on or not @reopen() { @close() }
+    if not deliver(last) or not goes_on { return }
+    if @pipe is none and not @await_new_pipe(archive) { return }
   }
 }
 
-// The old handle is closed last, so that no writer finds the pipe without a reader.
-fn Source.await_next_writer(edit self) {
-  if @path is some(path) and is_named_pipe(path) { @pipe = io.open(path) } else { @close() }
+// Whether the pipe's name now leads to something else, so that no new writer can reach it.
+fn Source.is_replaced(self) -> Bool {
+  @pipe is some(pipe)
+    and @path is some(path)
+    and io.stat(path) is some(named)
+    and not named.is_same_file(pipe.stat())
+}
+
+// Gets ready for the pipe's next writer, or returns false if the pipe has lost its name. The old
+// handle is closed last, so that no writer finds the pipe without a reader.
+fn Source.reopen(edit self) -> Bool {
+  if @is_replaced() { return false }  // Opening a new pipe would let its writer in.
+  again = @open_by_name() else return false
+  if @pipe is some(old) and not again.stat().is_same_file(old.stat()) { return false }
+  @pipe = again
+  true
+}
+
+// Returns false if the task is canceled first.
+fn Source.await_new_pipe(edit self, archive: Archive) -> Bool {
+  Log.line("seismic: {@name}: the pipe is gone, so waiting for a new one by that name")
+  loop {
+    if @open_by_name() is some(pipe) {
+      @listen_to(pipe, archive)
+      return true
+    }
+
+    if tasks.sleep(check_interval) != :woke { return false }
+  }
+}
+
+fn Source.open_by_name(self) -> io.File? {
+  path = try @path
+  if not is_named_pipe(path) { return none }
+  io.open(path) catch io.Error { reason: :missing, .. } { return none }
 }
 
 // A pipe that's open takes packets even if nobody will read them. Once it's closed, its writers
@@ -70,17 +121,25 @@ fn Source.reader(self) -> io.Reader {
   if @pipe is some(pipe) { pipe.reader() } else { io.reader_or_stdin(@path) }
 }
 
-// Returns none at the end, or once the task is canceled.
-fn next_chunk(edit reader: io.Reader) -> List<u8>? {
-  if tasks.is_canceled() { return none }
-  reader.next() catch io.Error { reason: :canceled, .. } { none }
+type Heard = chunk(bytes: List<u8>) | silence | end
+
+// Silence is a wait that was canceled, or a named pipe that had nothing for `check_interval`.
+fn Source.next_chunk(self, edit reader: io.Reader) -> Heard {
+  is_pipe = @pipe is not none
+  limit = if is_pipe { check_interval } else { forever }
+  next = tasks.limit_waits(limit, () => reader.next()) catch e {
+    if e.reason is :canceled or (e.reason is :busy and is_pipe) { return :silence }
+    fail e
+  }
+
+  if next is some(bytes) { :chunk(bytes) } else { :end }
 }
 
 // Linux lets a pipe hold this much, and a read takes at least a page of it, if there's that much.
 const pipe_capacity = 1 << 20
 const page_size = 4096
 
-// Returns what's still in the pipe when the recorder is stopped, which its writer takes for sent.
+// Returns what's still in the pipe when the recorder leaves it, which its writer takes for sent.
 // On a busy machine a time limit can run out while the pipe is still full. So this makes many short
 // tries, and only counts those that found little, which also ends a writer's trickle.
 fn last_words(edit reader: io.Reader) -> List<u8> {

@@ -33,8 +33,8 @@ def try_send(pipe, text):
     return True
 
 
-def start(archive, pipe):
-    command = ["timeout", "-s", "KILL", "100", PROGRAM, "record", archive, pipe]
+def start(*arguments):
+    command = ["timeout", "-s", "KILL", "100", PROGRAM, "record", *arguments]
     return subprocess.Popen(command, stdout=subprocess.PIPE, stderr=subprocess.PIPE, text=True)
 
 
@@ -88,3 +88,16 @@ with concurrent.futures.ThreadPoolExecutor(len(cases)) as pool:
     outcomes = {case: pool.submit(check, *case) for case in cases}
 failures = {case: outcome.exception() for case, outcome in outcomes.items() if outcome.exception()}
 assert not failures, failures
+
+# With --once it waits for the new pipe too, and a writer's long pause cuts no packet.
+os.mkfifo("pipe-once")
+recorder = start("--once", "quakes-once", "pipe-once")
+try:
+    wait_until(lambda: os.path.isdir("quakes-once/.pipes"), "the recorder didn't start")
+    os.mkfifo("pipe-once.new")
+    os.rename("pipe-once.new", "pipe-once")
+    station = '(printf %s "$0"; sleep 2.5; printf %s "$1") > pipe-once'
+    subprocess.run(["timeout", "30", "sh", "-c", station, packet(0)[:9], packet(0)[9:]], check=True)
+    assert recorder.wait(timeout=20) == 0 and filed("quakes-once") == [0]
+finally:
+    recorder.terminate()
