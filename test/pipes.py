@@ -56,6 +56,12 @@ try:
     rival = start("north")
     assert rival.wait() == 1 and "another recorder" in rival.stderr.read()
 
+    # So is one that has the pipe as its standard input.
+    with open("north", "w"), open("north") as pipe:
+        command = ["timeout", "10", PROGRAM, "record", "quakes", "-"]
+        rival = subprocess.run(command, stdin=pipe, capture_output=True, text=True)
+    assert rival.returncode == 1 and "another recorder" in rival.stderr, rival
+
     # Nothing is lost between one writer and the next, or in the pipe when the recorder is stopped.
     for second in range(4, 2000):
         send("north", packet(second, second))
