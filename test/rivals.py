@@ -1,0 +1,61 @@
+#!/usr/bin/env python3
+"""Gives two recorders the same named pipe, in each pair of ways. The second must be refused."""
+import concurrent.futures
+import itertools
+import os
+import subprocess
+import time
+import zlib
+
+PROGRAM = os.environ["PROGRAM"]
+WAYS = {
+    "name": "pipe",
+    "link": "link",
+    "hard-link": "hard-link",
+    "dash": "- < pipe",
+    "dev-stdin": "/dev/stdin < pipe",
+    "descriptor": "/dev/fd/3 3< pipe",
+}
+
+
+def packet(channel):
+    body = f"{channel}@1 2027-01-05T00:00:00Z 0 7"
+    return f"${body}*{zlib.crc32(body.encode()):08x}\n".encode()
+
+
+def start(folder, way):
+    command = ["sh", "-c", f'exec timeout -s KILL 60 "$0" record quakes {WAYS[way]}', PROGRAM]
+    return subprocess.Popen(command, cwd=folder, stdout=subprocess.PIPE, stderr=subprocess.PIPE, text=True)
+
+
+def check(first, second):
+    folder = f"{first}-and-{second}"
+    os.mkdir(folder)
+    os.mkfifo(f"{folder}/pipe")
+    os.symlink("pipe", f"{folder}/link")
+    os.link(f"{folder}/pipe", f"{folder}/hard-link")
+    writer = os.open(f"{folder}/pipe", os.O_RDWR)
+    recorders = [start(folder, first)]
+    try:
+        os.write(writer, packet("A"))
+        deadline = time.monotonic() + 30
+        while not os.path.exists(f"{folder}/quakes/A@1"):
+            assert time.monotonic() < deadline, "the first recorder filed nothing"
+            time.sleep(0.02)
+
+        recorders.append(start(folder, second))
+        assert recorders[1].wait(timeout=20) == 1 and "another recorder" in recorders[1].stderr.read()
+        os.write(writer, packet("B"))
+    finally:
+        for recorder in recorders:
+            recorder.terminate()
+        summaries = [recorder.communicate()[0] for recorder in recorders]
+        os.close(writer)
+
+    assert summaries == ["packets filed: 2, refused: 0, new samples: 2, conflicts: 0\n", ""], summaries
+
+
+with concurrent.futures.ThreadPoolExecutor(12) as pool:
+    outcomes = {case: pool.submit(check, *case) for case in itertools.product(WAYS, WAYS)}
+failures = {case: outcome.exception() for case, outcome in outcomes.items() if outcome.exception()}
+assert not failures, failures
