@@ -38,13 +38,15 @@
   to file what's been sent, and then ends by that signal. A disk that hangs can keep it longer. A
   kill loses what it hadn't yet written, which then shows as missing.
 - A recorder closes a named pipe as soon as it's done with it, so a station that calls later waits
-  for the next recorder, or gets an error. What's written in the instant before that can be lost,
-  and so can what's written to standard input during a stop.
+  for the next recorder, or gets an error. What's written in the instant before that can be lost.
+- Standard input is read until its first end or a stop, but stays open until the recorder exits, so
+  what's written to it in between is lost. Give a pipe by its name if a station may call again.
 - If a named pipe is removed or made anew, the recorder says so, and moves to the next pipe of that
   name. It first reads the old one until its writers leave, or until it's been replaced and they've
   been silent for a second. After that they get an error.
 - A recorder stops with exit code 1 if a source can't be read or the archive can't be written.
-- Two recorders of one archive can't read the same named pipe. The second is refused.
+- Two recorders of one archive can't read the same named pipe, by any name or as standard input.
+  The second is refused.
 - After a kill or a disk error, the next write to that day first copies its files, and needs the room.
 - A long query lets recorders in as it goes, so it may show a packet that arrives meanwhile, or part
   of one.

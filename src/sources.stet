@@ -20,23 +20,36 @@ pub PipeTaken is Shown {
 }
 
 pub fn Source.open(operand: cli.FileOrDash, archive: Archive) -> Source {
-  path = operand.path() else return Source { name: "-" }
-  file = io.open(path)
-  var source = Source { name: operand.text(), path }
-  if is_named_pipe(path) { source.listen_to(file, archive) }
+  var source = Source { name: operand.text(), path: operand.path() }
+  if source.path is some(path) {
+    file = io.open(path)
+    if is_named_pipe(path) { source.listen_to(file, archive) }
+  } else if is_named_pipe("/dev/stdin") and io.stat("/dev/stdin") is some(pipe) {
+    source.reserve(pipe, archive)
+  }
+
   source
 }
 
-// Fails if another recorder has the pipe, since each of them would get scraps of the packets.
 fn Source.listen_to(edit self, take pipe: io.File, archive: Archive) {
-  @reservation = archive.reserve_pipe(pipe.stat()) else fail PipeTaken { name: @name }
+  @reserve(pipe.stat(), archive)
   @pipe = pipe
+}
+
+// Fails if another recorder has the pipe, since each of them would get scraps of the packets.
+fn Source.reserve(edit self, pipe: io.Stat, archive: Archive) {
+  @reservation = archive.reserve_pipe(pipe) else fail PipeTaken { name: @name }
 }
 
 // A shell's <(command) is a pipe too, but it has no name by which another writer could come.
 fn is_named_pipe(path: Path) -> Bool {
   if io.stat(path)?.kind != :pipe { return false }
-  real = io.real_path(path) catch io.Error { reason: :missing, .. } { return false }
+  real = io.real_path(path) catch e {
+    if e.reason is :missing { return false }
+    if e.reason is :denied { return true }  // It was handed over from a folder that's closed to us.
+    fail e
+  }
+
   not real.contains("pipe:[")
 }
 
