@@ -95,3 +95,32 @@ finally:
     recorder.kill()
 
 assert summary == "packets filed: 500, refused: 0, new samples: 500, conflicts: 0\n", summary
+
+
+def stop_in_a_file(archive, text, operand):
+    """Stops a recorder partway through a file, and returns how many packets it filed, and its log."""
+    with open("packets", "wb") as file:
+        file.write(text)
+    os.makedirs(f"{archive}/A@1")
+    folder = os.open(f"{archive}/A@1", os.O_RDONLY)
+    fcntl.flock(folder, fcntl.LOCK_SH)
+    with open("packets") as file:
+        command = [PROGRAM, "record", archive, operand]
+        recorder = subprocess.Popen(command, stdin=file, stdout=subprocess.PIPE, stderr=subprocess.PIPE, text=True)
+    try:
+        # It reports the torn first line once it's listening for signals.
+        log = recorder.stderr.readline()
+        recorder.terminate()
+        time.sleep(0.2)
+        os.close(folder)
+        log += recorder.stderr.read()
+        summary = recorder.stdout.read()
+        assert recorder.wait(timeout=40) == -signal.SIGTERM
+    finally:
+        recorder.kill()
+    return int(summary.split()[2].rstrip(",")), log.splitlines()
+
+
+# A stop in the middle of a file doesn't blame the packet that it falls in.
+_, log = stop_in_a_file("from-file", b"$torn\n" + (packet(0).rstrip() + b"\n") * 500_000, "packets")
+assert len(log) == 1 and "at byte 0:" in log[0], log
