@@ -121,6 +121,18 @@ def stop_in_a_file(archive, text, operand):
     return int(summary.split()[2].rstrip(",")), log.splitlines()
 
 
-# A stop in the middle of a file doesn't blame the packet that it falls in.
-_, log = stop_in_a_file("from-file", b"$torn\n" + (packet(0).rstrip() + b"\n") * 500_000, "packets")
-assert len(log) == 1 and "at byte 0:" in log[0], log
+def long_packet(second, count):
+    body = f"A@1 2027-01-05T{second // 3600:02}:{second // 60 % 60:02}:{second % 60:02}Z 0" + " -123456789" * count
+    return f"${body}*{zlib.crc32(body.encode()):08x}\n".encode()
+
+
+# Wherever a stop falls in a file, only damaged packets are refused, and the rest are filed whole or not at all.
+for count in [1, 100, 20_000]:
+    once = b"".join(long_packet(second, count) for second in range(0, 80_000, count))
+    for operand in ["packets", "-"]:
+        archive = f"from-file-{count}{operand}"
+        filed, log = stop_in_a_file(archive, b"$torn\n" + once * (20_000_000 // len(once)), operand)
+        assert len(log) == 1 and "at byte 0:" in log[0], (count, operand, log)
+        rows = subprocess.check_output([PROGRAM, "extract", archive, "A@1", *DAY], text=True).splitlines()
+        size = min(filed * count, 80_000)
+        assert [row.split(",")[1] for row in rows[1:]] == ["-123456789"] * size + ["NaN"] * (86_400 - size)
