@@ -37,6 +37,7 @@
 - A recorder files and syncs packets as they come. At SIGINT, SIGTERM or SIGHUP it takes up to 30 s
   to file what's been sent, and then ends by that signal. A disk that hangs can keep it longer. A
   kill loses what it hadn't yet written, which then shows as missing.
+- A recorder that's stopped in the middle of a file leaves the rest of it unfiled.
 - A recorder closes a named pipe as soon as it's done with it, so a station that calls later waits
   for the next recorder, or gets an error. What's written in the instant before that can be lost.
 - Standard input is read until its first end or a stop, but stays open until the recorder exits, so

@@ -74,6 +74,9 @@ pub fn Source.read(
       }
     }
 
+    // A file keeps what hasn't been read, along with the line that the stop fell in.
+    if not has_ended and reader.size() is not none { return }
+
     is_cut_short = not has_ended or tasks.is_canceled()
     var last: List<Arrival> = if is_cut_short { splitter.add(last_words(edit reader)) } else { [] }
     if splitter.finish() is some(arrival) { last.push(arrival) }
