@@ -57,3 +57,11 @@ test "a value that lost several times is reviewed once, with its best reading" {
   append(folder, "log", losers)
   expect reviewed(folder, Span { start: 0, end: 10 }) == [best, loser(5, 2), loser(6, 1)]
 }
+
+// Each review reads the whole log.
+test "a loser every two minutes of a day at 10 kHz takes one review" {
+  folder = io.Folder.open_or_create("quakes")
+  losers = List.filled_by(720, i => loser(i * 1_200_000, 1))
+  append(folder, "log", losers)
+  expect reviewed(folder, Span { start: 0, end: 864_000_000 }).size == losers.size
+}
