@@ -65,3 +65,18 @@ test "a loser every two minutes of a day at 10 kHz takes one review" {
   append(folder, "log", losers)
   expect reviewed(folder, Span { start: 0, end: 864_000_000 }).size == losers.size
 }
+
+type Tick = Int where 0 <= it < 864_000_000
+
+test "a log that fits in memory takes one review, wherever its losers are" (
+  ticks: [Tick],
+  one: Tick,
+  other: Tick,
+) {
+  folder = io.Folder.open_or_create("quakes")
+  losers = List.filled_by(ticks.size, i => loser(ticks[i], i32(i)))
+  append(folder, "log", losers)
+  window = Span { start: min(one, other), end: max(one, other) + 1 }
+  expect reviewed(folder, window)
+    == losers.filter(lost => window.start <= lost.tick < window.end).sorted_by(lost => lost.tick)
+}
