@@ -238,13 +238,14 @@ pub fn Archive.each_conflict<E>(
   channel: Channel,
   window: Span,
   visit: fn(Conflict) fails E,
+  losers_per_review: Int = loser_log.losers_per_review,
 ) -> Int {
   folder = @folder_of(channel) else return 0
   var damaged = 0
   for day in days_with(folder, channel, ".losers") {
     var rest = day.span().overlap(window) else continue
     while rest.size() > 0 {
-      review = review_in_turn(folder, day, rest)
+      review = review_in_turn(folder, day, rest, losers_per_review)
       for conflict in review.conflicts { visit(conflict) }
       rest = review.rest
       damaged += review.damaged_samples
@@ -257,10 +258,15 @@ pub fn Archive.each_conflict<E>(
   damaged
 }
 
-fn review_in_turn(folder: io.Folder, day: Day, window: Span) -> Review {
+fn review_in_turn(folder: io.Folder, day: Day, window: Span, max_losers: Int) -> Review {
   _lock = folder.lock(shared: true)
   file = folder.open(samples_name(day))
-  loser_log.review(folder.open(losers_name(day)), window, span => read_run(file, day, span))
+  loser_log.review(
+    folder.open(losers_name(day)),
+    window,
+    max_losers,
+    span => read_run(file, day, span),
+  )
 }
 
 // Returns none for a channel that has never reported.

@@ -105,8 +105,8 @@ test "conflicts are listed once and in order, however many reviews that takes" {
 
   io.open_to_write("quakes/F@100/1970-01-01.losers").add([u8(1); 32])
   var ticks = List<Int>()
-  expect archive.each_conflict(fast, Span { start: 0, end: 1 << 30 }, one => ticks.push(one.tick))
-    == 1
+  window = Span { start: 0, end: 1 << 30 }
+  expect archive.each_conflict(fast, window, one => ticks.push(one.tick), each(1..=6)) == 1
   expect ticks == starts.sorted().flat_map(start => [start, start + 1])
 }
 

@@ -67,31 +67,42 @@ pub fn append(folder: io.Folder, name: Str, losers: [Loser]) {
 
 pub data Conflict { tick: Int, kept: Slot, lost: Reading }
 
-// A review covers at most this many ticks, so that a day that's all in dispute needn't fit in
-// memory.
-const ticks_per_review = 1 << 20
+// A review reads the whole log, but a day that's all in dispute needn't fit in memory. So it takes
+// as many stretches of this length as have `losers_per_review` between them, and at least one.
+const ticks_per_stretch = 1 << 20
+pub const losers_per_review = 1 << 20
 
 pub data Review {
   conflicts: List<Conflict> = [],
-  rest: Span,                // what's left of the window, from its next loser on
+  rest: Span,                // what's left of the window
   damaged_samples: Int = 0,  // among those that were kept
   damaged_records: Int = 0,  // in the whole log, since their ticks can't be trusted
 }
 
 // Returns each value that lost in the first part of a window, in the order of time and then of
 // value. `read_samples` reads a part of the window from the day's samples.
-pub fn review(log: io.File, window: Span, read_samples: fn(Span) -> Run fails io.Error) -> Review {
-  var found = Review { rest: Span { start: window.end, end: window.end } }, losers = List<Loser>()
-  found.damaged_records = each_loser(log, loser => if window.start <= loser.tick < window.end {
-    if loser.tick - window.start < ticks_per_review {
-      losers.push(loser)
-    } else {
-      found.rest.start = min(found.rest.start, loser.tick)
-    }
-  })
+pub fn review(
+  log: io.File,
+  window: Span,
+  max_losers: Int,
+  read_samples: fn(Span) -> Run fails io.Error,
+) -> Review {
+  var found = Review { rest: Span { start: window.end, end: window.end } }, count = 0
+  var stretches = List.filled(window.size() / ticks_per_stretch + 1, List<Loser>())
+  found.damaged_records = each_loser(
+    log,
+    loser => if window.start <= loser.tick < found.rest.start {
+      stretches[(loser.tick - window.start) / ticks_per_stretch].push(loser)
+      count += 1
+      while count > max_losers and stretches.size > 1 and stretches.pop() is some(latest) {
+        count -= latest.size
+        found.rest.start = window.start + stretches.size * ticks_per_stretch
+      }
+    },
+  )
 
   var samples = Run.empty(Span { start: window.start, end: window.start })
-  for loser in best_of_each_value(losers) {
+  for loser in best_of_each_value(stretches.flatten()) {
     if loser.tick >= samples.end() {
       samples = read_samples(Span { start: loser.tick, end: min(loser.tick + 256, window.end) })
     }

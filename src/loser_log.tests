@@ -14,7 +14,7 @@ fn logged(folder: io.Folder) -> List<Loser> {
 
 // Reviews a day that has no samples, so every loser is a conflict.
 fn reviewed(folder: io.Folder, window: Span) -> List<Loser> {
-  review(folder.open("log"), window, span => Run.empty(span)).conflicts
+  review(folder.open("log"), window, losers_per_review, span => Run.empty(span)).conflicts
     .map(conflict => Loser { tick: conflict.tick, reading: conflict.lost })
 }
 
@@ -79,4 +79,30 @@ test "a log that fits in memory takes one review, wherever its losers are" (
   window = Span { start: min(one, other), end: max(one, other) + 1 }
   expect reviewed(folder, window)
     == losers.filter(lost => window.start <= lost.tick < window.end).sorted_by(lost => lost.tick)
+}
+
+type Limit = Int where 1 <= it <= 8
+
+test "a larger log is reviewed in a few parts that fit, and no loser is left out" (
+  ticks: [Tick],
+  limit: Limit,
+) {
+  folder = io.Folder.open_or_create("quakes")
+  crowding = each(1, 200)
+  losers = List.filled_by(ticks.size, i => loser(ticks[i] / crowding, i32(i)))
+  append(folder, "log", losers)
+  var rest = Span { start: 0, end: 864_000_000 }, listed = List<Loser>(), reviews = 0
+  while rest.size() > 0 {
+    found = review(folder.open("log"), rest, limit, span => Run.empty(span))
+    part = found.conflicts.map(conflict => Loser { tick: conflict.tick, reading: conflict.lost })
+    expect part.size <= limit
+      or found.rest.start == rest.start + ticks_per_stretch
+      or rest.size() < ticks_per_stretch
+    listed.extend(part)
+    rest = found.rest
+    reviews += 1
+  }
+
+  expect listed == losers.sorted_by(lost => lost.tick)
+  expect reviews <= 2 * losers.size / limit + 1
 }
