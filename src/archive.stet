@@ -103,6 +103,13 @@ fn file_day(folder: io.Folder, day: Day, clusters: [Cluster], batch: [Packet]) -
     }
   }
 
+  // Nothing else is saved, since any other run would write over samples that were filed.
+  claim before save(_, _, _, changed, _) {
+    every run in changed {
+      any batches.merge_all(merged, _, _, _) returned _ { merged == run }
+    }
+  }
+
   _lock = folder.lock()
   recover(folder, day)
   file = folder.open_to_write(samples_name(day))
