@@ -7,6 +7,13 @@
   the channel's name, as in `ALPS.HHZ@100`. Otherwise the first packet to arrive would decide what
   a file's offsets mean, and the archive would depend on the order of arrival.
 - **Are rates below 1 Hz needed?** Here a rate is a whole number from 1 to 10,000 Hz.
+- **Should one bad channel stop the others?** Here a channel that can't be written ends the recorder
+  with exit code 1, and all that it had read and not yet filed is lost, for every channel. A lock
+  that's held for long holds them all up too. It could drop just that channel's packets, and go on.
+- **Should `gaps` know which stations to expect?** With no channel named, it leaves out one that has
+  never reported, so an empty or wrong folder shows no gaps. It could warn, or read a list of them.
+- **Will two archives be fed from the same pipes?** Here only the recorders of one archive keep each
+  other off a pipe. Those of two archives would each get a part of its packets.
 
 ## Rules that must always hold
 1. **A dead station never looks like still ground.** A zero that was measured reads back as zero,
@@ -36,7 +43,10 @@
   and at the whole log of each day in its window.
 - A recorder files and syncs packets as they come. At SIGINT, SIGTERM or SIGHUP it takes up to 30 s
   to file what's been sent, and then ends by that signal. A disk that hangs can keep it longer. A
-  kill loses what it hadn't yet written, which then shows as missing.
+  second Ctrl-C ends it at once, as a kill does.
+- A kill loses what the recorder hadn't yet written. A new sample then shows as missing, and one
+  that was being corrected keeps its old value, until the packet is sent again. Meanwhile
+  `conflicts` may list a value as having lost to a worse one, or to `NaN`.
 - A recorder that's stopped in the middle of a file leaves the rest of it unfiled.
 - A recorder closes a named pipe as soon as it's done with it, so a station that calls later waits
   for the next recorder, or gets an error. What's written in the instant before that can be lost.
