@@ -1,20 +1,5 @@
 # Notes
 
-## Open questions
-- **What do real stations send?** The spec names no packet format, so this program has one of its
-  own, a line of text with a checksum. miniSEED would need a converter in front of the pipe.
-- **Is a station that changes its rate still the same channel?** Here it isn't. The rate is part of
-  the channel's name, as in `ALPS.HHZ@100`. Otherwise the first packet to arrive would decide what
-  a file's offsets mean, and the archive would depend on the order of arrival.
-- **Are rates below 1 Hz needed?** Here a rate is a whole number from 1 to 10,000 Hz.
-- **Should one bad channel stop the others?** Here a channel that can't be written ends the recorder
-  with exit code 1, and all that it had read and not yet filed is lost, for every channel. A lock
-  that's held for long holds them all up too. It could drop just that channel's packets, and go on.
-- **Should `gaps` know which stations to expect?** With no channel named, it leaves out one that has
-  never reported, so an empty or wrong folder shows no gaps. It could warn, or read a list of them.
-- **Will two archives be fed from the same pipes?** Here only the recorders of one archive keep each
-  other off a pipe. Those of two archives would each get a part of its packets.
-
 ## Rules that must always hold
 1. **A dead station never looks like still ground.** A zero that was measured reads back as zero,
    and a sample that never came reads as missing, even within one disk block, and even after a copy
@@ -30,6 +15,8 @@
 
 ## Other rules
 - A channel's name has 1 to 64 letters, digits, `.`, `_` or `-`, and begins with a letter or a digit.
+- A rate is a whole number from 1 to 10,000 Hz, and is part of the channel's name. So a station that
+  changes its rate starts another channel.
 - Days are UTC, from the year 0 to 9999, and have no leap seconds. A packet that's stamped in a leap
   second contests the second after it. A packet from the future is filed like any other.
 - A packet is taken or refused whole. One of over 1 MiB is refused. A refused one is reported on
