@@ -1,0 +1,75 @@
+#!/usr/bin/env python3
+"""A station that's already waiting on a pipe that was made anew loses nothing when the old one ends."""
+import concurrent.futures
+import fcntl
+import os
+import struct
+import subprocess
+import termios
+import time
+import zlib
+
+PROGRAM = os.environ["PROGRAM"]
+HOUR = ["--from", "2027-01-05", "--to", "2027-01-05T01:00:00Z"]
+
+
+def packet(second):
+    body = f"A@1 2027-01-05T00:{second // 60:02}:{second % 60:02}Z 0 {second}"
+    return f"${body}*{zlib.crc32(body.encode()):08x}\n".encode()
+
+
+def holds_within(seconds, is_done):
+    deadline = time.monotonic() + seconds
+    while not is_done():
+        if time.monotonic() > deadline:
+            return False
+        time.sleep(0.01)
+    return True
+
+
+def is_drained(writer):
+    return struct.unpack("i", fcntl.ioctl(writer, termios.FIONREAD, bytes(4))) == (0,)
+
+
+def filed(archive):
+    rows = subprocess.check_output([PROGRAM, "extract", archive, "A@1", *HOUR], text=True).splitlines()
+    return [int(value) for row in rows[1:] if (value := row.split(",")[1]) != "NaN"]
+
+
+def check(backlog, pause):
+    archive, pipe = f"quakes-{backlog}", f"pipe-{backlog}"
+    os.mkfifo(pipe)
+
+    # A recorder that lets the station in and then closes the pipe is soon back, and may be in time.
+    # With a backlog, this lock fills its queue, after about 65 reads, and so keeps it away.
+    os.makedirs(f"{archive}/A@1")
+    folder = os.open(f"{archive}/A@1", os.O_RDONLY)
+    fcntl.flock(folder, fcntl.LOCK_SH)
+    command = ["timeout", "-s", "KILL", "100", PROGRAM, "record", archive, pipe]
+    recorder = subprocess.Popen(command, stdout=subprocess.DEVNULL, stderr=subprocess.DEVNULL)
+    try:
+        with open(pipe, "wb", buffering=0) as old_writer:
+            for second in range(backlog):
+                old_writer.write(packet(second))
+                holds_within(2, lambda: is_drained(old_writer))
+            os.remove(pipe)
+            os.mkfifo(pipe)
+            sending = f'exec > "$0"; {pause}; printf %s "$1"'
+            station = subprocess.Popen(["timeout", "60", "sh", "-c", sending, pipe, packet(backlog)])
+            time.sleep(0.5)
+
+        time.sleep(1.5)
+        fcntl.flock(folder, fcntl.LOCK_UN)
+        assert station.wait() == 0, f"the station ended with {station.returncode}"
+        assert holds_within(20, lambda: filed(archive) == [*range(backlog + 1)]), "a packet was lost"
+    finally:
+        os.close(folder)
+        recorder.terminate()
+        recorder.wait()
+
+
+cases = [(backlog, ":") for backlog in range(6)] + [(backlog, "sleep 0.1") for backlog in [64, 65, 66]]
+with concurrent.futures.ThreadPoolExecutor(len(cases)) as pool:
+    outcomes = {case: pool.submit(check, *case) for case in cases}
+failures = {case: outcome.exception() for case, outcome in outcomes.items() if outcome.exception()}
+assert not failures, failures
