@@ -487,3 +487,69 @@ test "the simulator's packets can be recorded, at either end of time" with scena
     expect run_command("gaps quakes {asked}").stdout == gaps.header
   })
 }
+
+const four_seconds = "--from 2027-01-05T10:00:00Z --to 2027-01-05T10:00:04Z"
+const alps_packet = "$ALPS@1 2027-01-05T10:00:00Z 0 1 0*327615f1\n"
+const coast_packet = "$COAST@1 2027-01-05T10:00:00Z 0 7 0 9*fcd3b493\n"
+
+test "a file in place of a channel's folder costs the other channels nothing" with scenarios {
+  with_tool(() => {
+    write_file("q/BAD@1", "in the way\n")
+    input = alps_packet + "$BAD@1 2027-01-05T10:00:00Z 0 5 6*d75a3611\n" + coast_packet
+    expect run_command("record q -", input: input) == CommandResult {
+      exit_code: 1,
+      stdout: "packets filed: 2, refused: 1, new samples: 5, conflicts: 0\n",
+      stderr: "seismic: refused the packet of BAD@1 at 2027-01-05T10:00:00Z: "
+        + "\"q/BAD@1\": it isn't a folder\n",
+    }
+
+    expect run_command("extract q COAST@1 {four_seconds}") == CommandResult {
+      stdout: """
+        time,value
+        2027-01-05T10:00:00.000Z,7
+        2027-01-05T10:00:01.000Z,0
+        2027-01-05T10:00:02.000Z,9
+        2027-01-05T10:00:03.000Z,NaN
+
+        """,
+    }
+  })
+}
+
+// BAD@1 has folders in place of its files for the 5th. The fifth packet is damaged.
+fn record_past_a_blocked_day() -> CommandResult {
+  for ending in ["samples", "losers"] {
+    write_file("q/BAD@1/2027-01-05.{ending}/x", "in the way\n")
+  }
+
+  input = alps_packet
+    + "$BAD@1 2027-01-05T23:59:58Z 0 1 2 3 4*dcdc7601\n"
+    + "$BAD@1 2027-01-06T00:00:03Z 0 0*d3bca5e6\n"
+    + coast_packet
+    + "$ALPS@1 2027-01-05T10:00:00Z 0 1 9*327615f1\n"
+    + "$COAST@1 2027-01-05T10:00:00Z 1 8*7c07714a\n"
+  run_command("record q -", input: input)
+}
+
+test "a packet that's partly in a blocked day is refused, and its other part is filed"
+    with scenarios {
+  with_tool(() => {
+    result = record_past_a_blocked_day()
+    expect result.exit_code == 1
+    expect result.stdout == "packets filed: 4, refused: 2, new samples: 8, conflicts: 1\n"
+    expect result.stderr.contains(
+      "BAD@1 at 2027-01-05T23:59:58Z: \"q/BAD@1/2027-01-05.samples\": it's a folder\n"
+    )
+    expect run_command("extract q BAD@1 --from 2027-01-06 --to 2027-01-06T00:00:04Z")
+      == CommandResult {
+        stdout: """
+          time,value
+          2027-01-06T00:00:00.000Z,3
+          2027-01-06T00:00:01.000Z,4
+          2027-01-06T00:00:02.000Z,NaN
+          2027-01-06T00:00:03.000Z,0
+
+          """,
+      }
+  })
+}
