@@ -1,11 +1,13 @@
 // These tests run the real main on a simulated machine. They use the first seconds of 1970, because
 // every byte of a simulated file takes memory, even in a hole.
 import crc
+import file_details
+import system
 import tasks
 import unix
 import server/scenarios {
-  CommandResult, check_concurrent, power_loss, read_file_bytes, run_command, set_disk_fault,
-  start_command, wait, write_file,
+  CommandResult, check_concurrent, main_host, power_loss, read_file_bytes, run_command,
+  set_disk_fault, start_command, wait, write_file,
 }
 
 fn with_tool(scene: fn()) { scenarios.run(main, autostart: false, scene) }
@@ -551,5 +553,85 @@ test "a packet that's partly in a blocked day is refused, and its other part is 
 
           """,
       }
+  })
+}
+
+type Obstacle = link | wrong_kind | denial
+
+// Puts an obstacle where a file or a channel's folder belongs.
+fn Obstacle.put(self, name: Str) {
+  path = system.any_path(name)
+  main_host().run_function(() => {
+    io.make_folders(system.any_path(name.cut_last('/').0))
+    match self {
+      :link => file_details.make_symlink("elsewhere", path)
+      :wrong_kind => if name.ends_with("@1") {
+        io.save(path, "")
+      } else {
+        io.make_folders("{path}/x")
+      }
+      :denial => main_host().edit_disk(disk => disk.denied.push(name))
+    }
+  })
+}
+
+fn Obstacle.clear(self, name: Str) {
+  if self is :denial {
+    main_host().edit_disk(disk => disk.denied.retain(path => path != name))
+  } else {
+    main_host().run_function(() => io.remove_tree(system.any_path(name)))
+  }
+}
+
+fn answers(from: Int, to: Int) -> List<Text> {
+  asked = "quakes A@1 --from {model_time(from)} --to {model_time(to)}"
+  ["extract --details", "gaps", "conflicts"].map(query => run_command("{query} {asked}").stdout)
+}
+
+// Each packet is sent for A@1, which has one blocked day, and for B@1, which is all blocked.
+test "whatever blocks a day, the rest is filed, and only that is counted" (
+  history: History,
+  in_day: Obstacle,
+  in_channel: Obstacle,
+  is_first_day: Bool,
+) with scenarios {
+  (blocked, free) = if is_first_day {
+    ("1969-12-31", "1970-01-01")
+  } else {
+    ("1970-01-01", "1969-12-31")
+  }
+
+  (from, to) = if is_first_day { (3, 12) } else { (0, 3) }
+  with_tool(() => {
+    in_day.put("quakes/A@1/{blocked}.samples")
+    in_channel.put("quakes/B@1")
+    process = start_command("record quakes -")
+    for sent in history {
+      process.type_text(seal("B@1 {at(0)} 0 1") + sent.line())
+      if sent.ends_run { wait(1s) }
+    }
+
+    process.close_input()
+    expect process.wait_for_exit(1m) == if history.is_empty() { 0 } else { 1 }
+    filed = history.count(sent => {
+      nearest = (sent.tenths + 5) / 10
+      from <= nearest and nearest + sent.values.size <= to
+    })
+
+    refused = 2 * history.size - filed
+    added = List
+      .filled_by(to - from, i => said_about(from + i, history))
+      .count(said => not said.is_empty())
+    losers = (read_file_bytes("quakes/A@1/{free}.losers")?.size else 0) / 32
+    expect process.stdout()
+      == "packets filed: {filed}, refused: {refused}, new samples: {added}, conflicts: {losers}\n"
+    expect process.stderr().lines().size == refused
+    power_loss()
+    in_day.clear("quakes/A@1/{blocked}.samples")
+    in_channel.clear("quakes/B@1")
+    expect answers(from, to) == model_answers(history, from, to)
+
+    record(history.map(sent => sent.line()).join(""))
+    expect answers(0, 12) == model_answers(history, 0, 12)
   })
 }
