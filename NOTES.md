@@ -12,6 +12,8 @@
    kill takes away nothing that was already filed.
 6. **The list of gaps is exact.** It has every missing sample, and no other.
 7. **Recorders and readers that share the archive don't spoil each other's work.**
+8. **A blocked day never costs another channel or day** a sample, or a value that lost.
+9. **A packet is only counted as filed once all of it is safely in the archive.**
 
 ## Other rules
 - A channel's name has 1 to 64 letters, digits, `.`, `_` or `-`, and begins with a letter or a digit.
@@ -19,8 +21,11 @@
   changes its rate starts another channel.
 - Days are UTC, from the year 0 to 9999, and have no leap seconds. A packet that's stamped in a leap
   second contests the second after it. A packet from the future is filed like any other.
-- A packet is taken or refused whole. One of over 1 MiB is refused. A refused one is reported on
-  standard error, and isn't kept.
+- A packet that's damaged, or of over 1 MiB, is refused whole. It's reported on standard error, and
+  isn't kept.
+- A day only needs its `.losers` file when a value loses, or after a kill or a disk error. So an
+  obstacle there refuses the packets that disagree, along with any of that day that arrive with
+  them, and others are still filed. Likewise a folder that's read-only blocks no exact repeat.
 - Packets that agree on a value aren't a conflict. A value that lost is listed once for its instant,
   with the best-ranked packet that had it.
 - The recorder's closing count of conflicts includes a loser that was sent again, and so does the
@@ -42,7 +47,8 @@
 - If a named pipe is removed or made anew, the recorder says so, and moves to the next pipe of that
   name. It first reads the old one until its writers leave, or until it's been replaced and they've
   been silent for a second. After that they get an error.
-- A recorder stops with exit code 1 if a source can't be read or the archive can't be written.
+- A recorder stops with exit code 1, and no counts, if a source can't be read, the disk is full, or
+  a read, a write or a sync fails. A lock that's held makes it wait, for every channel.
 - Two recorders of one archive can't read the same named pipe, by any name or as standard input.
   The second is refused.
 - After a kill or a disk error, the next write to that day first copies its files, and needs the room.

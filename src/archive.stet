@@ -12,6 +12,7 @@ import ./batches { Changes, Cluster, Day, Loser }
 import ./channels { Channel }
 import ./grid { Span }
 import ./loser_log { Conflict, Review }
+import ./obstacles { DiskFailure, is_obstacle }
 import ./packets { Packet }
 import ./runs { Run }
 import ./slots { slot_size }
@@ -59,24 +60,44 @@ spec fn is_filed(day: Day, clusters: [Cluster], batch: [Packet]) -> Bool {
   file_day(_, day, clusters, batch) returned _
 }
 
-// Files a batch of packets, and returns once they're durable.
-pub fn Archive.file(self, batch: [Packet]) -> Changes {
-  // No day of the batch is left out.
+// `blocked` has the packets with a sample in a blocked day, by their positions in the batch, and
+// what was in the way. `changes` are those of the other days.
+pub data Filing { changes: Changes = Changes {}, blocked: Map<Int, io.Error> = Map() }
+
+// Files a batch of packets in each day that isn't blocked, and returns once that's durable.
+pub fn Archive.file(self, batch: [Packet]) -> Filing {
+  // If a day of the batch is left out, each of its packets is reported.
   claim if succeeds {
-    every day, clusters in batches.clusters_by_day(batch) { is_filed(day, clusters, batch) }
+    every day, clusters in batches.clusters_by_day(batch) {
+      is_filed(day, clusters, batch) or every cluster in clusters {
+        every member in cluster.members { result.blocked.has(member) }
+      }
+    }
   }
 
-  var total = Changes {}
+  var filing = Filing {}
   days = batches.clusters_by_day(batch)
   for day, clusters in days {
-    @top.make_folders("{day.channel}")
-    changes = file_day(@top.subfolder("{day.channel}"), day, clusters, batch)
-    total.added += changes.added
-    total.repaired += changes.repaired
-    total.losers.extend(changes.losers)
+    changes = file_day(@folder_to_write(day.channel), day, clusters, batch) catch io.Error(cause) {
+      if not is_obstacle(cause) { fail cause }
+      for cluster in clusters {
+        for member in cluster.members { filing.blocked[member] = cause }
+      }
+
+      continue
+    }
+
+    filing.changes.added += changes.added
+    filing.changes.repaired += changes.repaired
+    filing.changes.losers.extend(changes.losers)
   }
 
-  total
+  filing
+}
+
+fn Archive.folder_to_write(self, channel: Channel) -> io.Folder {
+  @top.make_folders("{channel}")
+  @top.subfolder("{channel}")
 }
 
 fn file_day(folder: io.Folder, day: Day, clusters: [Cluster], batch: [Packet]) -> Changes {
@@ -115,7 +136,7 @@ fn file_day(folder: io.Folder, day: Day, clusters: [Cluster], batch: [Packet]) -
   file = folder.open_to_write(samples_name(day))
   var changes = Changes {}, changed_runs = List<Run>()
   for cluster in clusters {
-    var run = read_run(file, day, cluster.span)
+    var run = read_run(file, day, cluster.span) catch cause { fail DiskFailure { cause } }
     if batches.merge_all(edit run, cluster.members, batch, edit changes) { changed_runs.push(run) }
   }
 
@@ -167,9 +188,17 @@ fn save(folder: io.Folder, file: io.File, day: Day, changed: [Run], losers: [Los
 
   _ = folder.open_to_write(marker_name(day), durable: false)
   if not losers.is_empty() { loser_log.append(folder, losers_name(day), losers) }
-  for run in changed { file.write_at(offset_of(run.start, day.channel), run.bytes) }
-  if not changed.is_empty() { file.sync() }
-  folder.remove(marker_name(day), durable: false)
+  {
+    for run in changed { file.write_at(offset_of(run.start, day.channel), run.bytes) }
+    if not changed.is_empty() { file.sync() }
+  } catch cause {
+    fail DiskFailure { cause }
+  }
+
+  // The day is filed by now, so an obstacle that has only just come is left to the next batch.
+  folder.remove(marker_name(day), durable: false) catch e {
+    if not is_obstacle(e) { fail e }
+  }
 }
 
 spec fn is_renewed(name: Str) -> Bool {

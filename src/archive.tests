@@ -1,3 +1,4 @@
+import file_details
 import system { FakeDisk }
 
 with Fs, Disk, FileInfo, FileControl = FakeDisk.new()
@@ -35,7 +36,7 @@ test "a late packet goes at the offset that its time dictates" {
 
 test "a packet that crosses midnight goes in two files" {
   archive = Archive.open_or_create("quakes")
-  expect archive.file([packet(86_399, [1, 2])]).added == 2
+  expect archive.file([packet(86_399, [1, 2])]).changes.added == 2
   expect io.list_names("quakes/A@1") == ["1970-01-01.samples", "1970-01-02.samples"]
   expect archive.held(-100_000, 200_000) == [(86_399, 1), (86_400, 2)]
 }
@@ -48,7 +49,7 @@ test "a loser is logged, after what's left of a torn record is cut off" {
   archive = Archive.open_or_create("quakes")
   _ = archive.file([packet(5, [1])])
   io.save("{first_day}.losers", "torn")
-  expect archive.file([packet(5, [2], revision: 1)]).losers.size == 1
+  expect archive.file([packet(5, [2], revision: 1)]).changes.losers.size == 1
   log = io.read("{first_day}.losers")
   expect log.size == 32 and log.le64(0) == 5 and log.le32(16) == 1
   expect archive.held(0, 10) == [(5, 2)]
@@ -179,4 +180,38 @@ test "a disk error fails a query, and never passes for an outage or for agreemen
   }
 
   expect answers == ([(0, 2), (86_400, 2)], [0, 86_400])
+}
+
+test "a read or a write that's denied is a failing disk, and not an obstacle" {
+  archive = Archive.open_or_create("quakes")
+  _ = archive.file([packet(0, [1])])
+  if each(false, true) { io.save("{first_day}.unsynced", "") }
+  if each(false, true) {
+    Disk.read_at_yielding.answer_next(:failed(:denied))
+  } else {
+    Disk.write_at.answer_next(:failed(:denied))
+  }
+
+  expect archive.file([packet(each(0, 1), [2])]) fails DiskFailure { .. }
+}
+
+test "a sample isn't replaced while its day's log is blocked" {
+  archive = Archive.open_or_create("quakes")
+  _ = archive.file([packet(86_399, [1, 1])])
+  io.make_folders("{first_day}.losers")
+  filing = archive.file([packet(86_399, [2, 2, 2], revision: 1)])
+  expect filing.blocked.keys() == [0]
+  expect filing.changes.added == 1 and filing.changes.losers.map(loser => loser.tick) == [86_400]
+  expect archive.held(0, 100_000) == [(86_399, 1), (86_400, 2), (86_401, 2)]
+}
+
+test "a channel's folder that may not be written in is blocked, and what's in it stays" {
+  archive = Archive.open_or_create("quakes")
+  _ = archive.file([packet(0, [1])])
+  file_details.chmod("quakes/A@1", each(0x000, 0x100, 0x140))
+  other = Packet { ..packet(0, [5]), channel: Channel { name: "B", rate: 1 } }
+  filing = archive.file([packet(1, [2]), other, packet(86_400, [3])])
+  expect filing.blocked.keys() == [0, 2] and filing.changes == Changes { added: 1 }
+  file_details.chmod("quakes/A@1", 0x1c0)
+  expect archive.held(0, 100_000) == [(0, 1)]
 }

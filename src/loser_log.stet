@@ -6,6 +6,7 @@
 import io
 import ./batches { Loser }
 import ./grid { Span }
+import ./obstacles { DiskFailure }
 import ./readings { Reading }
 import ./runs { Run }
 import ./slots { Slot }
@@ -60,9 +61,13 @@ pub fn append(folder: io.Folder, name: Str, losers: [Loser]) {
 
   records = records_of(losers)
   var log = folder.open_appender(name)
-  log.cut_to(log.size - log.size % record_size)  // A failed write may have left part of a record.
-  log.add(records)
-  log.sync()
+  {
+    log.cut_to(log.size - log.size % record_size)  // A failed write may have left part of a record.
+    log.add(records)
+    log.sync()
+  } catch cause {
+    fail DiskFailure { cause }
+  }
 }
 
 pub data Conflict { tick: Int, kept: Slot, lost: Reading }

@@ -66,7 +66,7 @@ fn run_record(path: Path, operands: [cli.FileOrDash], options: Record) -> u8 {
       + "conflicts: {tally.losers}"
   )
   if received is some(signal) { Signals.exit_with_signal(signal) }
-  if tally.refused > 0 { met_damage } else { 0 }
+  if tally.blocked > 0 { failed } else if tally.refused > 0 { met_damage } else { 0 }
 }
 
 fn run_extract(path: Path, channel: Channel, options: Extract) -> u8 {

@@ -635,3 +635,46 @@ test "whatever blocks a day, the rest is filed, and only that is counted" (
     expect answers(0, 12) == model_answers(history, 0, 12)
   })
 }
+
+test "a day is filed once its obstacle is gone, and a signal still ends the recorder"
+    with scenarios {
+  (obstacle, name) = (each(Obstacle.all), each("quakes/A@1", samples_file))
+  is_signaled = each(true, false)
+  with_tool(() => {
+    obstacle.put(name)
+    process = start_command("record quakes -")
+    process.type_text(packet(0, "1"))
+    wait(1s)
+    obstacle.clear(name)
+    process.type_text(packet(1, "2"))
+    if is_signaled { process.signal(:term) } else { process.close_input() }
+    expect process.wait_for_exit(1m) == if is_signaled { 143 } else { 1 }
+    expect process.stdout() == "packets filed: 1, refused: 1, new samples: 1, conflicts: 0\n"
+    expect values(0, 2) == "NaN 2"
+  })
+}
+
+test "a disk that's full or failing still stops a recorder" with scenarios {
+  with_tool(() => {
+    Obstacle.link.put("quakes/B@1")
+    process = start_command("record quakes -")
+    process.type_text(seal("B@1 {at(0)} 0 1") + packet(0, "1"))
+    wait(1s)
+    set_disk_fault(each(:full, :error))
+    process.type_text(packet(1, "2 ".repeat(1000).trim()))
+    expect process.wait_for_exit(1m) == 1 and process.stdout() == ""
+  })
+}
+
+test "three recorders at once go on past the same blocked day" with scenarios {
+  with_tool(() => {
+    Obstacle.link.put("quakes/A@1/1969-12-31.samples")
+    simulate(only: [], () => tasks.each_index(3, i => {
+      input = seal("A@1 1969-12-31T23:59:59Z {i} {i} {i}") + packet(i + 1, "7")
+      result = run_command("record quakes -", input: input)
+      expect result.exit_code == 1 and result.stdout.starts_with("packets filed: 1, refused: 1,")
+    }))
+
+    expect values(0, 5) == "2 7 7 7 NaN" and disputes() == "0:2>0 0:2>1"
+  })
+}

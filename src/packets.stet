@@ -5,7 +5,7 @@
 import crc
 import time
 import ./channels { Channel }
-import ./grid { Shift, Span }
+import ./grid { Shift, Span, nanos_per_second }
 import ./readings { Fingerprint, Reading, Revision }
 
 // A line that's still going at this size is dropped, so that a babbling station can't use up the
@@ -22,6 +22,15 @@ pub data Packet {
 }
 
 pub fn Packet.span(self) -> Span { Span { start: @start, end: @start + @values.size } }
+
+// Returns the time that the station gave, which may be between two ticks.
+pub fn Packet.timestamp(self) -> time.Timestamp {
+  rate = @channel.rate
+  nanos = @start.floor_mod(rate) * nanos_per_second / rate + @shift
+  seconds = @start.floor_div(rate) + nanos.floor_div(nanos_per_second)
+  time.Timestamp.from_stand_in((seconds, nanos.floor_mod(nanos_per_second)))
+    else panic("it was parsed from one")
+}
 
 // What a packet says of a tick. Its nth value is for the nth tick from its start.
 pub spec fn Packet.says(self, tick: Int) -> Reading? {

@@ -34,6 +34,12 @@ test "what's formatted parses back" (nanos: Int, revision: Revision, first: i32,
   expect i128(packet.start) * 25_000_000 + packet.shift == nanos
 }
 
+test "a packet gives back its station's timestamp, at any rate" {
+  (rate, fraction) = (each(1, 3, 10_000), each("", ".000000001", ".4", ".5", ".999999999"))
+  sent = "{each("0000-01-01T00:00:00", "1969-12-31T23:59:59", "9999-12-31T23:59:58")}{fraction}Z"
+  expect parse(seal("A@{rate} {sent} 0 1")).timestamp() == time.Timestamp.parse(sent)
+}
+
 test "each mistake is refused for its own reason" {
   expect parse("hello") fails :no_start
   expect parse(example.replace("12", "13")) fails :bad_checksum

@@ -3,7 +3,7 @@
 import queue
 import system
 import tasks
-import ./archive { Archive }
+import ./archive { Archive, Filing }
 import ./packets { Arrival, Packet }
 import ./sources { Source }
 
@@ -13,7 +13,14 @@ const max_waiting = 64
 // What one read of a source held.
 data Delivery { source: Text, arrivals: List<Arrival> }
 
-pub data Tally { packets: Int = 0, refused: Int = 0, added: Int = 0, losers: Int = 0 }
+// `blocked` counts those of the refused packets that had a sample in a blocked day.
+pub data Tally {
+  packets: Int = 0,
+  refused: Int = 0,
+  blocked: Int = 0,
+  added: Int = 0,
+  losers: Int = 0,
+}
 
 // Files the packets from these sources, until they've all ended or the task is canceled. What has
 // been read is filed even after a cancel, or after a source has failed.
@@ -63,17 +70,31 @@ fn file_deliveries(
   var tally = Tally {}
   while queue.pop_many(deliveries, max_waiting) is :ok(waiting) {
     batch = accepted_packets(waiting, edit tally)
-    changes = archive.file(batch)
-    tally.packets += batch.size
-    tally.added += changes.added
-    tally.losers += changes.losers.size
-    if changes.repaired > 0 {
-      slots = changes.repaired.with_noun("damaged slot", "damaged slots")
-      Log.line("seismic: wrote over {system.unquoted_line(slots)}")
-    }
+    tally.count(batch, archive.file(batch))
   }
 
   tally
+}
+
+// Also reports the packets that were blocked, and the slots that were repaired.
+fn Tally.count(edit self, batch: [Packet], filing: Filing) {
+  for member, packet in batch {
+    if filing.blocked.get(member) is some(cause) {
+      which = "{packet.channel} at {packet.timestamp()}"
+      Log.line("seismic: refused the packet of {system.unquoted_line(which)}: {cause}")
+      @refused += 1
+      @blocked += 1
+    } else {
+      @packets += 1
+    }
+  }
+
+  @added += filing.changes.added
+  @losers += filing.changes.losers.size
+  if filing.changes.repaired > 0 {
+    slots = filing.changes.repaired.with_noun("damaged slot", "damaged slots")
+    Log.line("seismic: wrote over {system.unquoted_line(slots)}")
+  }
 }
 
 // Reports the rest.

@@ -1,5 +1,6 @@
 // Replaces a file with a durable copy of what it reads as, and keeps its holes.
 import io
+import ./obstacles { DiskFailure }
 
 const block_size = 4096
 
@@ -18,9 +19,10 @@ pub fn renew(folder: io.Folder, name: Str) {
 
   draft = "{name}.copy"
   folder.remove(draft, durable: false)  // A kill may have left one.
-  copy_blocks(folder.open(name), folder.create_new(draft, replacing: name)) catch e {
-    folder.remove(draft, durable: false)
-    fail e
+  (from, to) = (folder.open(name), folder.create_new(draft, replacing: name))
+  copy_blocks(from, to) catch cause {
+    folder.remove(draft, durable: false) catch _ {}  // This mustn't hide the disk's failure.
+    fail DiskFailure { cause }
   }
 
   folder.rename(draft, name)

@@ -59,7 +59,7 @@ test "a copy that fails leaves the file, and no draft" {
   contents = marked(2 * 4096, [0, 4096])
   folder = folder_with(contents)
   if each(true, false) { Disk.write_at.answer_next(:failed(:full)) } else { Fs.failing_syncs = 1 }
-  expect renew(folder, "day") fails io.Error { .. }
+  expect renew(folder, "day") fails DiskFailure { .. }
   expect folder.list_names() == ["day"] and folder.read("day") == contents
 }
 
