@@ -186,6 +186,9 @@ fn save(folder: io.Folder, file: io.File, day: Day, changed: [Run], losers: [Los
 
   if changed.is_empty() and losers.is_empty() { return }
 
+  // A blocked log would leave the marker behind, and the next batch would need a recovery.
+  if not losers.is_empty() { loser_log.check_access(folder, losers_name(day)) }
+
   _ = folder.open_to_write(marker_name(day), durable: false)
   if not losers.is_empty() { loser_log.append(folder, losers_name(day), losers) }
   {
@@ -215,7 +218,15 @@ fn recover(folder: io.Folder, day: Day) {
     path != marker_name(day) or (is_renewed(samples_name(day)) and is_renewed(losers_name(day)))
   }
 
-  if not folder.exists(marker_name(day)) { return }
+  marker = folder.stat(marker_name(day)) else return
+
+  // Each batch tries a blocked day again, so what would stop a later step is found before the copy.
+  if marker.kind is :folder and not folder.list_names(marker_name(day)).is_empty() {
+    fail folder.error(marker_name(day), :not_empty)
+  }
+
+  if folder.exists(losers_name(day)) { _ = sparse_copy.prepare(folder, losers_name(day)) }
+
   if folder.exists(samples_name(day)) { sparse_copy.renew(folder, samples_name(day)) }
   if folder.exists(losers_name(day)) { sparse_copy.renew(folder, losers_name(day)) }
   folder.remove(marker_name(day), durable: false)

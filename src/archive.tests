@@ -215,3 +215,30 @@ test "a channel's folder that may not be written in is blocked, and what's in it
   file_details.chmod("quakes/A@1", 0x1c0)
   expect archive.held(0, 100_000) == [(0, 1)]
 }
+
+// Otherwise each packet for a blocked day would cost a copy of it, and hold up every station.
+test "a day that's blocked isn't written to or copied, however often it's tried" {
+  archive = Archive.open_or_create("quakes")
+  _ = archive.file([packet(0, [1])])
+  name = each("losers", "unsynced", "samples.copy", "losers.copy")
+  io.make_folders("{first_day}.{name}/x")
+  if name == "losers.copy" { io.save("{first_day}.losers", "") }
+  if name.ends_with("copy") or (name == "losers" and each(false, true)) {
+    io.save("{first_day}.unsynced", "")
+  }
+
+  writes = Disk.write_at.calls.size
+  for _ in 0..3 {
+    expect archive.file([packet(0, [2], revision: 1)]).blocked.keys() == [0]
+  }
+
+  expect Disk.write_at.calls.size == writes
+}
+
+test "a blocked log doesn't block the packets that don't need it" {
+  archive = Archive.open_or_create("quakes")
+  _ = archive.file([packet(0, [1])])
+  io.make_folders("{first_day}.losers")
+  expect archive.file([packet(0, [2])]).blocked.keys() == [0]
+  expect archive.file([packet(1, [3])]) == Filing { changes: Changes { added: 1 } }
+}

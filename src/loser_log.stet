@@ -44,6 +44,11 @@ fn records_of(losers: [Loser]) -> List<u8> {
   records
 }
 
+// Fails if there's a log that `append` couldn't open. It doesn't make one.
+pub fn check_access(folder: io.Folder, name: Str) {
+  _ = folder.open_to_write(name, create: false) catch io.Error { reason: :missing, .. } {}
+}
+
 // Returns once the losers are durable.
 pub fn append(folder: io.Folder, name: Str, losers: [Loser]) {
   claim if succeeds { io.Appender.sync returned _ }

@@ -4,6 +4,14 @@ import ./obstacles { DiskFailure }
 
 const block_size = 4096
 
+fn draft_name(name: Str) -> Text { "{name}.copy" }
+
+// Opens a file that's to be renewed, and clears away any draft that a kill left.
+pub fn prepare(folder: io.Folder, name: Str) -> io.File {
+  folder.remove(draft_name(name), durable: false)
+  folder.open(name)
+}
+
 pub fn renew(folder: io.Folder, name: Str) {
   // The file is only replaced by a whole copy of it.
   claim before io.Folder.rename(_, source, target, _, _) {
@@ -17,9 +25,8 @@ pub fn renew(folder: io.Folder, name: Str) {
 
   claim if succeeds { io.Folder.rename(durable: true) returned _ }
 
-  draft = "{name}.copy"
-  folder.remove(draft, durable: false)  // A kill may have left one.
-  (from, to) = (folder.open(name), folder.create_new(draft, replacing: name))
+  draft = draft_name(name)
+  (from, to) = (prepare(folder, name), folder.create_new(draft, replacing: name))
   copy_blocks(from, to) catch cause {
     folder.remove(draft, durable: false) catch _ {}  // This mustn't hide the disk's failure.
     fail DiskFailure { cause }
