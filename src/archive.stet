@@ -12,7 +12,7 @@ import ./batches { Changes, Cluster, Day, Loser }
 import ./channels { Channel }
 import ./grid { Span }
 import ./loser_log { Conflict, Review }
-import ./obstacles { DiskFailure, is_obstacle }
+import ./obstacles { DiskFailure, has_disk_failed, is_obstacle }
 import ./packets { Packet }
 import ./runs { Run }
 import ./slots { slot_size }
@@ -60,17 +60,64 @@ spec fn is_filed(day: Day, clusters: [Cluster], batch: [Packet]) -> Bool {
   file_day(_, day, clusters, batch) returned _
 }
 
+spec fn is_blocked(day: Day) -> Bool {
+  (any Archive.folder_to_write(_, channel) failed cause {
+    channel == day.channel and is_obstacle(cause)
+  })
+    or (any file_day(_, tried, _, _) failed io.Error(cause) { tried == day and is_obstacle(cause) })
+}
+
+spec fn has_member(clusters: [Cluster], member: Int) -> Bool {
+  any cluster in clusters { cluster.members.has(member) }
+}
+
 // `blocked` has the packets with a sample in a blocked day, by their positions in the batch, and
 // what was in the way. `changes` are those of the other days.
 pub data Filing { changes: Changes = Changes {}, blocked: Map<Int, io.Error> = Map() }
 
+spec fn Filing.reports(self, clusters: [Cluster]) -> Bool {
+  every cluster in clusters {
+    every member in cluster.members { @blocked.has(member) }
+  }
+}
+
+fn Filing.block(edit self, clusters: [Cluster], cause: io.Error) {
+  claim @reports(clusters)
+  claim every member: Int {
+    @blocked.has(member) == ((old @blocked).has(member) or has_member(clusters, member))
+  }
+
+  for cluster in clusters {
+    for member in cluster.members { @blocked[member] = cause }
+  }
+}
+
 // Files a batch of packets in each day that isn't blocked, and returns once that's durable.
 pub fn Archive.file(self, batch: [Packet]) -> Filing {
-  // If a day of the batch is left out, each of its packets is reported.
+  // A day is only left out for an obstacle of its own, and an obstacle never ends the batch.
   claim if succeeds {
     every day, clusters in batches.clusters_by_day(batch) {
-      is_filed(day, clusters, batch) or every cluster in clusters {
-        every member in cluster.members { result.blocked.has(member) }
+      is_filed(day, clusters, batch) or is_blocked(day)
+    }
+  }
+
+  claim if fails io.Error(cause) { not is_obstacle(cause) }
+
+  // A failing disk never passes for an obstacle.
+  claim if succeeds { not has_disk_failed() }
+
+  // If a day is left out, each of its packets is reported.
+  claim if succeeds {
+    every day, clusters in batches.clusters_by_day(batch) {
+      is_filed(day, clusters, batch) or result.reports(clusters)
+    }
+  }
+
+  // No other packet is.
+  claim if succeeds {
+    every member, _ in result.blocked {
+      any day, clusters in batches.clusters_by_day(batch) {
+        is_blocked(day) and has_member(clusters, member)
       }
     }
   }
@@ -78,12 +125,13 @@ pub fn Archive.file(self, batch: [Packet]) -> Filing {
   var filing = Filing {}
   days = batches.clusters_by_day(batch)
   for day, clusters in days {
+    invariant every done, its in days {
+      _rest.has(done) or is_filed(done, its, batch) or filing.reports(its)
+    }
+
     changes = file_day(@folder_to_write(day.channel), day, clusters, batch) catch io.Error(cause) {
       if not is_obstacle(cause) { fail cause }
-      for cluster in clusters {
-        for member in cluster.members { filing.blocked[member] = cause }
-      }
-
+      filing.block(clusters, cause)
       continue
     }
 
@@ -131,6 +179,8 @@ fn file_day(folder: io.Folder, day: Day, clusters: [Cluster], batch: [Packet]) -
     }
   }
 
+  claim fails DiskFailure or not has_disk_failed()
+
   _lock = folder.lock()
   recover(folder, day)
   file = folder.open_to_write(samples_name(day))
@@ -153,6 +203,13 @@ spec fn is_marked(day: Day) -> Bool {
 }
 
 fn save(folder: io.Folder, file: io.File, day: Day, changed: [Run], losers: [Loser]) {
+  claim fails DiskFailure or not has_disk_failed()
+
+  // A day that's blocked is given no sample and no loser, so none goes uncounted.
+  claim if fails io.Error(cause) and is_obstacle(cause) {
+    io.File.write_at never called and io.Appender.add never called
+  }
+
   // No sample is written over until the losers are durable.
   claim before io.File.write_at(_, _, _) { losers.is_empty() or is_logged(day, losers) }
   claim if succeeds { losers.is_empty() or is_logged(day, losers) }
@@ -213,6 +270,8 @@ spec fn is_renewed(name: Str) -> Bool {
 // pass for filed, and a loser that's logged in the same block would be lost with them. Only a new
 // copy of the file is safe. The marker needn't be durable, since a power cut takes those bytes.
 fn recover(folder: io.Folder, day: Day) {
+  claim fails DiskFailure or not has_disk_failed()
+
   // The marker stays until each of the day's files has been copied.
   claim before io.Folder.remove(_, path, _) {
     path != marker_name(day) or (is_renewed(samples_name(day)) and is_renewed(losers_name(day)))
@@ -235,6 +294,7 @@ fn recover(folder: io.Folder, day: Day) {
 fn read_run(file: io.File, day: Day, span: Span) -> Run {
   // The run has the file's bytes for its span, and zeros for what's past the file's end.
   claim never uses files except [files.read]
+  claim if succeeds { io.File.read_at never failed }
   claim if succeeds {
     result.start == span.start and result.bytes.size == span.size() * slot_size
   }

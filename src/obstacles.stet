@@ -14,3 +14,11 @@ pub data DiskFailure { cause: io.Error }
 pub DiskFailure is Shown {
   fn text(self) -> LogLine { "{@cause}" }
 }
+
+pub spec fn has_disk_failed() -> Bool {
+  io.File.read_at failed _
+    or io.File.write_at failed _
+    or io.File.sync failed _
+    or io.Appender.add failed _
+    or io.Appender.sync failed _
+}

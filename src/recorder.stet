@@ -78,6 +78,12 @@ fn file_deliveries(
 
 // Also reports the packets that were blocked, and the slots that were repaired.
 fn Tally.count(edit self, batch: [Packet], filing: Filing) {
+  // Each packet is counted once, and as filed just if none of it was blocked.
+  claim @packets - old @packets
+    == range_list(0, batch.size).count(member => not filing.blocked.has(member))
+  claim @packets + @refused == old @packets + old @refused + batch.size
+  claim @blocked - old @blocked == @refused - old @refused
+
   for member, packet in batch {
     if filing.blocked.get(member) is some(cause) {
       which = "{packet.channel} at {packet.timestamp()}"

@@ -1,6 +1,6 @@
 // Replaces a file with a durable copy of what it reads as, and keeps its holes.
 import io
-import ./obstacles { DiskFailure }
+import ./obstacles { DiskFailure, has_disk_failed }
 
 const block_size = 4096
 
@@ -40,6 +40,8 @@ spec fn is_written(offset: Int) -> Bool {
 }
 
 fn copy_blocks(from: io.File, to: io.File) {
+  claim if succeeds { not has_disk_failed() }
+
   // The original is only read, so `io.holds` isn't made false from here.
   claim never uses files except [files.read, io.File.resize, io.File.write_at, io.File.sync]
   claim before io.File.write_at(target, _, _) { target.name == to.name }
