@@ -678,3 +678,23 @@ test "three recorders at once go on past the same blocked day" with scenarios {
     expect values(0, 5) == "2 7 7 7 NaN" and disputes() == "0:2>0 0:2>1"
   })
 }
+
+test "gaps and conflicts go on past a channel that they can't read" with scenarios {
+  with_tool(() => {
+    _ = record_past_a_blocked_day()
+    stderr = "seismic: can't read BAD@1: \"q/BAD@1/2027-01-05.samples\": it's a folder\n"
+    expect run_command("gaps q {four_seconds}") == CommandResult {
+      exit_code: 1,
+      stdout: gaps.header
+        + "ALPS@1,2027-01-05T10:00:02.000Z,2027-01-05T10:00:04.000Z,2\n"
+        + "COAST@1,2027-01-05T10:00:03.000Z,2027-01-05T10:00:04.000Z,1\n",
+      stderr,
+    }
+
+    expect run_command("conflicts q BAD@1 COAST@1 {four_seconds}") == CommandResult {
+      exit_code: 1,
+      stdout: conflicts.header + "COAST@1,2027-01-05T10:00:00.000Z,8,1,0,07714a,7,0,0,d3b493\n",
+      stderr,
+    }
+  })
+}
