@@ -6,7 +6,7 @@ import system
 import tasks
 import unix
 import server/scenarios {
-  CommandResult, check_concurrent, main_host, power_loss, read_file_bytes, run_command,
+  CommandResult, check_concurrent, main_host, power_loss, read_file_bytes, remove_file, run_command,
   set_disk_fault, start_command, wait, write_file,
 }
 
@@ -695,6 +695,59 @@ test "gaps and conflicts go on past a channel that they can't read" with scenari
       exit_code: 1,
       stdout: conflicts.header + "COAST@1,2027-01-05T10:00:00.000Z,8,1,0,07714a,7,0,0,d3b493\n",
       stderr,
+    }
+  })
+}
+
+// On each day, each channel gets gaps and a loser, whose winner may be damaged.
+fn record_two_days(channels: [Str], is_damaged: Bool) {
+  for channel in channels {
+    for date in ["1970-01-01", "1970-01-02"] {
+      start = "{channel} {date}T00:00:01Z"
+      record(seal("{start} 0 1 1 1") + seal("{start} 1 1 2 1"))
+      if is_damaged { damage("quakes/{channel}/{date}.samples", 2 * 16) }
+    }
+  }
+}
+
+test "whichever channel can't be read, and why, the others are listed as they were" with scenarios {
+  channels = ["A@1", "B@1", "C@1"][..]
+  (query, bad) = (each("gaps", "conflicts"), channels[each(0..3)])
+  (obstacle, place) = (each(Obstacle.all), each("", "/1970-01-01.samples", "/1970-01-02.samples"))
+  is_damaged = each(false, true)
+  with_tool(() => {
+    record_two_days(channels, is_damaged)
+    asked = "{query} quakes --from 1970-01-01 --to 1970-01-03"
+    before = run_command(asked).stdout.lines().map(row => copy row)
+    if obstacle is not :denial { Obstacle.link.clear("quakes/{bad}{place}") }
+    obstacle.put("quakes/{bad}{place}")
+
+    // The rows that it had come to are printed, and a gap that was still open isn't.
+    is_late = place.contains("01-02")
+    rows = before.filter(row => {
+      not row.starts_with(bad) or (is_late and not row.contains("01-02"))
+    })
+
+    // A file isn't a channel unless it's named.
+    is_file = obstacle is :wrong_kind and place.is_empty()
+    for named in if is_file { ["A@1 B@1 C@1"][..] } else { ["A@1 B@1 C@1", ""][..] } {
+      result = run_command("{asked} {named}")
+      expect result.exit_code == 1 and result.stdout == rows.join("\n") + "\n"
+      expect result.stderr.count("seismic: can't read {bad}: \"quakes/{bad}") == 1
+      expect result.stderr.ends_with(damage_report(if is_late { 5 } else { 4 })) == is_damaged
+    }
+  })
+}
+
+test "conflicts goes on past a log whose samples are gone" with scenarios {
+  with_tool(() => {
+    record_two_days(["A@1", "B@1"], is_damaged: false)
+    remove_file(samples_file)
+    asked = "--from 1970-01-01 --to 1970-01-03"
+    expect run_command("conflicts quakes {asked}") == CommandResult {
+      exit_code: 1,
+      stdout: run_command("conflicts quakes B@1 {asked}").stdout,
+      stderr: "seismic: can't read A@1: \"{samples_file}\": no such file or folder\n",
     }
   })
 }
