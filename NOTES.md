@@ -1,5 +1,10 @@
 # Notes
 
+## Open questions
+- **Is a plain file that's named like a channel a channel that can't be read?** Here it isn't, since
+  it holds no samples. It blocks the recorder, and a query that names it fails, but with no channel
+  named, `gaps` and `conflicts` pass over it as one that has never reported.
+
 ## Rules that must always hold
 1. **A dead station never looks like still ground.** A zero that was measured reads back as zero,
    and a sample that never came reads as missing, even within one disk block, and even after a copy
@@ -14,6 +19,7 @@
 7. **Recorders and readers that share the archive don't spoil each other's work.**
 8. **A blocked day never costs another channel or day** a sample, or a value that lost.
 9. **A packet is only counted as filed once all of it is safely in the archive.**
+10. **`gaps` and `conflicts` never exit with 0 after leaving out a channel that they couldn't read.**
 
 ## Other rules
 - A channel's name has 1 to 64 letters, digits, `.`, `_` or `-`, and begins with a letter or a digit.
@@ -56,4 +62,6 @@
   of one.
 - A channel that has never reported is all missing, with a warning. With no channel named, `gaps`
   and `conflicts` cover only those that have reported.
+- The rows that were printed for a channel before it proved unreadable stand. A gap that was still
+  open isn't printed, since its end is unknown. Only the days in the window have to be readable.
 - Links inside the archive aren't followed.

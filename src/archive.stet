@@ -313,10 +313,14 @@ fn read_run(file: io.File, day: Day, span: Span) -> Run {
   run
 }
 
-// Returns the channels that have reported, in the order of their names.
+// Returns the channels that have reported, in the order of their names. One that can't be looked up
+// is among them, so that it's reported when it's read, and doesn't hide the others.
 pub fn Archive.channels(self) -> List<Channel> {
-  @top.list()
-    .filter_map(entry => if entry.stat.kind is :file { none } else { Channel.read(entry.name) })
+  @top.list_names().filter_map(name => {
+    channel = try Channel.read(name)
+    stat = @top.stat(name) catch _ { return channel }
+    if (try stat).kind is :file { none } else { channel }
+  })
 }
 
 // Passes on the parts of a window that the channel has files for, in order. The rest is missing.
@@ -339,16 +343,17 @@ fn read_in_turn(folder: io.Folder, day: Day, span: Span) -> Run? {
   read_run(file, day, span)
 }
 
-// Passes on the conflicts within a window, in order. Returns how many damaged slots it met.
+// Passes on the conflicts within a window, in order. Adds the damaged slots that it meets to
+// `damaged`, even if it goes on to fail.
 pub fn Archive.each_conflict<E>(
   self,
   channel: Channel,
   window: Span,
+  edit damaged: Int,
   visit: fn(Conflict) fails E,
   losers_per_review: Int = loser_log.losers_per_review,
-) -> Int {
-  folder = @folder_of(channel) else return 0
-  var damaged = 0
+) {
+  folder = @folder_of(channel) else return
   for day in days_with(folder, channel, ".losers") {
     var rest = day.span().overlap(window) else continue
     while rest.size() > 0 {
@@ -361,8 +366,6 @@ pub fn Archive.each_conflict<E>(
       if rest.size() == 0 { damaged += review.damaged_records }
     }
   }
-
-  damaged
 }
 
 fn review_in_turn(folder: io.Folder, day: Day, window: Span, max_losers: Int) -> Review {

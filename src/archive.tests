@@ -105,15 +105,16 @@ test "conflicts are listed once and in order, however many reviews that takes" {
   ]))
 
   io.open_to_write("quakes/F@100/1970-01-01.losers").add([u8(1); 32])
-  var ticks = List<Int>()
+  var ticks = List<Int>(), damaged = 0
   window = Span { start: 0, end: 1 << 30 }
-  expect archive.each_conflict(fast, window, one => ticks.push(one.tick), each(1..=6)) == 1
+  archive.each_conflict(fast, window, edit damaged, one => ticks.push(one.tick), each(1..=6))
+  expect damaged == 1
   expect ticks == starts.sorted().flat_map(start => [start, start + 1])
 }
 
 fn Archive.lost(self, start: Int, end: Int) -> List<Int> {
-  var ticks = List<Int>()
-  _ = @each_conflict(channel, Span { start, end }, conflict => ticks.push(conflict.tick))
+  var ticks = List<Int>(), damaged = 0
+  @each_conflict(channel, Span { start, end }, edit damaged, conflict => ticks.push(conflict.tick))
   ticks
 }
 
@@ -167,7 +168,9 @@ test "a window on one day passes over the files of the others" {
 test "a damaged winner is counted, though the later days are sound" {
   archive = archive_with_disputes([0, 86_400])
   io.open_to_write("{first_day}.samples").write_at(0, [9])
-  expect archive.each_conflict(channel, Span { start: 0, end: 2 * 86_400 }, _ => {}) == 1
+  var damaged = 0
+  archive.each_conflict(channel, Span { start: 0, end: 2 * 86_400 }, edit damaged, _ => {})
+  expect damaged == 1
 }
 
 test "a disk error fails a query, and never passes for an outage or for agreement" {

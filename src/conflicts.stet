@@ -1,5 +1,4 @@
 // Lists the values that lost, each beside the sample that was kept.
-import io
 import ./archive { Archive }
 import ./channels { Channel }
 import ./extract { details_text, value_text }
@@ -15,12 +14,13 @@ fn row(channel: Channel, conflict: Conflict) -> Text {
   "{channel},{grid.time_text(conflict.tick, channel.rate)},{kept},{lost}\n"
 }
 
-// Returns the number of damaged records and slots that it met.
-pub fn print(
+// Counts the damaged records and slots that it meets in `damaged`.
+pub fn print<E>(
   archive: Archive,
   channel: Channel,
   window: Span,
-  add: fn([u8]) fails io.Error,
-) -> Int {
-  archive.each_conflict(channel, window, conflict => add(row(channel, conflict)))
+  edit damaged: Int,
+  add: fn([u8]) fails E,
+) {
+  archive.each_conflict(channel, window, edit damaged, conflict => add(row(channel, conflict)))
 }

@@ -1,5 +1,4 @@
 // Finds the stretches of a window that have no samples.
-import io
 import ./archive { Archive }
 import ./channels { Channel }
 import ./grid { Span }
@@ -65,14 +64,15 @@ fn row(channel: Channel, gap: Span) -> Text {
   "{channel},{from},{to},{gap.size()}\n"
 }
 
-// Returns the number of damaged slots, which are listed as gaps.
-pub fn print(
+// Damaged slots are listed as gaps, and counted in `damaged`.
+pub fn print<E>(
   archive: Archive,
   channel: Channel,
   window: Span,
-  add: fn([u8]) fails io.Error,
-) -> Int {
-  var open_from = window.start, damaged = 0
+  edit damaged: Int,
+  add: fn([u8]) fails E,
+) {
+  var open_from = window.start
   archive.each_run(channel, window, run => {
     found = find(run, open_from)
     for gap in found.closed { add(row(channel, gap)) }
@@ -83,6 +83,4 @@ pub fn print(
   if open_from < window.end {
     add(row(channel, Span { start: open_from, end: window.end }))
   }
-
-  damaged
 }

@@ -2,6 +2,7 @@
 import cli
 import io
 import sockets
+import system
 import ./archive { Archive }
 import ./channels { Channel }
 import ./conflicts
@@ -81,30 +82,66 @@ fn run_extract(path: Path, channel: Channel, options: Extract) -> u8 {
   report_damage(damaged)
 }
 
-fn run_gaps(path: Path, named: [Channel], window: Window) -> u8 {
-  source = Archive.open_to_read(path)
-  var damaged = 0
-  io.with_stdout(add => {
-    add(gaps.header)
-    for channel in named_or_all(source, named) {
-      damaged += gaps.print(source, channel, window.span(channel.rate), add)
-    }
-  })
-
-  report_damage(damaged)
+// The queries that go through the channels in turn.
+table Listing | header: Str {
+  gaps        | gaps.header
+  conflicts   | conflicts.header
 }
 
-fn run_conflicts(path: Path, named: [Channel], window: Window) -> u8 {
+fn run_listing(listing: Listing, path: Path, named: [Channel], window: Window) -> u8 {
+  // A channel that couldn't be read never passes for one that has nothing to list.
+  claim if succeeds {
+    result == failed or (gaps.print never failed and conflicts.print never failed)
+  }
+
   source = Archive.open_to_read(path)
-  var damaged = 0
+  channels = named_or_all(source, named)
+  var damaged = 0, is_complete = true
   io.with_stdout(add => {
-    add(conflicts.header)
-    for channel in named_or_all(source, named) {
-      damaged += conflicts.print(source, channel, window.span(channel.rate), add)
+    add(listing.header)
+    for channel in channels {
+      if not list_channel(listing, source, channel, window, edit damaged, add) {
+        is_complete = false
+      }
     }
   })
 
-  report_damage(damaged)
+  code = report_damage(damaged)
+  if is_complete { code } else { failed }
+}
+
+// If the channel can't be read, this says why, and returns false. It only fails if `add` does.
+fn list_channel(
+  listing: Listing,
+  source: Archive,
+  channel: Channel,
+  window: Window,
+  edit damaged: Int,
+  add: fn([u8]) fails io.Error,
+) -> Bool {
+  span = window.span(channel.rate)
+  {
+    match listing {
+      :gaps => gaps.print(source, channel, span, edit damaged, row => write_row(row, add))
+      :conflicts => conflicts.print(source, channel, span, edit damaged, row => write_row(row, add))
+    }
+  } catch io.Error(cause) {
+    Log.line("seismic: can't read {system.unquoted_line("{channel}")}: {cause}")
+    return false
+  }
+
+  true
+}
+
+// This has a type of its own, so that it isn't taken for a channel's fault.
+data OutputLost { cause: io.Error }
+
+OutputLost is Shown {
+  fn text(self) -> LogLine { "{@cause}" }
+}
+
+fn write_row(row: [u8], add: fn([u8]) fails io.Error) {
+  add(row) catch cause { fail OutputLost { cause } }
 }
 
 fn run_simulate(channel: Channel, options: Simulate) -> u8 {
@@ -137,8 +174,8 @@ fn run(command: Command) -> u8 {
   match command {
     :record(path, operands, options) => run_record(path.path(), operands, options)
     :extract(path, channel, options) => run_extract(path.path(), channel, options)
-    :gaps(path, named, window) => run_gaps(path.path(), named, window)
-    :conflicts(path, named, window) => run_conflicts(path.path(), named, window)
+    :gaps(path, named, window) => run_listing(:gaps, path.path(), named, window)
+    :conflicts(path, named, window) => run_listing(:conflicts, path.path(), named, window)
     :simulate(channel, options) => run_simulate(channel, options)
   }
 }
