@@ -751,3 +751,15 @@ test "conflicts goes on past a log whose samples are gone" with scenarios {
     }
   })
 }
+
+test "the wrong folder doesn't look like a perfect record" with scenarios {
+  with_tool(() => {
+    write_file("field/quakes/notes.txt", "not an archive\n")
+    expect run_command("gaps field {four_seconds}")
+      == CommandResult { exit_code: 1, stderr: "seismic: no channel has reported\n" }
+    expect run_command("gaps field ALPS@1 {four_seconds}") == CommandResult {
+      stdout: "{gaps.header}ALPS@1,2027-01-05T10:00:00.000Z,2027-01-05T10:00:04.000Z,4\n",
+      stderr: "seismic: \"ALPS@1\" has never reported\n",
+    }
+  })
+}
