@@ -763,3 +763,19 @@ test "the wrong folder doesn't look like a perfect record" with scenarios {
     }
   })
 }
+
+test "with no channel named, a listing succeeds just if the folder has one" with scenarios {
+  query = each("gaps", "conflicts")
+  stray = each("", "notes.txt", "A@1", "A@0/x", ".pipes/1-2", "inner/A@1/1970-01-01.samples")
+  has_channel = each(false, true)
+  with_tool(() => {
+    record(if has_channel { seal("B@1 {at(0)} 0 1") } else { "" })
+    if not stray.is_empty() { write_file("quakes/{stray}", "") }
+    expect run_command("{query} quakes {window(0, each(0, 1))}")
+      == if has_channel {
+        CommandResult { stdout: if query == "gaps" { gaps.header } else { conflicts.header } }
+      } else {
+        CommandResult { exit_code: 1, stderr: "seismic: no channel has reported\n" }
+      }
+  })
+}
