@@ -96,6 +96,7 @@ fn run_listing(listing: Listing, path: Path, named: [Channel], window: Window) -
 
   source = Archive.open_to_read(path)
   channels = named_or_all(source, named)
+  if channels.is_empty() { return io.report(failed, "seismic: no channel has reported") }
   var damaged = 0, is_complete = true
   io.with_stdout(add => {
     add(listing.header)
