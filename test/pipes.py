@@ -113,8 +113,18 @@ finally:
     recorder.wait()
 
 # A recorder that can't write says so and ends, though its other pipe is still silent.
-os.mkdir("quakes/A@1/2027-01-05.losers")
-recorder = start("silent", "south")
+limited = 'trap "" XFSZ; ulimit -f 0; exec timeout -s KILL 120 "$0" record quakes silent south'
+recorder = subprocess.Popen(["sh", "-c", limited, PROGRAM], stderr=subprocess.PIPE, text=True)
 send("south", packet(0, 99))
 assert recorder.wait() == 1 and "2027-01-05.losers" in recorder.stderr.read()
 assert values(1) == ["5"]
+
+# One that meets a blocked day says so, and goes on listening.
+os.remove("quakes/A@1/2027-01-05.losers")
+os.mkdir("quakes/A@1/2027-01-05.losers")
+recorder = start("--once", "north", "south")
+send("south", packet(0, 99))
+assert "2027-01-05.losers" in recorder.stderr.readline() and values(1) == ["5"]
+os.rmdir("quakes/A@1/2027-01-05.losers")
+send("north", packet(2003, 4))
+assert recorder.wait() == 1 and values(2004)[-1] == "4"
