@@ -19,7 +19,8 @@
 7. **Recorders and readers that share the archive don't spoil each other's work.**
 8. **A blocked day never costs another channel or day** a sample, or a value that lost.
 9. **A packet is only counted as filed once all of it is safely in the archive.**
-10. **`gaps` and `conflicts` never exit with 0 after leaving out a channel that they couldn't read.**
+10. **`gaps` and `conflicts` never exit with 0 after leaving out a channel** that they couldn't
+    read.
 
 ## Other rules
 - A channel's name has 1 to 64 letters, digits, `.`, `_` or `-`, and begins with a letter or a digit.

@@ -67,6 +67,11 @@ fn file_deliveries(
     last accepted_packets returned accepted and accepted == filed
   }
 
+  // It's counted by what the archive says became of it.
+  claim before Tally.count(_, counted, filing) {
+    last Archive.file(_, filed) returned outcome and filed == counted and identical(outcome, filing)
+  }
+
   var tally = Tally {}
   while queue.pop_many(deliveries, max_waiting) is :ok(waiting) {
     batch = accepted_packets(waiting, edit tally)
