@@ -1,17 +1,15 @@
 # Notes
 
 ## Open questions
-- **Is a plain file that's named like a channel a channel that can't be read?** Here it isn't, since
-  it holds no samples. It blocks the recorder, and a query that names it fails, but with no channel
-  named, `gaps` and `conflicts` pass over it as one that has never reported.
+None.
 
 ## Rules that must always hold
 1. **A dead station never looks like still ground.** A zero that was measured reads back as zero,
    and a sample that never came reads as missing, even within one disk block, and even after a copy
    has filled in the holes.
 2. **Every sample is filed at its own time,** to the nearest sample, however late it comes.
-3. **The order of arrival doesn't matter.** The same packets give the same archive, in any order
-   and however often they're repeated.
+3. **The order of arrival doesn't matter.** The same packets and active withdrawals give the same
+   samples, gaps and conflicts, in any order and however often the packets are repeated.
 4. **No disagreement is lost.** A value that loses to another can still be reviewed.
 5. **The archive never claims a sample that it doesn't have,** wherever a recorder is killed, and a
    kill takes away nothing that was already filed.
@@ -19,8 +17,14 @@
 7. **Recorders and readers that share the archive don't spoil each other's work.**
 8. **A blocked day never costs another channel or day** a sample, or a value that lost.
 9. **A packet is only counted as filed once all of it is safely in the archive.**
-10. **`gaps` and `conflicts` never exit with 0 after leaving out a channel** that they couldn't
-    read.
+10. **`gaps`, `conflicts` and `withdrawals` never exit with 0 after leaving out a channel** that
+    they couldn't read.
+11. **Without `--raw`, a withdrawn reading never shows as a sample,** however late or often it
+    arrives, and no other reading is hidden.
+12. **Withdrawing destroys nothing.** With every withdrawal restored, the samples, gaps and
+    conflicts are as if none had been made.
+13. **`withdraw` and `restore` are done wholly or not at all,** and are durable before they print.
+    No number is used twice in a channel.
 
 ## Other rules
 - A channel's name has 1 to 64 letters, digits, `.`, `_` or `-`, and begins with a letter or a digit.
@@ -32,14 +36,25 @@
   isn't kept.
 - A day only needs its `.losers` file when a value loses, or after a kill or a disk error. So an
   obstacle there refuses the packets that disagree, along with any of that day that arrive with
-  them, and others are still filed. Likewise a folder that's read-only blocks no exact repeat.
+  them, and others are still filed. The same goes for `.agreed`, and a packet that agrees with
+  another. A folder that's read-only blocks no exact repeat of a packet that won.
 - Packets that agree on a value aren't a conflict. A value that lost is listed once for its instant,
   with the best-ranked packet that had it.
 - The recorder's closing count of conflicts includes a loser that was sent again, and so does the
-  `.losers` file, which is never trimmed.
-- A damaged slot counts as missing, and the next packet for its time takes its place.
+  `.losers` file. The `.agreed` file grows with repeats too, and neither is ever trimmed.
+- A damaged slot counts as missing, and the next packet for its time takes its place. No withdrawal
+  brings another reading into it, since nobody can tell whether it had a withdrawn one.
 - A query only reports the damage that it meets. `conflicts` looks at the samples that have losers,
-  and at the whole log of each day in its window.
+  and at the whole `.losers` file of each day in its window.
+- Both of a day's logs are read whole by a command that meets a withdrawn sample in that day, and by
+  `conflicts` if an active withdrawal shares a time with its window there. A damaged record counts
+  as a reading that never came, and makes the exit code 3.
+- `withdraw` counts before it saves. If a day in its window can't be read, it exits with 1 and
+  changes nothing. If it meets damage, it withdraws, and exits with 3.
+- A reason's characters are Unicode code points, and the control characters are U+0000 to U+001F and
+  U+007F to U+009F. A reason that isn't UTF-8 is refused.
+- Withdrawals that are damaged or unreadable fail their channel for any window, and for `withdraw`
+  and `restore`.
 - A recorder files and syncs packets as they come. At SIGINT, SIGTERM or SIGHUP it takes up to 30 s
   to file what's been sent, and then ends by that signal. A disk that hangs can keep it longer. A
   second Ctrl-C ends it at once, as a kill does.
@@ -60,9 +75,12 @@
   The second is refused.
 - After a kill or a disk error, the next write to that day first copies its files, and needs the room.
 - A long query lets recorders in as it goes, so it may show a packet that arrives meanwhile, or part
-  of one.
+  of one. So may the counts of a long `withdraw`. A query heeds a `withdraw` or a `restore` that's
+  made meanwhile in all that it hasn't yet read.
 - A channel that has never reported is all missing, with a warning. With no channel named, `gaps`
   and `conflicts` cover only those that have reported.
+- A plain file that's named like a channel isn't a channel. It blocks the recorder, and a command
+  that names it fails, but a listing of all channels passes over it.
 - The rows that were printed for a channel before it proved unreadable stand. A gap that was still
   open isn't printed, since its end is unknown. Only the days in the window have to be readable.
 - Links inside the archive aren't followed.
