@@ -2,7 +2,8 @@
 //
 //     2027-01-05.samples   a slot for each tick, at 16 times the tick's position in the day
 //     2027-01-05.losers    the readings that lost, if there are any
-//     2027-01-05.unsynced  an empty file, while those two have changes that may not be durable
+//     2027-01-05.agreed    the readings that only agreed with a better one, if there are any
+//     2027-01-05.unsynced  an empty file, while those three have changes that may not be durable
 //
 // A writer holds the channel's folder locked, and a reader shares that lock. Nobody holds two
 // channels' locks, or waits for a pipe or a terminal while holding one.
@@ -40,6 +41,7 @@ pub fn Archive.reserve_pipe(self, pipe: io.Stat) -> io.File? {
 
 fn samples_name(day: Day) -> Text { "{day.date}.samples" }
 fn losers_name(day: Day) -> Text { "{day.date}.losers" }
+fn agreed_name(day: Day) -> Text { "{day.date}.agreed" }
 fn marker_name(day: Day) -> Text { "{day.date}.unsynced" }
 
 // Where a tick's slot is in its day's file.
@@ -138,6 +140,7 @@ pub fn Archive.file(self, batch: [Packet]) -> Filing {
     filing.changes.added += changes.added
     filing.changes.repaired += changes.repaired
     filing.changes.losers.extend(changes.losers)
+    filing.changes.agreed.extend(changes.agreed)
   }
 
   filing
@@ -163,12 +166,14 @@ fn file_day(folder: io.Folder, day: Day, clusters: [Cluster], batch: [Packet]) -
     }
   }
 
-  // Each run that changed is saved, along with each loser.
+  // Each run that changed is saved, along with each reading that was outranked.
   claim if succeeds { save(folder, _, day, _, _) returned _ }
   claim before save(_, target, _, _, _) { target.name == folder.name_of(samples_name(day)) }
-  claim before save(_, _, _, changed, losers) {
+  claim before save(_, _, _, changed, saved) {
     every batches.merge_all(run, _, _, merged) returned is_changed {
-      (not is_changed or changed.has(run)) and merged.losers.is_prefix_of(losers)
+      (not is_changed or changed.has(run))
+        and merged.losers.is_prefix_of(saved.losers)
+        and merged.agreed.is_prefix_of(saved.agreed)
     }
   }
 
@@ -190,19 +195,25 @@ fn file_day(folder: io.Folder, day: Day, clusters: [Cluster], batch: [Packet]) -
     if batches.merge_all(edit run, cluster.members, batch, edit changes) { changed_runs.push(run) }
   }
 
-  save(folder, file, day, changed_runs, changes.losers)
+  save(folder, file, day, changed_runs, changes)
   changes
 }
 
-spec fn is_logged(day: Day, losers: [Loser]) -> Bool {
-  any loser_log.append(_, name, logged) returned _ { name == losers_name(day) and logged == losers }
+spec fn is_in_log(name: Str, losers: [Loser]) -> Bool {
+  losers.is_empty()
+    or any loser_log.append(log, logged) returned _ { log.file.name == name and logged == losers }
+}
+
+spec fn is_logged(folder: io.Folder, day: Day, changes: Changes) -> Bool {
+  is_in_log(folder.name_of(losers_name(day)), changes.losers)
+    and is_in_log(folder.name_of(agreed_name(day)), changes.agreed)
 }
 
 spec fn is_marked(day: Day) -> Bool {
   io.Folder.open_to_write(path: marker_name(day)) returned _ and not io.Folder.remove called
 }
 
-fn save(folder: io.Folder, file: io.File, day: Day, changed: [Run], losers: [Loser]) {
+fn save(folder: io.Folder, file: io.File, day: Day, changed: [Run], changes: Changes) {
   claim fails DiskFailure or not has_disk_failed()
 
   // A day that's blocked is given no sample and no loser, so none goes uncounted.
@@ -210,9 +221,9 @@ fn save(folder: io.Folder, file: io.File, day: Day, changed: [Run], losers: [Los
     io.File.write_at never called and io.Appender.add never called
   }
 
-  // No sample is written over until the losers are durable.
-  claim before io.File.write_at(_, _, _) { losers.is_empty() or is_logged(day, losers) }
-  claim if succeeds { losers.is_empty() or is_logged(day, losers) }
+  // No sample is written over until the readings that were outranked are durable.
+  claim before io.File.write_at(_, _, _) { is_logged(folder, day, changes) }
+  claim if succeeds { is_logged(folder, day, changes) }
 
   // Each run is written at its own time and then synced, and nothing else is written.
   claim before io.File.write_at(target, at, bytes) {
@@ -233,21 +244,27 @@ fn save(folder: io.Folder, file: io.File, day: Day, changed: [Run], losers: [Los
 
   claim before io.File.sync(target) { target.name == file.name }
 
-  // The marker is there from before the first write to either file until both are synced.
-  claim before loser_log.append(_, _, _) { is_marked(day) }
+  // The marker is there from before the first write to any file until all are synced.
+  claim before io.Folder.open_appender(_, _, _, _, _, _) { is_marked(day) }
+  claim before loser_log.append(_, _) { is_marked(day) }
   claim before io.File.write_at(_, _, _) { is_marked(day) }
   claim before io.Folder.remove(_, _, _) {
-    (losers.is_empty() or is_logged(day, losers))
-      and (changed.is_empty() or io.File.sync returned _)
+    is_logged(folder, day, changes) and (changed.is_empty() or io.File.sync returned _)
   }
 
-  if changed.is_empty() and losers.is_empty() { return }
+  if changed.is_empty() and changes.losers.is_empty() and changes.agreed.is_empty() { return }
 
   // A blocked log would leave the marker behind, and the next batch would need a recovery.
-  if not losers.is_empty() { loser_log.check_access(folder, losers_name(day)) }
+  if not changes.losers.is_empty() { loser_log.check_access(folder, losers_name(day)) }
+  if not changes.agreed.is_empty() { loser_log.check_access(folder, agreed_name(day)) }
 
   _ = folder.open_to_write(marker_name(day), durable: false)
-  if not losers.is_empty() { loser_log.append(folder, losers_name(day), losers) }
+
+  // Both logs are opened first, so that an obstacle at one leaves the other as it was.
+  losers_log = loser_log.open_for(changes.losers, folder, losers_name(day))
+  agreed_log = loser_log.open_for(changes.agreed, folder, agreed_name(day))
+  if take losers_log is some(log) { loser_log.append(log, changes.losers) }
+  if take agreed_log is some(log) { loser_log.append(log, changes.agreed) }
   {
     for run in changed { file.write_at(offset_of(run.start, day.channel), run.bytes) }
     if not changed.is_empty() { file.sync() }
@@ -274,7 +291,10 @@ fn recover(folder: io.Folder, day: Day) {
 
   // The marker stays until each of the day's files has been copied.
   claim before io.Folder.remove(_, path, _) {
-    path != marker_name(day) or (is_renewed(samples_name(day)) and is_renewed(losers_name(day)))
+    path != marker_name(day)
+      or (is_renewed(samples_name(day))
+        and is_renewed(losers_name(day))
+        and is_renewed(agreed_name(day)))
   }
 
   marker = folder.stat(marker_name(day)) else return
@@ -285,9 +305,11 @@ fn recover(folder: io.Folder, day: Day) {
   }
 
   if folder.exists(losers_name(day)) { _ = sparse_copy.prepare(folder, losers_name(day)) }
+  if folder.exists(agreed_name(day)) { _ = sparse_copy.prepare(folder, agreed_name(day)) }
 
   if folder.exists(samples_name(day)) { sparse_copy.renew(folder, samples_name(day)) }
   if folder.exists(losers_name(day)) { sparse_copy.renew(folder, losers_name(day)) }
+  if folder.exists(agreed_name(day)) { sparse_copy.renew(folder, agreed_name(day)) }
   folder.remove(marker_name(day), durable: false)
 }
 

@@ -222,17 +222,18 @@ test "a channel's folder that may not be written in is blocked, and what's in it
 // Otherwise each packet for a blocked day would cost a copy of it, and hold up every station.
 test "a day that's blocked isn't written to or copied, however often it's tried" {
   archive = Archive.open_or_create("quakes")
-  _ = archive.file([packet(0, [1])])
-  name = each("losers", "unsynced", "samples.copy", "losers.copy")
+  _ = archive.file([packet(0, [1, 1])])
+  name = each("losers", "agreed", "unsynced", "samples.copy", "losers.copy", "agreed.copy")
   io.make_folders("{first_day}.{name}/x")
   if name == "losers.copy" { io.save("{first_day}.losers", "") }
-  if name.ends_with("copy") or (name == "losers" and each(false, true)) {
+  if name == "agreed.copy" { io.save("{first_day}.agreed", "") }
+  if name.ends_with("copy") or (name is "losers" | "agreed" and each(false, true)) {
     io.save("{first_day}.unsynced", "")
   }
 
   writes = Disk.write_at.calls.size
   for _ in 0..3 {
-    expect archive.file([packet(0, [2], revision: 1)]).blocked.keys() == [0]
+    expect archive.file([packet(0, [2, 1], revision: 1)]).blocked.keys() == [0]
   }
 
   expect Disk.write_at.calls.size == writes
@@ -244,4 +245,13 @@ test "a blocked log doesn't block the packets that don't need it" {
   io.make_folders("{first_day}.losers")
   expect archive.file([packet(0, [2])]).blocked.keys() == [0]
   expect archive.file([packet(1, [3])]) == Filing { changes: Changes { added: 1 } }
+}
+
+test "a reading that only agrees has a log of its own, and a repeat of the winner needs none" {
+  archive = Archive.open_or_create("quakes")
+  (worse, better) = (packet(5, [7]), packet(5, [7], revision: 1))
+  for one in each([worse, better, better], [better, better, worse]) { _ = archive.file([one]) }
+  expect io.list_names("quakes/A@1") == ["1970-01-01.agreed", "1970-01-01.samples"]
+  log = io.read("{first_day}.agreed")
+  expect log.size == 32 and slots.decode(5, log[16..]) == :held(worse.reading_at(5))
 }

@@ -116,11 +116,18 @@ fn add_member(edit clusters: List<Cluster>, span: Span, member: Int) {
   }
 }
 
+// A reading that another has outranked.
 pub data Loser { tick: Int, reading: Reading }
 
 // What merging has done. `added` counts the ticks that had no sample, and `repaired` those of them
-// whose slots were damaged.
-pub data Changes { added: Int = 0, repaired: Int = 0, losers: List<Loser> = [] }
+// whose slots were damaged. `agreed` has the readings that were outranked by one of the same value,
+// and `losers` the others.
+pub data Changes {
+  added: Int = 0,
+  repaired: Int = 0,
+  losers: List<Loser> = [],
+  agreed: List<Loser> = [],
+}
 
 // How a packet's contest for a tick would end, or none if it has no value for that tick of the run.
 spec fn outcome_at(run: Run, packet: Packet, tick: Int) -> Outcome? {
@@ -184,6 +191,7 @@ pub fn merge(edit run: Run, packet: Packet, edit changes: Changes) -> Bool {
     if before is not :held(_) { changes.added += 1 }
     if before is :damaged { changes.repaired += 1 }
     if outcome.loser is some(reading) { changes.losers.push(Loser { tick, reading }) }
+    if outcome.agreed is some(reading) { changes.agreed.push(Loser { tick, reading }) }
   }
 
   is_changed

@@ -3,6 +3,9 @@
 //
 // A loser is logged each time it loses, and just before it's replaced. So a reader has to drop
 // repeats, and any record that a kill left still in agreement with the sample.
+//
+// The readings that only agreed have a second log of the same form, so that a review of a day
+// without withdrawals needn't read past them.
 import io
 import ./batches { Loser }
 import ./grid { Span }
@@ -44,19 +47,24 @@ fn records_of(losers: [Loser]) -> List<u8> {
   records
 }
 
-// Fails if there's a log that `append` couldn't open. It doesn't make one.
+// Fails if there's a log that couldn't be opened for `append`. It doesn't make one.
 pub fn check_access(folder: io.Folder, name: Str) {
   _ = folder.open_to_write(name, create: false) catch io.Error { reason: :missing, .. } {}
 }
 
+// Opens a log, or makes it, unless there's nothing to add.
+pub fn open_for(losers: [Loser], folder: io.Folder, name: Str) -> io.Appender? {
+  if losers.is_empty() { none } else { folder.open_appender(name) }
+}
+
 // Returns once the losers are durable.
-pub fn append(folder: io.Folder, name: Str, losers: [Loser]) {
+pub fn append(take log: io.Appender, losers: [Loser]) {
   claim if succeeds { io.Appender.sync returned _ }
   claim before io.Appender.sync(_) { io.Appender.add returned _ }
 
   // Every loser is added to this log, in line with its earlier records.
   claim before io.Appender.sync(synced) {
-    synced.file.name == folder.name_of(name)
+    synced.file.name == old log.file.name
       and spells(synced.added, losers)
       and synced.size % record_size == 0
   }
@@ -65,7 +73,6 @@ pub fn append(folder: io.Folder, name: Str, losers: [Loser]) {
   claim before io.Appender.cut_to(torn, size) { torn.size - record_size < size <= torn.size }
 
   records = records_of(losers)
-  var log = folder.open_appender(name)
   {
     log.cut_to(log.size - log.size % record_size)  // A failed write may have left part of a record.
     log.add(records)

@@ -19,7 +19,10 @@ fn reviewed(folder: io.Folder, window: Span) -> List<Loser> {
 }
 
 test "what's appended reads back in order, after a power cut" (first: [Loser], second: [Loser]) {
-  for losers in [first, second] { append(io.Folder.open_or_create("quakes"), "log", losers) }
+  for losers in [first, second] {
+    append(io.Folder.open_or_create("quakes").open_appender("log"), losers)
+  }
+
   Disk.restart(0)
   expect logged(io.Folder.open_to_read("quakes")) == first + second
 }
@@ -27,7 +30,7 @@ test "what's appended reads back in order, after a power cut" (first: [Loser], s
 test "every loser of a large batch is logged and reviewed" {
   folder = io.Folder.open_or_create("quakes")
   losers = List.filled_by(70_000, i => loser(i / 2 - 100, i32(i)))
-  append(folder, "log", losers)
+  append(folder.open_appender("log"), losers)
   expect logged(folder) == losers
   expect reviewed(folder, Span { start: -100, end: 35_000 }) == losers
 }
@@ -35,14 +38,14 @@ test "every loser of a large batch is logged and reviewed" {
 test "a record of zeros, or part of one at the end, isn't damage and hides no loser" {
   folder = io.Folder.open_or_create("quakes")
   folder.save("log", [u8(0); 32])
-  append(folder, "log", [loser(5, 0)])
+  append(folder.open_appender("log"), [loser(5, 0)])
   folder.open_to_write("log").add([u8(1); 31])
   expect logged(folder) == [loser(5, 0)]
 }
 
 test "a damaged record hides no other" {
   folder = io.Folder.open_or_create("quakes")
-  append(folder, "log", [loser(5, 1), loser(6, 1), loser(7, 1), loser(8, 1)])
+  append(folder.open_appender("log"), [loser(5, 1), loser(6, 1), loser(7, 1), loser(8, 1)])
   for record in [0, 2] { folder.open_to_write("log").write_at(record * 32 + 16, [9]) }
   var losers = List<Loser>()
   expect each_loser(folder.open("log"), one => losers.push(one)) == 2
@@ -54,7 +57,7 @@ test "a value that lost several times is reviewed once, with its best reading" {
   best = loser(5, 1, revision: 2)
   var losers: List<Loser> = [loser(5, 1), loser(6, 1), loser(5, 2), loser(5, 1, revision: 1)]
   losers.insert(each(0..=4), best)
-  append(folder, "log", losers)
+  append(folder.open_appender("log"), losers)
   expect reviewed(folder, Span { start: 0, end: 10 }) == [best, loser(5, 2), loser(6, 1)]
 }
 
@@ -62,7 +65,7 @@ test "a value that lost several times is reviewed once, with its best reading" {
 test "a loser every two minutes of a day at 10 kHz takes one review" {
   folder = io.Folder.open_or_create("quakes")
   losers = List.filled_by(720, i => loser(i * 1_200_000, 1))
-  append(folder, "log", losers)
+  append(folder.open_appender("log"), losers)
   expect reviewed(folder, Span { start: 0, end: 864_000_000 }).size == losers.size
 }
 
@@ -75,7 +78,7 @@ test "a log that fits in memory takes one review, wherever its losers are" (
 ) {
   folder = io.Folder.open_or_create("quakes")
   losers = List.filled_by(ticks.size, i => loser(ticks[i], i32(i)))
-  append(folder, "log", losers)
+  append(folder.open_appender("log"), losers)
   window = Span { start: min(one, other), end: max(one, other) + 1 }
   expect reviewed(folder, window)
     == losers.filter(lost => window.start <= lost.tick < window.end).sorted_by(lost => lost.tick)
@@ -90,7 +93,7 @@ test "a larger log is reviewed in a few parts that fit, and no loser is left out
   folder = io.Folder.open_or_create("quakes")
   crowding = each(1, 200)
   losers = List.filled_by(ticks.size, i => loser(ticks[i] / crowding, i32(i)))
-  append(folder, "log", losers)
+  append(folder.open_appender("log"), losers)
   var rest = Span { start: 0, end: 864_000_000 }, listed = List<Loser>(), reviews = 0
   while rest.size() > 0 {
     found = review(folder.open("log"), rest, limit, span => Run.empty(span))

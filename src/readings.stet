@@ -20,8 +20,13 @@ pub fn Reading.outranks(self, other: Reading) -> Bool {
     > (other.revision, -other.shift.abs(), other.shift, other.packet, other.value)
 }
 
-// `loser` is what has to be kept for review. There's none if the two readings agree on the value.
-pub data Outcome { winner: Reading, loser: Reading? }
+// The reading that's outranked is the `loser` if its value differs, and is kept for review. If not,
+// it has `agreed`, and is kept in case the winner is withdrawn. An exact repeat is neither.
+pub data Outcome { winner: Reading, loser: Reading? = none, agreed: Reading? = none }
+
+spec fn Outcome.keeps(self, reading: Reading) -> Bool {
+  @winner == reading or @loser == reading or @agreed == reading
+}
 
 // Decides between the reading that the archive holds for a tick, if any, and one that has arrived.
 pub fn contest(held: Reading?, offered: Reading) -> Outcome {
@@ -31,20 +36,35 @@ pub fn contest(held: Reading?, offered: Reading) -> Outcome {
     (loser == offered or loser == held) and loser.value != result.winner.value
   }
 
+  claim if result.agreed is some(agreed) {
+    (agreed == offered or agreed == held)
+      and agreed.value == result.winner.value
+      and agreed != result.winner
+  }
+
   // Neither value is thrown away.
   claim result.winner.value == offered.value or result.loser == offered
   claim if held is some(earlier) {
     result.winner.value == earlier.value or result.loser == earlier
   }
 
-  incumbent = held else return Outcome { winner: offered, loser: none }
-  (winner, loser) = if offered.outranks(incumbent) {
+  // Nor is either reading.
+  claim result.keeps(offered)
+  claim if held is some(earlier) { result.keeps(earlier) }
+
+  incumbent = held else return Outcome { winner: offered }
+  if offered == incumbent { return Outcome { winner: offered } }
+  (winner, other) = if offered.outranks(incumbent) {
     (offered, incumbent)
   } else {
     (incumbent, offered)
   }
 
-  Outcome { winner, loser: if loser.value == winner.value { none } else { loser } }
+  if other.value == winner.value {
+    Outcome { winner, agreed: other }
+  } else {
+    Outcome { winner, loser: other }
+  }
 }
 
 // What a tick holds after these readings have arrived in this order.

@@ -25,3 +25,10 @@ test "a repeat, or another packet with the same value, isn't a conflict" {
   expect contest(plain, plain) == Outcome { winner: plain, loser: none }
   expect contest(plain, Reading { ..plain, revision: 3 }).loser is none
 }
+
+test "a reading that only agrees is kept, and an exact repeat isn't" {
+  better = Reading { ..plain, revision: 3 }
+  expect contest(plain, better) == Outcome { winner: better, agreed: plain }
+  expect contest(better, plain) == Outcome { winner: better, agreed: plain }
+  expect contest(plain, plain).agreed is none
+}

@@ -58,7 +58,7 @@ for leftover in ["2027-01-05.unsynced", "2027-01-05.samples.copy"]:
 with open("repeat", "wb") as out:
     out.write(lines[0])
 run("record", "renewed", "repeat")
-assert sorted(os.listdir(f"renewed/{CHANNEL}")) == ["2027-01-05.losers", "2027-01-05.samples"]
+assert sorted(os.listdir(f"renewed/{CHANNEL}")) == [f"2027-01-05.{end}" for end in ["agreed", "losers", "samples"]]
 assert filecmp.cmp(f"calm/{SAMPLES}", f"renewed/{SAMPLES}", shallow=False)
 assert os.stat(f"renewed/{SAMPLES}").st_blocks * 512 < status.st_size - missing("calm") * 8
 shutil.rmtree("renewed")
