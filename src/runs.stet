@@ -46,3 +46,11 @@ pub fn Run.offer(edit self, tick: Int, reading: Reading) -> (Slot, Outcome) {
   @bytes[at..at + slot_size].copy_from(slots.encode(tick, outcome.winner))
   (before, outcome)
 }
+
+// Makes a tick missing.
+pub fn Run.clear(edit self, tick: Int) {
+  require @start <= tick < @end()
+
+  at = (tick - @start) * slot_size
+  @bytes[at..at + slot_size].fill(0)
+}

@@ -1,0 +1,22 @@
+// Which of a channel's readings a withdrawal covers.
+import ./grid { Span }
+import ./readings { Fingerprint, Reading, Revision }
+
+pub data Scope { span: Span, revision: Revision? = none, packet: Fingerprint? = none }
+
+pub fn Scope.covers(self, tick: Int, reading: Reading) -> Bool {
+  @span.start <= tick < @span.end
+    and (@revision is none or @revision == reading.revision)
+    and (@packet is none or @packet == reading.packet)
+}
+
+pub fn is_withdrawn(tick: Int, reading: Reading, withdrawn: [Scope]) -> Bool {
+  withdrawn.any(scope => scope.covers(tick, reading))
+}
+
+test "a scope includes its start and not its end, and each option has to match" {
+  reading = Reading { value: 0, revision: 1, shift: 0, packet: 7 }
+  (tick, revision, packet) = (each(2..7), each(none, 0, 1, 2), each(none, 0, 7))
+  expect Scope { span: Span { start: 3, end: 5 }, revision, packet }.covers(tick, reading)
+    == (tick is 3 | 4 and revision is none | some(1) and packet is none | some(7))
+}
