@@ -136,11 +136,16 @@ pub fn review(
 
 // Returns the number of damaged records.
 fn each_loser(log: io.File, visit: fn(Loser)) -> Int {
-  var damaged = 0, reader = log.reader()
+  each_record(log.reader(), (_, loser) => visit(loser))
+}
+
+// The same, for a part of a log, and with each record's offset.
+fn each_record(take reader: io.Reader, visit: fn(Int, Loser)) -> Int {
+  var damaged = 0
   while reader.fill(record_size) >= record_size {
     (tick, slot) = read_record(reader.buffered()[..record_size])
     match slot {
-      :held(reading) => visit(Loser { tick, reading })
+      :held(reading) => visit(reader.position(), Loser { tick, reading })
       :damaged => damaged += 1
       :missing => {}  // A power cut can leave zeros in place of records that weren't synced.
     }
@@ -164,4 +169,52 @@ fn best_of_each_value(take losers: List<Loser>) -> List<Loser> {
 
   losers.dedup_by(loser => (loser.tick, loser.reading.value))
   losers
+}
+
+// Consecutive records, by their offsets in the log.
+data Extent { start: Int, end: Int }
+
+// Where a log has the records for each piece of a window, so that a query needn't read the whole
+// log for every piece. Records are only ever added, and a recovery's copy keeps their offsets, so
+// an index stays true from one turn at the lock to the next.
+pub type Index {
+  window: Span,
+  piece_size: Int,
+  extents: Map<Int, List<Extent>> = Map(),  // by the piece's first tick
+  indexed: Int = 0,                         // how many of the log's bytes
+}
+
+pub fn Index.new(window: Span, piece_size: Int) -> Index { Index { window, piece_size } }
+
+// Takes in the records that have been added since the last call, and returns how many are damaged.
+pub fn Index.catch_up(edit self, log: io.File) -> Int {
+  end = log.size() / record_size * record_size
+  if end < @indexed { fail log.error(:changed) }
+  damaged = each_record(log.reader(@indexed, end - @indexed), (offset, loser) => {
+    if @window.start <= loser.tick < @window.end { @add(loser.tick, offset) }
+  })
+
+  @indexed = end
+  damaged
+}
+
+fn Index.add(edit self, tick: Int, offset: Int) {
+  edit extents = @extents.get_or_insert(tick - (tick - @window.start) % @piece_size, [])
+  if edit extents.last() is some(last) and last.end == offset {
+    last.end += record_size
+  } else {
+    extents.push(Extent { start: offset, end: offset + record_size })
+  }
+}
+
+// Returns what the log had at the last `catch_up` for the piece that begins at this tick.
+pub fn Index.read(self, log: io.File, start: Int) -> List<Loser> {
+  extents = @extents.get(start) else return []
+  var found = List<Loser>()
+  for extent in extents {
+    reader = log.reader(extent.start, extent.end - extent.start)
+    if each_record(reader, (_, loser) => found.push(loser)) > 0 { fail log.error(:changed) }
+  }
+
+  found
 }

@@ -109,3 +109,37 @@ test "a larger log is reviewed in a few parts that fit, and no loser is left out
   expect listed == losers.sorted_by(lost => lost.tick)
   expect reviews <= 2 * losers.size / limit + 1
 }
+
+type Near = Int where -10 <= it <= 10
+
+test "an index finds each piece's records, in a log that grows between its turns" (
+  turns: [List<Near>; 3],
+  piece_size: Limit,
+) {
+  folder = io.Folder.open_or_create("quakes")
+  var index = Index.new(Span { start: -7, end: 8 }, piece_size), all = List<Loser>()
+  for ticks in turns {
+    added = ticks.map(tick => loser(tick, i32(all.size)))
+    append(folder.open_appender("log"), added)
+    all.extend(added)
+
+    // This is a damaged record, and a torn one that the next turn cuts off.
+    folder.open_to_write("log").add([u8(1); 40])
+    expect index.catch_up(folder.open("log")) == 1
+    for start in -7..8 by piece_size {
+      expect index.read(folder.open("log"), start)
+        == all.filter(one => start <= one.tick < min(start + piece_size, 8))
+    }
+  }
+}
+
+test "a log that's cut or damaged under its index fails, and doesn't pass for a shorter one" {
+  folder = io.Folder.open_or_create("quakes")
+  append(folder.open_appender("log"), [loser(0, 1), loser(1, 1)])
+  var index = Index.new(Span { start: 0, end: 2 }, 2)
+  expect index.catch_up(folder.open("log")) == 0
+  folder.open_to_write("log").write_at(16, [9])
+  expect index.read(folder.open("log"), 0) fails io.Error { reason: :changed, .. }
+  folder.open_to_write("log").resize(32)
+  expect index.catch_up(folder.open("log")) fails io.Error { reason: :changed, .. }
+}
