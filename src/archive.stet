@@ -5,6 +5,8 @@
 //     2027-01-05.agreed    the readings that only agreed with a better one, if there are any
 //     2027-01-05.unsynced  an empty file, while those three have changes that may not be durable
 //
+// It also has one file of `withdrawals`, if it has had any. They change none of the others.
+//
 // A writer holds the channel's folder locked, and a reader shares that lock. Nobody holds two
 // channels' locks, or waits for a pipe or a terminal while holding one.
 import io
@@ -12,10 +14,14 @@ import time
 import ./batches { Changes, Cluster, Day, Loser }
 import ./channels { Channel }
 import ./grid { Span }
-import ./loser_log { Conflict, Review }
+import ./ledger_file { DamagedLedger, Watch }
+import ./ledgers { Reason }
+import ./loser_log { Conflict, Index, Review }
 import ./obstacles { DiskFailure, has_disk_failed, is_obstacle }
 import ./packets { Packet }
+import ./pieces { Effect, Piece }
 import ./runs { Run }
+import ./scopes { Scope }
 import ./slots { slot_size }
 import ./sparse_copy
 
@@ -25,6 +31,8 @@ const ticks_per_read = 65_536
 pub type Archive { top: io.Folder }
 
 pub fn Archive.open_to_read(path: Path) -> Archive { Archive { top: io.Folder.open_to_read(path) } }
+
+pub fn Archive.open_to_edit(path: Path) -> Archive { Archive { top: io.Folder.open_to_edit(path) } }
 
 pub fn Archive.open_or_create(path: Path) -> Archive {
   Archive { top: io.Folder.open_or_create(path) }
@@ -346,23 +354,73 @@ pub fn Archive.channels(self) -> List<Channel> {
 }
 
 // Passes on the parts of a window that the channel has files for, in order. The rest is missing.
-pub fn Archive.each_run<E>(self, channel: Channel, window: Span, visit: fn(Run) fails E) {
+pub fn Archive.each_piece<E>(
+  self,
+  channel: Channel,
+  window: Span,
+  is_raw: Bool,
+  visit: fn(Piece) fails E,
+) {
   folder = @folder_of(channel) else return
+  var watch = Watch.start(folder, is_raw)
+  read_pieces(folder, channel, window, span => watch.active_in(folder, span), visit)
+}
+
+fn read_pieces<E>(
+  folder: io.Folder,
+  channel: Channel,
+  window: Span,
+  withdrawn_in: fn(Span) -> List<Scope> fails io.Error | DamagedLedger,
+  visit: fn(Piece) fails E,
+) {
   for day in days_with(folder, channel, ".samples") {
     part = day.span().overlap(window) else continue
+    var logs = Logs.new(day, part)
     for start in part.start..part.end by ticks_per_read {
       span = Span { start, end: min(start + ticks_per_read, part.end) }
-      visit(read_in_turn(folder, day, span) else break)
+      visit(read_in_turn(folder, day, span, edit logs, withdrawn_in) else break)
     }
   }
 }
 
 // Returns none if the file ends before the span begins.
-fn read_in_turn(folder: io.Folder, day: Day, span: Span) -> Run? {
+fn read_in_turn(
+  folder: io.Folder,
+  day: Day,
+  span: Span,
+  edit logs: Logs,
+  withdrawn_in: fn(Span) -> List<Scope> fails io.Error | DamagedLedger,
+) -> Piece? {
   _lock = folder.lock(shared: true)
   file = folder.open(samples_name(day))
   if file.size() <= offset_of(span.start, day.channel) { return none }
-  read_run(file, day, span)
+  var piece = Piece { samples: read_run(file, day, span), withdrawn: withdrawn_in(span) }
+  if piece.has_withdrawn_sample() {
+    piece.losers = logs.losers.read(folder, span, edit piece.damaged_records)
+    piece.agreed = logs.agreed.read(folder, span, edit piece.damaged_records)
+  }
+
+  piece
+}
+
+type IndexedLog { name: Text, index: Index }
+
+// What a query of part of a day has learned of that day's logs.
+type Logs { losers: IndexedLog, agreed: IndexedLog }
+
+fn Logs.new(day: Day, part: Span) -> Logs {
+  index = Index.new(part, ticks_per_read)
+  Logs {
+    losers: IndexedLog { name: losers_name(day), index },
+    agreed: IndexedLog { name: agreed_name(day), index },
+  }
+}
+
+// Returns a piece's records. The log is opened afresh, since a recovery may have replaced it.
+fn IndexedLog.read(edit self, folder: io.Folder, piece: Span, edit damaged: Int) -> List<Loser> {
+  log = folder.open(@name) catch io.Error { reason: :missing, .. } { return [] }
+  damaged += @index.catch_up(log)
+  @index.read(log, piece.start)
 }
 
 // Passes on the conflicts within a window, in order. Adds the damaged slots that it meets to
@@ -399,6 +457,49 @@ fn review_in_turn(folder: io.Folder, day: Day, window: Span, max_losers: Int) ->
     max_losers,
     span => read_run(file, day, span),
   )
+}
+
+// Adds a withdrawal, and returns its number and its effect once it's durable.
+pub fn Archive.withdraw(self, channel: Channel, scope: Scope, reason: Reason) -> (Int, Effect) {
+  folder = @folder_for_ledger(channel)
+  loop {
+    // Counting a long window would hold up every station, so it lets them in as a query does.
+    earlier = ledger_file.load(folder).active_in(scope.span)
+    effect = effect_of(scope, earlier, folder, channel)
+
+    // If another command has changed what's withdrawn there meanwhile, the counts are stale.
+    _lock = folder.lock()
+    var ledger = ledger_file.load(folder)
+    if ledger.active_in(scope.span) != earlier { continue }
+    number = ledger.add(scope, reason)
+    ledger_file.save(folder, ledger)
+    return (number, effect)
+  }
+}
+
+fn effect_of(scope: Scope, earlier: [Scope], folder: io.Folder, channel: Channel) -> Effect {
+  var effect = Effect {}
+  read_pieces(
+    folder,
+    channel,
+    scope.span,
+    span => [scope] + scopes.touching(earlier, span),
+    piece => effect.count(piece, earlier: piece.withdrawn[1..]),
+  )
+
+  effect
+}
+
+pub data NeverReported { channel: Channel }
+
+pub NeverReported is Shown {
+  fn text(self) -> LogLine { "{@channel} has never reported" }
+}
+
+fn Archive.folder_for_ledger(self, channel: Channel) -> io.Folder {
+  folder = @folder_of(channel) else fail NeverReported { channel }
+  @top.sync()  // The recorder that made the folder may have been killed before that was durable.
+  folder
 }
 
 // Returns none for a channel that has never reported.

@@ -12,13 +12,12 @@ fn packet(start: Int, values: [i32], revision: Int = 0) -> Packet {
 
 fn Archive.held(self, start: Int, end: Int) -> List<(Int, Int)> {
   var found = List<(Int, Int)>()
-  @each_run(
-    channel,
-    Span { start, end },
-    run => for tick in run.start..run.end() {
+  @each_piece(channel, Span { start, end }, is_raw: false, piece => {
+    run = piece.shown()
+    for tick in run.start..run.end() {
       if run.slot_at(tick) is :held(reading) { found.push((tick, Int(reading.value))) }
-    },
-  )
+    }
+  })
 
   found
 }

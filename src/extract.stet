@@ -45,20 +45,23 @@ fn Rows.push(edit self, slot: Slot, add: fn([u8]) fails io.Error) {
   @next_tick += 1
 }
 
-// Returns the number of damaged slots, which are printed as missing.
+// Returns the number of damaged records and slots. Those slots are printed as missing.
 pub fn print(
   archive: Archive,
   channel: Channel,
   window: Span,
   has_details: Bool,
+  is_raw: Bool,
   add: fn([u8]) fails io.Error,
 ) -> Int {
   add(if has_details { "time,value,revision,shift_ns,packet\n" } else { "time,value\n" })
   second_text = grid.second_text(window.start.floor_div(channel.rate))
   var rows = Rows { rate: channel.rate, has_details, next_tick: window.start, second_text }
-  archive.each_run(channel, window, run => {
+  archive.each_piece(channel, window, is_raw, piece => {
+    run = piece.shown()
     while rows.next_tick < run.start { rows.push(:missing, add) }
     for tick in run.start..run.end() { rows.push(run.slot_at(tick), add) }
+    rows.damaged += piece.damaged_records
   })
 
   while rows.next_tick < window.end { rows.push(:missing, add) }

@@ -64,20 +64,21 @@ fn row(channel: Channel, gap: Span) -> Text {
   "{channel},{from},{to},{gap.size()}\n"
 }
 
-// Damaged slots are listed as gaps, and counted in `damaged`.
+// Damaged slots are listed as gaps, and counted in `damaged` along with damaged records.
 pub fn print<E>(
   archive: Archive,
   channel: Channel,
   window: Span,
+  is_raw: Bool,
   edit damaged: Int,
   add: fn([u8]) fails E,
 ) {
   var open_from = window.start
-  archive.each_run(channel, window, run => {
-    found = find(run, open_from)
+  archive.each_piece(channel, window, is_raw, piece => {
+    found = find(piece.shown(), open_from)
     for gap in found.closed { add(row(channel, gap)) }
     open_from = found.open_from
-    damaged += found.damaged
+    damaged += found.damaged + piece.damaged_records
   })
 
   if open_from < window.end {

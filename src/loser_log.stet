@@ -198,8 +198,10 @@ pub fn Index.catch_up(edit self, log: io.File) -> Int {
   damaged
 }
 
+fn Index.piece_start(self, tick: Int) -> Int { tick - (tick - @window.start) % @piece_size }
+
 fn Index.add(edit self, tick: Int, offset: Int) {
-  edit extents = @extents.get_or_insert(tick - (tick - @window.start) % @piece_size, [])
+  edit extents = @extents.get_or_insert(@piece_start(tick), [])
   if edit extents.last() is some(last) and last.end == offset {
     last.end += record_size
   } else {
@@ -209,6 +211,8 @@ fn Index.add(edit self, tick: Int, offset: Int) {
 
 // Returns what the log had at the last `catch_up` for the piece that begins at this tick.
 pub fn Index.read(self, log: io.File, start: Int) -> List<Loser> {
+  require start == @piece_start(start)
+
   extents = @extents.get(start) else return []
   var found = List<Loser>()
   for extent in extents {

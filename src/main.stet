@@ -8,18 +8,21 @@ import ./channels { Channel }
 import ./conflicts
 import ./extract
 import ./gaps
+import ./ledger_file { DamagedLedger }
 import ./recorder
 import ./sources { Source }
 import ./sparse_copy
 import ./stations
 import ./windows { Instant, Window }
+import ./withdrawals { Withdraw }
 
 // Files seismic samples by time, however late they come, and tells missing ones from zeros.
 type Command =
   | record(archive: cli.File, sources: Sources, Record)  // file the packets from pipes or files
   | extract(archive: cli.File, channel: Channel, Extract)  // print a window of samples as CSV
-  | gaps(archive: cli.File, channels: List<Channel>, Window)  // list the stretches that are missing
+  | gaps(archive: cli.File, channels: List<Channel>, Query)  // list the stretches that are missing
   | conflicts(archive: cli.File, channels: List<Channel>, Window)  // list the values that lost
+  | withdraw(archive: cli.File, channel: Channel, Withdraw)  // hide bad readings from the queries
   | simulate(channel: Channel, Simulate)  // print the packets of an unreliable station
 
 Command is cli.Cli
@@ -36,9 +39,18 @@ data Extract {
   from: Instant,  // the start of the window, as a date or an RFC 3339 time
   to: Instant,    // its end, which isn't part of it
   details: Bool,  // add each sample's revision, shift and packet
+  raw: Bool,      // ignore withdrawals
 } where not from.is_after(to), "--from is after --to"
 
 Extract is cli.Cli { from as "--from TIME", to as "--to TIME" }
+
+data Query {
+  from: Instant,  // the start of the window, as a date or an RFC 3339 time
+  to: Instant,    // its end, which isn't part of it
+  raw: Bool,      // ignore withdrawals
+} where not from.is_after(to), "--from is after --to"
+
+Query is cli.Cli { from as "--from TIME", to as "--to TIME" }
 
 data Simulate {
   from: Instant,  // when the station starts to measure
@@ -76,7 +88,7 @@ fn run_extract(path: Path, channel: Channel, options: Extract) -> u8 {
   window = Window { from: options.from, to: options.to }.span(channel.rate)
   var damaged = 0
   io.with_stdout(add => {
-    damaged = extract.print(source, channel, window, options.details, add)
+    damaged = extract.print(source, channel, window, options.details, options.raw, add)
   })
 
   report_damage(damaged)
@@ -88,7 +100,7 @@ table Listing | header: Str {
   conflicts   | conflicts.header
 }
 
-fn run_listing(listing: Listing, path: Path, named: [Channel], window: Window) -> u8 {
+fn run_listing(listing: Listing, path: Path, named: [Channel], query: Query) -> u8 {
   // A channel that couldn't be read never passes for one that has nothing to list.
   claim if succeeds {
     result == failed or (gaps.print never failed and conflicts.print never failed)
@@ -101,7 +113,7 @@ fn run_listing(listing: Listing, path: Path, named: [Channel], window: Window) -
   io.with_stdout(add => {
     add(listing.header)
     for channel in channels {
-      if not list_channel(listing, source, channel, window, edit damaged, add) {
+      if not list_channel(listing, source, channel, query, edit damaged, add) {
         is_complete = false
       }
     }
@@ -116,17 +128,19 @@ fn list_channel(
   listing: Listing,
   source: Archive,
   channel: Channel,
-  window: Window,
+  query: Query,
   edit damaged: Int,
   add: fn([u8]) fails io.Error,
 ) -> Bool {
-  span = window.span(channel.rate)
+  span = Window { from: query.from, to: query.to }.span(channel.rate)
   {
     match listing {
-      :gaps => gaps.print(source, channel, span, edit damaged, row => write_row(row, add))
+      :gaps =>
+        gaps.print(source, channel, span, query.raw, edit damaged, row => write_row(row, add))
       :conflicts => conflicts.print(source, channel, span, edit damaged, row => write_row(row, add))
     }
-  } catch io.Error(cause) {
+  } catch cause {
+    if cause is OutputLost(lost) { fail lost }
     Log.line("seismic: can't read {system.unquoted_line("{channel}")}: {cause}")
     return false
   }
@@ -144,6 +158,19 @@ OutputLost is Shown {
 fn write_row(row: [u8], add: fn([u8]) fails io.Error) {
   add(row) catch cause { fail OutputLost { cause } }
 }
+
+fn run_withdraw(path: Path, channel: Channel, options: Withdraw) -> u8 {
+  scope = options.scope(channel.rate) else return refuse("the window has no sample time")
+  reason = options.checked_reason()
+    else return refuse("--reason must have 1 to 200 characters, and no control character")
+  (number, effect) = Archive.open_to_edit(path).withdraw(channel, scope, reason)
+  Console.print(
+    "withdrawal {number}: samples replaced: {effect.replaced}, now missing: {effect.now_missing}"
+  )
+  report_damage(effect.damaged)
+}
+
+fn refuse(mistake: LogLine) -> u8 { cli.report(cli.invalid("seismic", mistake)) }
 
 fn run_simulate(channel: Channel, options: Simulate) -> u8 {
   window = Window { from: options.from, to: options.to }.span(channel.rate)
@@ -175,24 +202,32 @@ fn run(command: Command) -> u8 {
   match command {
     :record(path, operands, options) => run_record(path.path(), operands, options)
     :extract(path, channel, options) => run_extract(path.path(), channel, options)
-    :gaps(path, named, window) => run_listing(:gaps, path.path(), named, window)
-    :conflicts(path, named, window) => run_listing(:conflicts, path.path(), named, window)
+    :gaps(path, named, query) => run_listing(:gaps, path.path(), named, query)
+    :conflicts(path, named, window) => run_listing(:conflicts, path.path(), named, Query {
+      from: window.from,
+      to: window.to,
+      raw: true,
+    })
+    :withdraw(path, channel, options) => run_withdraw(path.path(), channel, options)
     :simulate(channel, options) => run_simulate(channel, options)
   }
 }
 
 // In the whole program, samples are only written by `save` and by the copy that follows a kill.
-claim never uses io.File.write_at except [archive.save, sparse_copy.renew]
+claim never uses io.File.write_at except [archive.save, sparse_copy.renew, ledger_file.save]
 
 claim never uses files except [
   files.read,
   io.Folder.open_or_create,
+  io.Folder.open_to_edit,
   io.Folder.make_folders,
   io.Folder.open_to_write,
   io.Folder.lock,
+  io.Folder.sync,
   Archive.reserve_pipe,
   archive.save,
   archive.recover,
+  ledger_file.save,
 ]
 
 // A day's files are only read once the lock has been taken, and only changed once it has been

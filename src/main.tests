@@ -779,3 +779,77 @@ test "with no channel named, a listing succeeds just if the folder has one" with
       }
   })
 }
+
+const ledger_path = "quakes/A@1/withdrawals"
+
+fn withdrawal(from: Int, to: Int, options: Str = "") -> Text {
+  "withdraw quakes A@1 {window(from, to)} --reason bad {options}"
+}
+
+fn receipt(number: Int, replaced: Int, missing: Int) -> CommandResult {
+  CommandResult {
+    stdout: "withdrawal {number}: samples replaced: {replaced}, now missing: {missing}\n",
+  }
+}
+
+test "an unplugged sensor's zeros are withdrawn, however late they come" with scenarios {
+  with_tool(() => {
+    record(packet(0, "5 0 0"))
+    expect run_command(withdrawal(1, 5)) == receipt(1, replaced: 0, missing: 2)
+    expect run_command(withdrawal(1, 5)) == receipt(2, replaced: 0, missing: 0)
+    record(packet(2, "0 0 0 6", revision: 9))
+    expect values(0, 6) == "5 NaN NaN NaN NaN 6"
+    expect run_command("gaps quakes {window(0, 6)}").stdout
+      == "{gaps.header}A@1,{at(1)},{at(5)},4\n"
+    expect run_command("gaps quakes {window(0, 6)} --raw").stdout == gaps.header
+    expect run_command("extract quakes A@1 {window(1, 2)} --raw").stdout
+      == "time,value\n{at(1)},0\n"
+  })
+}
+
+test "a withdrawal that's refused changes nothing" with scenarios {
+  with_tool(() => {
+    record(packet(0, "1"))
+    write_file("quakes/FILE@1", "")
+    for options in [
+      "--revision 255", "--revision -1", "--revision x", "--packet fd34e", "--packet 0fd34e1",
+      "--packet +d34e1", "--packet fd34eg", "--raw",
+    ][..] {
+      expect run_command(withdrawal(0, 1, options)).exit_code == 2
+    }
+
+    for reason in ["", "a".repeat(201), "a\tb", "a\nb", "\u{7f}", "\u{85}"] {
+      expect run_command("withdraw quakes A@1 {window(0, 1)} --reason '{reason}'").exit_code == 2
+    }
+
+    for asked in [window(1, 1), window(1, 0), "--from 1970-01-01T00:00:00.1Z --to {at(1)}"] {
+      expect run_command("withdraw quakes A@1 {asked} --reason bad").exit_code == 2
+    }
+
+    expect run_command("withdraw quakes A@1 {window(0, 1)}").exit_code == 2
+    for place in ["nowhere A@1", "quakes B@1", "quakes FILE@1"][..] {
+      result = run_command("withdraw {place} {window(0, 1)} --reason bad")
+      expect result.exit_code == 1 and result.stdout == ""
+    }
+
+    expect run_command("gaps nowhere A@1 {window(0, 1)}").exit_code == 1
+    expect run_command("gaps quakes {window(0, 1)}") == CommandResult { stdout: gaps.header }
+    expect read_file_bytes(ledger_path) is none
+  })
+}
+
+test "damage in a log that a withdrawal needs is reported" with scenarios {
+  (log, correction) = each(("losers", "2 2"), ("agreed", "1 1"))
+  with_tool(() => {
+    record(packet(0, "1 1") + packet(0, correction, revision: 1))
+    damage("quakes/A@1/1970-01-01.{log}", 16)
+    expect run_command(withdrawal(0, 2, "--revision 1"))
+      == CommandResult { ..receipt(1, 1, 1), exit_code: 3, stderr: damage_report(1) }
+    expect values(0, 2) == "NaN 1"
+    for query in ["extract", "gaps"][..] {
+      result = run_command("{query} quakes A@1 {window(0, 2)}")
+      expect result.exit_code == 3 and result.stderr == damage_report(1)
+      expect run_command("{query} quakes A@1 {window(0, 2)} --raw").exit_code == 0
+    }
+  })
+}

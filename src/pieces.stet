@@ -50,3 +50,21 @@ fn refill(edit shown: Run, samples: Run, logged: [Loser], withdrawn: [Scope]) {
     }
   }
 }
+
+// What a new withdrawal does to the samples, and the damage that was met in finding out.
+pub data Effect { replaced: Int = 0, now_missing: Int = 0, damaged: Int = 0 }
+
+// Compares what a piece shows with what it showed under just the `earlier` withdrawals.
+pub fn Effect.count(edit self, piece: Piece, earlier: [Scope]) {
+  (before, after) = (piece.without(earlier), piece.shown())
+  for tick in piece.samples.start..piece.samples.end() {
+    match (before.slot_at(tick), after.slot_at(tick)) {
+      (:held(was), :held(now)) => if was != now { @replaced += 1 }
+      (:held(_), _) => @now_missing += 1
+      (:damaged, _) => @damaged += 1
+      (:missing, _) => {}
+    }
+  }
+
+  @damaged += piece.damaged_records
+}

@@ -14,6 +14,11 @@ pub fn is_withdrawn(tick: Int, reading: Reading, withdrawn: [Scope]) -> Bool {
   withdrawn.any(scope => scope.covers(tick, reading))
 }
 
+// Returns the scopes that share a tick with a span.
+pub fn touching(withdrawn: [Scope], span: Span) -> List<Scope> {
+  withdrawn.filter(scope => scope.span.overlap(span) is not none)
+}
+
 test "a scope includes its start and not its end, and each option has to match" {
   reading = Reading { value: 0, revision: 1, shift: 0, packet: 7 }
   (tick, revision, packet) = (each(2..7), each(none, 0, 1, 2), each(none, 0, 7))

@@ -1,0 +1,48 @@
+// What a withdrawal looks like on the command line.
+import cli
+import system
+import ./grid { Rate }
+import ./ledgers { Reason }
+import ./readings { Fingerprint, Revision }
+import ./scopes { Scope }
+import ./windows { Instant, Window }
+
+pub data PacketOption { fingerprint: Fingerprint }
+
+pub PacketOption is Shown, FromText {
+  misfit = "must be a fingerprint of six hex digits, such as fd34e1"
+
+  fn text(self) -> Text { @fingerprint.hex(6) }
+
+  fn read(text: Str) -> PacketOption? {
+    if text.size != 6 { return none }
+    PacketOption { fingerprint: try Fingerprint.of(try text.parse_digits(16)) }
+  }
+}
+
+pub data Withdraw {
+  from: Instant,          // the start of the window, as a date or an RFC 3339 time
+  to: Instant,            // its end, which isn't part of it
+  reason: cli.AnyText,    // why, in 1 to 200 characters
+  revision: Revision?,    // only withdraw the readings of this revision
+  packet: PacketOption?,  // only withdraw the readings of the packet with this fingerprint
+} where not from.is_after(to), "--from is after --to"
+
+pub Withdraw is cli.Cli {
+  from as "--from TIME",
+  to as "--to TIME",
+  reason as "--reason TEXT",
+  revision as "--revision N",
+  packet as "--packet FINGERPRINT"
+}
+
+// Returns none if the window has no sample time.
+pub fn Withdraw.scope(self, rate: Rate) -> Scope? {
+  span = Window { from: @from, to: @to }.span(rate)
+  if span.size() == 0 { return none }
+  Scope { span, revision: @revision, packet: @packet?.fingerprint }
+}
+
+pub fn Withdraw.checked_reason(self) -> Reason? {
+  Reason.of(try system.raw_name_bytes(@reason.text()).into_text())
+}
