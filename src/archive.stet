@@ -406,11 +406,12 @@ fn read_in_turn(
 type IndexedLog { name: Text, index: Index }
 
 // What a query of part of a day has learned of that day's logs.
-type Logs { losers: IndexedLog, agreed: IndexedLog }
+type Logs { part: Span, losers: IndexedLog, agreed: IndexedLog }
 
 fn Logs.new(day: Day, part: Span) -> Logs {
   index = Index.new(part, ticks_per_read)
   Logs {
+    part,
     losers: IndexedLog { name: losers_name(day), index },
     agreed: IndexedLog { name: agreed_name(day), index },
   }
@@ -429,34 +430,68 @@ pub fn Archive.each_conflict<E>(
   self,
   channel: Channel,
   window: Span,
+  is_raw: Bool,
   edit damaged: Int,
   visit: fn(Conflict) fails E,
   losers_per_review: Int = loser_log.losers_per_review,
 ) {
   folder = @folder_of(channel) else return
+  var watch = Watch.start(folder, is_raw)
   for day in days_with(folder, channel, ".losers") {
     var rest = day.span().overlap(window) else continue
+    var logs = Logs.new(day, rest)
     while rest.size() > 0 {
-      review = review_in_turn(folder, day, rest, losers_per_review)
+      review = review_in_turn(folder, day, rest, losers_per_review, edit logs, edit watch)
       for conflict in review.conflicts { visit(conflict) }
       rest = review.rest
-      damaged += review.damaged_samples
-
-      // Every review finds the same ones.
-      if rest.size() == 0 { damaged += review.damaged_records }
+      damaged += review.damaged_samples + review.damaged_records
     }
   }
 }
 
-fn review_in_turn(folder: io.Folder, day: Day, window: Span, max_losers: Int) -> Review {
+// Reviews the first part of what's left of a day. That's a whole number of pieces, or all of it.
+fn review_in_turn(
+  folder: io.Folder,
+  day: Day,
+  window: Span,
+  max_losers: Int,
+  edit logs: Logs,
+  edit watch: Watch,
+) -> Review {
   _lock = folder.lock(shared: true)
   file = folder.open(samples_name(day))
-  loser_log.review(
-    folder.open(losers_name(day)),
-    window,
-    max_losers,
-    span => read_run(file, day, span),
-  )
+  withdrawn = watch.active_in(folder, logs.part)
+  if not withdrawn.is_empty() {
+    return logs.review_piece(folder, window, withdrawn, span => read_run(file, day, span))
+  }
+
+  log = folder.open(losers_name(day))
+  var review = loser_log.review(log, window, max_losers, span => read_run(file, day, span))
+  if review.rest.size() > 0 { review.damaged_records = 0 }  // The next review finds the same ones.
+  review
+}
+
+fn Logs.review_piece(
+  edit self,
+  folder: io.Folder,
+  window: Span,
+  withdrawn: [Scope],
+  read_samples: fn(Span) -> Run fails io.Error,
+) -> Review {
+  span = Span { start: window.start, end: min(window.start + ticks_per_read, window.end) }
+  var review = Review { rest: Span { start: span.end, end: window.end } }
+  losers = @losers.read(folder, span, edit review.damaged_records)
+  if losers.is_empty() { return review }
+  agreed = @agreed.read(folder, span, edit review.damaged_records)
+  piece = Piece {
+    samples: read_samples(span),
+    withdrawn: scopes.touching(withdrawn, span),
+    losers,
+    agreed,
+  }
+
+  review.compare(piece.contenders(), span, _ => piece.shown())
+  review
 }
 
 // Adds a withdrawal, and returns its number and its effect once it's durable.

@@ -106,14 +106,27 @@ test "conflicts are listed once and in order, however many reviews that takes" {
   io.open_to_write("quakes/F@100/1970-01-01.losers").add([u8(1); 32])
   var ticks = List<Int>(), damaged = 0
   window = Span { start: 0, end: 1 << 30 }
-  archive.each_conflict(fast, window, edit damaged, one => ticks.push(one.tick), each(1..=6))
+  archive.each_conflict(
+    fast,
+    window,
+    is_raw: false,
+    edit damaged,
+    one => ticks.push(one.tick),
+    each(1..=6),
+  )
   expect damaged == 1
   expect ticks == starts.sorted().flat_map(start => [start, start + 1])
 }
 
 fn Archive.lost(self, start: Int, end: Int) -> List<Int> {
   var ticks = List<Int>(), damaged = 0
-  @each_conflict(channel, Span { start, end }, edit damaged, conflict => ticks.push(conflict.tick))
+  @each_conflict(
+    channel,
+    Span { start, end },
+    is_raw: false,
+    edit damaged,
+    conflict => ticks.push(conflict.tick),
+  )
   ticks
 }
 
@@ -168,7 +181,13 @@ test "a damaged winner is counted, though the later days are sound" {
   archive = archive_with_disputes([0, 86_400])
   io.open_to_write("{first_day}.samples").write_at(0, [9])
   var damaged = 0
-  archive.each_conflict(channel, Span { start: 0, end: 2 * 86_400 }, edit damaged, _ => {})
+  archive.each_conflict(
+    channel,
+    Span { start: 0, end: 2 * 86_400 },
+    is_raw: false,
+    edit damaged,
+    _ => {},
+  )
   expect damaged == 1
 }
 
@@ -253,4 +272,39 @@ test "a reading that only agrees has a log of its own, and a repeat of the winne
   expect io.list_names("quakes/A@1") == ["1970-01-01.agreed", "1970-01-01.samples"]
   log = io.read("{first_day}.agreed")
   expect log.size == 32 and slots.decode(5, log[16..]) == :held(worse.reading_at(5))
+}
+
+test "a review heeds a withdrawal that's made between two of its turns" {
+  archive = Archive.open_or_create("quakes")
+  (fast, window) = (Channel { name: "F", rate: 100 }, Span { start: 3, end: 1 << 21 })
+  _ = archive.file([3, (1 << 20) + 5].flat_map(start => {
+    [0, 1, 2].map(revision => Packet { ..packet(start, [i32(revision)], revision), channel: fast })
+  }))
+
+  var found = List<(i32?, i32)>(), damaged = 0
+  archive.each_conflict(fast, window, is_raw: false, edit damaged, conflict => {
+    if found.is_empty() {
+      _ = archive.withdraw(fast, Scope { span: window, revision: 2 }, "bad")
+    }
+
+    found.push((conflict.kept.reading()?.value, conflict.lost.value))
+  }, losers_per_review: 2)
+
+  expect found == [(2, 0), (2, 1), (1, 0)]
+}
+
+test "a long query never shows a reading that was withdrawn before it arrived" {
+  archive = Archive.open_or_create("quakes")
+  (day, late) = (Span { start: 0, end: 86_400 }, 80_000)
+  _ = archive.file([packet(0, [1]), packet(0, [2], revision: 1), packet(late, [1, 1])])
+  _ = archive.withdraw(channel, Scope { span: day, revision: 1 }, "so the logs get indexed")
+  var found = List<Int?>()
+  archive.each_piece(channel, day, is_raw: false, piece => if piece.samples.start == 0 {
+    _ = archive.withdraw(channel, Scope { span: day, revision: 2 }, "bad")
+    _ = archive.file([packet(late, [1, 9, 9], revision: 2)])
+  } else {
+    found = [0, 1, 2].map(i => piece.shown().slot_at(late + i).reading()?.revision)
+  })
+
+  expect found == [0, 0, none]
 }

@@ -19,8 +19,15 @@ pub fn print<E>(
   archive: Archive,
   channel: Channel,
   window: Span,
+  is_raw: Bool,
   edit damaged: Int,
   add: fn([u8]) fails E,
 ) {
-  archive.each_conflict(channel, window, edit damaged, conflict => add(row(channel, conflict)))
+  archive.each_conflict(
+    channel,
+    window,
+    is_raw,
+    edit damaged,
+    conflict => add(row(channel, conflict)),
+  )
 }

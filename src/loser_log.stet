@@ -118,20 +118,29 @@ pub fn review(
     },
   )
 
+  found.compare(stretches.flatten(), window, read_samples)
+  found
+}
+
+// Adds the conflicts between a window's samples and these losers, which are within it.
+pub fn Review.compare(
+  edit self,
+  take losers: List<Loser>,
+  window: Span,
+  read_samples: fn(Span) -> Run fails io.Error,
+) {
   var samples = Run.empty(Span { start: window.start, end: window.start })
-  for loser in best_of_each_value(stretches.flatten()) {
+  for loser in best_of_each_value(losers) {
     if loser.tick >= samples.end() {
       samples = read_samples(Span { start: loser.tick, end: min(loser.tick + 256, window.end) })
     }
 
     kept = samples.slot_at(loser.tick)
     if kept is :held(winner) and winner.value == loser.reading.value { continue }
-    is_first_of_tick = found.conflicts.last()?.tick != loser.tick
-    if kept is :damaged and is_first_of_tick { found.damaged_samples += 1 }
-    found.conflicts.push(Conflict { tick: loser.tick, kept, lost: loser.reading })
+    is_first_of_tick = @conflicts.last()?.tick != loser.tick
+    if kept is :damaged and is_first_of_tick { @damaged_samples += 1 }
+    @conflicts.push(Conflict { tick: loser.tick, kept, lost: loser.reading })
   }
-
-  found
 }
 
 // Returns the number of damaged records.

@@ -21,7 +21,7 @@ type Command =
   | record(archive: cli.File, sources: Sources, Record)  // file the packets from pipes or files
   | extract(archive: cli.File, channel: Channel, Extract)  // print a window of samples as CSV
   | gaps(archive: cli.File, channels: List<Channel>, Query)  // list the stretches that are missing
-  | conflicts(archive: cli.File, channels: List<Channel>, Window)  // list the values that lost
+  | conflicts(archive: cli.File, channels: List<Channel>, Query)  // list the values that lost
   | withdraw(archive: cli.File, channel: Channel, Withdraw)  // hide bad readings from the queries
   | simulate(channel: Channel, Simulate)  // print the packets of an unreliable station
 
@@ -137,7 +137,8 @@ fn list_channel(
     match listing {
       :gaps =>
         gaps.print(source, channel, span, query.raw, edit damaged, row => write_row(row, add))
-      :conflicts => conflicts.print(source, channel, span, edit damaged, row => write_row(row, add))
+      :conflicts =>
+        conflicts.print(source, channel, span, query.raw, edit damaged, row => write_row(row, add))
     }
   } catch cause {
     if cause is OutputLost(lost) { fail lost }
@@ -203,11 +204,7 @@ fn run(command: Command) -> u8 {
     :record(path, operands, options) => run_record(path.path(), operands, options)
     :extract(path, channel, options) => run_extract(path.path(), channel, options)
     :gaps(path, named, query) => run_listing(:gaps, path.path(), named, query)
-    :conflicts(path, named, window) => run_listing(:conflicts, path.path(), named, Query {
-      from: window.from,
-      to: window.to,
-      raw: true,
-    })
+    :conflicts(path, named, query) => run_listing(:conflicts, path.path(), named, query)
     :withdraw(path, channel, options) => run_withdraw(path.path(), channel, options)
     :simulate(channel, options) => run_simulate(channel, options)
   }

@@ -839,17 +839,42 @@ test "a withdrawal that's refused changes nothing" with scenarios {
 }
 
 test "damage in a log that a withdrawal needs is reported" with scenarios {
-  (log, correction) = each(("losers", "2 2"), ("agreed", "1 1"))
+  (log, correction) = each(("losers", "2 2 2"), ("agreed", "1 1 2"))
   with_tool(() => {
-    record(packet(0, "1 1") + packet(0, correction, revision: 1))
+    record(packet(0, "1 1 1") + packet(0, correction, revision: 1))
     damage("quakes/A@1/1970-01-01.{log}", 16)
     expect run_command(withdrawal(0, 2, "--revision 1"))
       == CommandResult { ..receipt(1, 1, 1), exit_code: 3, stderr: damage_report(1) }
     expect values(0, 2) == "NaN 1"
-    for query in ["extract", "gaps"][..] {
-      result = run_command("{query} quakes A@1 {window(0, 2)}")
+    for query in ["extract", "gaps", "conflicts"][..] {
+      result = run_command("{query} quakes A@1 {window(0, 3)}")
       expect result.exit_code == 3 and result.stderr == damage_report(1)
-      expect run_command("{query} quakes A@1 {window(0, 2)} --raw").exit_code == 0
+      expect run_command("{query} quakes A@1 {window(0, 3)} --raw").exit_code
+        == if query == "conflicts" and log == "losers" { 3 } else { 0 }
     }
+  })
+}
+
+test "a loser that's withdrawn gives way to one that agreed with it, in any order" with scenarios {
+  lines = [packet(0, "1"), packet(0, "1", revision: 1), packet(0, "2", revision: 2)]
+  (first, step) = (each(0..3), each(1, 2))
+  with_tool(() => {
+    for i in 0..3 { record(lines[(first + i * step) % 3]) }
+    before = run_command("conflicts quakes {window(0, 1)}")
+    expect run_command(withdrawal(0, 1, "--revision 1")) == receipt(1, replaced: 0, missing: 0)
+    row = "A@1,{at(0)},2,2,0,{fingerprint_of(lines[2])},1,0,0,{fingerprint_of(lines[0])}\n"
+    expect run_command("conflicts quakes {window(0, 1)}").stdout == conflicts.header + row
+    expect run_command(withdrawal(0, 1, "--revision 2")) == receipt(2, replaced: 1, missing: 0)
+    expect disputes() == "" and run_command("conflicts quakes {window(0, 1)} --raw") == before
+  })
+}
+
+test "a withdrawal that covers nothing changes nothing, even at a damaged slot" with scenarios {
+  with_tool(() => {
+    record(packet(0, "1") + packet(0, "2", revision: 2) + packet(0, "2", revision: 1))
+    damage(samples_file, 0)
+    expect run_command(withdrawal(0, 1, "--revision 7"))
+      == CommandResult { ..receipt(1, 0, 0), exit_code: 3, stderr: damage_report(1) }
+    expect values(0, 1) == "NaN" and disputes() == "0:NaN>1"
   })
 }

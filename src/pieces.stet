@@ -51,6 +51,24 @@ fn refill(edit shown: Run, samples: Run, logged: [Loser], withdrawn: [Scope]) {
   }
 }
 
+// Returns the logged readings that remain and may be in conflict with what's shown. One that only
+// agreed is spoken for by a better one of its value, unless its tick has lost a sample or a loser.
+pub fn Piece.contenders(self) -> List<Loser> {
+  var found = List<Loser>(), disturbed = Set<Int>()
+  for loser in @losers {
+    if is_withdrawn(loser.tick, loser.reading, @withdrawn) {
+      disturbed.add(loser.tick)
+    } else {
+      found.push(loser)
+    }
+  }
+
+  found + @agreed.filter(other => {
+    not is_withdrawn(other.tick, other.reading, @withdrawn)
+      and (disturbed.has(other.tick) or is_sample_withdrawn(@samples, other.tick, @withdrawn))
+  })
+}
+
 // What a new withdrawal does to the samples, and the damage that was met in finding out.
 pub data Effect { replaced: Int = 0, now_missing: Int = 0, damaged: Int = 0 }
 
