@@ -15,7 +15,7 @@ import ./batches { Changes, Cluster, Day, Loser }
 import ./channels { Channel }
 import ./grid { Span }
 import ./ledger_file { DamagedLedger, Watch }
-import ./ledgers { Reason }
+import ./ledgers { Ledger, Reason }
 import ./loser_log { Conflict, Index, Review }
 import ./obstacles { DiskFailure, has_disk_failed, is_obstacle }
 import ./packets { Packet }
@@ -523,6 +523,20 @@ fn effect_of(scope: Scope, earlier: [Scope], folder: io.Folder, channel: Channel
   )
 
   effect
+}
+
+// Ends a withdrawal, and returns once that's durable. A repeat saves again, since the first try may
+// have been killed before its sync.
+pub fn Archive.restore(self, channel: Channel, number: Int) {
+  folder = @folder_for_ledger(channel)
+  _lock = folder.lock()
+  var ledger = ledger_file.load(folder)
+  ledger.restore(number)
+  ledger_file.save(folder, ledger)
+}
+
+pub fn Archive.ledger(self, channel: Channel) -> Ledger {
+  ledger_file.load(@folder_of(channel) else return Ledger.new())
 }
 
 pub data NeverReported { channel: Channel }

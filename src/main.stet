@@ -23,6 +23,8 @@ type Command =
   | gaps(archive: cli.File, channels: List<Channel>, Query)  // list the stretches that are missing
   | conflicts(archive: cli.File, channels: List<Channel>, Query)  // list the values that lost
   | withdraw(archive: cli.File, channel: Channel, Withdraw)  // hide bad readings from the queries
+  | restore(archive: cli.File, channel: Channel, number: Int)  // end a withdrawal
+  | withdrawals(archive: cli.File, channels: List<Channel>, Window)  // list the withdrawals
   | simulate(channel: Channel, Simulate)  // print the packets of an unreliable station
 
 Command is cli.Cli
@@ -98,12 +100,16 @@ fn run_extract(path: Path, channel: Channel, options: Extract) -> u8 {
 table Listing | header: Str {
   gaps        | gaps.header
   conflicts   | conflicts.header
+  withdrawals | withdrawals.header
 }
 
 fn run_listing(listing: Listing, path: Path, named: [Channel], query: Query) -> u8 {
   // A channel that couldn't be read never passes for one that has nothing to list.
   claim if succeeds {
-    result == failed or (gaps.print never failed and conflicts.print never failed)
+    result == failed
+      or (gaps.print never failed
+        and conflicts.print never failed
+        and withdrawals.print never failed)
   }
 
   source = Archive.open_to_read(path)
@@ -139,6 +145,7 @@ fn list_channel(
         gaps.print(source, channel, span, query.raw, edit damaged, row => write_row(row, add))
       :conflicts =>
         conflicts.print(source, channel, span, query.raw, edit damaged, row => write_row(row, add))
+      :withdrawals => withdrawals.print(source, channel, span, row => write_row(row, add))
     }
   } catch cause {
     if cause is OutputLost(lost) { fail lost }
@@ -169,6 +176,12 @@ fn run_withdraw(path: Path, channel: Channel, options: Withdraw) -> u8 {
     "withdrawal {number}: samples replaced: {effect.replaced}, now missing: {effect.now_missing}"
   )
   report_damage(effect.damaged)
+}
+
+fn run_restore(path: Path, channel: Channel, number: Int) -> u8 {
+  Archive.open_to_edit(path).restore(channel, number)
+  Console.print("withdrawal {number}: restored")
+  0
 }
 
 fn refuse(mistake: LogLine) -> u8 { cli.report(cli.invalid("seismic", mistake)) }
@@ -206,6 +219,9 @@ fn run(command: Command) -> u8 {
     :gaps(path, named, query) => run_listing(:gaps, path.path(), named, query)
     :conflicts(path, named, query) => run_listing(:conflicts, path.path(), named, query)
     :withdraw(path, channel, options) => run_withdraw(path.path(), channel, options)
+    :restore(path, channel, number) => run_restore(path.path(), channel, number)
+    :withdrawals(path, named, Window { from, to }) =>
+      run_listing(:withdrawals, path.path(), named, Query { from, to, raw: false })
     :simulate(channel, options) => run_simulate(channel, options)
   }
 }

@@ -878,3 +878,157 @@ test "a withdrawal that covers nothing changes nothing, even at a damaged slot" 
     expect values(0, 1) == "NaN" and disputes() == "0:NaN>1"
   })
 }
+
+fn expect_output(command: Str, stdout: Str, input: Str = "") {
+  expect run_command(command, input: input) == CommandResult { stdout }
+}
+
+test "a wrong clock and a faulty correction are withdrawn, and one is restored" with scenarios {
+  minute = "2027-01-05T10:00"
+  slow = "$ALPS@1 {minute}:00.000000000Z 0 0 90 5 0*12f2e8c6\n"
+  with_tool(() => {
+    expect_output(
+      "record q -",
+      "packets filed: 3, refused: 0, new samples: 7, conflicts: 3\n",
+      input: slow
+        + "$ALPS@1 {minute}:02.000000000Z 1 0 90 5 0*10a65011\n"
+        + "$ALPS@1 {minute}:04.000000000Z 2 5 30000 7*c6fd34e1\n",
+    )
+    expect_output(
+      "withdraw q ALPS@1 --from {minute}:00Z --to {minute}:08Z --revision 0 "
+        + `--reason 'clock 2 s slow, log says "no GPS"'`,
+      "withdrawal 1: samples replaced: 0, now missing: 2\n",
+    )
+    expect_output(
+      "withdraw q ALPS@1 --from {minute}:02.5Z --to {minute}:20Z --packet FD34E1 "
+        + "--reason 'faulty correction'",
+      "withdrawal 2: samples replaced: 2, now missing: 1\n",
+    )
+    expect_output(
+      "record q -",
+      "packets filed: 2, refused: 0, new samples: 2, conflicts: 2\n",
+      input: slow + "$ALPS@1 {minute}:07.000000000Z 0 3 0*df7c8bf7\n",
+    )
+    expect_output(
+      "extract q ALPS@1 --from {minute}:00Z --to {minute}:09Z --details",
+      """
+        time,value,revision,shift_ns,packet
+        {minute}:00.000Z,NaN,,,
+        {minute}:01.000Z,NaN,,,
+        {minute}:02.000Z,0,1,0,a65011
+        {minute}:03.000Z,90,1,0,a65011
+        {minute}:04.000Z,5,1,0,a65011
+        {minute}:05.000Z,0,1,0,a65011
+        {minute}:06.000Z,NaN,,,
+        {minute}:07.000Z,NaN,,,
+        {minute}:08.000Z,0,0,0,7c8bf7
+
+        """,
+    )
+    for _ in 0..2 {
+      expect_output("restore q ALPS@1 2", "withdrawal 2: restored\n")
+    }
+
+    expect_output(
+      "conflicts q --from {minute}:00Z --to {minute}:09Z",
+      conflicts.header + "ALPS@1,{minute}:05.000Z,30000,2,0,fd34e1,0,1,0,a65011\n",
+    )
+    expect_output(
+      "withdrawals q --from {minute}:07Z --to {minute}:09Z",
+      """
+        channel,number,from,to,revision,packet,state,reason
+        ALPS@1,1,{minute}:00.000Z,{minute}:08.000Z,0,,active,"clock 2 s slow, log says ""no GPS""\"
+        ALPS@1,2,{minute}:03.000Z,{minute}:20.000Z,,fd34e1,restored,faulty correction
+
+        """,
+    )
+  })
+}
+
+test "a restore of what isn't there fails, and changes nothing" with scenarios {
+  with_tool(() => {
+    record(packet(0, "1"))
+    expect run_command("restore quakes A@1 1")
+      == CommandResult { exit_code: 1, stderr: "seismic: the channel has no withdrawal 1\n" }
+    expect read_file_bytes(ledger_path) is none
+    expect run_command(withdrawal(0, 1)) == receipt(1, replaced: 0, missing: 1)
+    for asked in ["quakes A@1 0", "quakes A@1 -1", "quakes A@1 2", "quakes B@1 1", "no A@1 1"][..] {
+      result = run_command("restore {asked}")
+      expect result.exit_code == 1 and result.stdout == ""
+    }
+
+    expect values(0, 1) == "NaN"
+  })
+}
+
+test "a withdrawal is listed whole, with its reason, if it shares a sample time" with scenarios {
+  longest = "é".repeat(200)
+  (reason, cell) =
+    each((longest[..], longest[..]), ("-x", "-x"), (" ", " "), (",", `","`), (`"`, `""""`))
+  with_tool(() => {
+    record(packet(0, "1"))
+    expect run_command("withdraw quakes A@1 {window(2, 4)} --packet 00000A --reason '{reason}'")
+      == receipt(1, replaced: 0, missing: 0)
+    row = "A@1,1,{at(2)},{at(4)},,00000a,active,{cell}\n"
+    for (from, to) in [(0, 3), (3, 9)] {
+      expect_output("withdrawals quakes {window(from, to)}", withdrawals.header + row)
+    }
+
+    for (from, to) in [(0, 2), (3, 3), (4, 9)] {
+      expect_output("withdrawals quakes {window(from, to)}", withdrawals.header)
+    }
+  })
+}
+
+test "withdrawals chooses and orders its channels as gaps does" with scenarios {
+  with_tool(() => {
+    record("")
+    expect run_command("withdrawals quakes {window(0, 1)}")
+      == CommandResult { exit_code: 1, stderr: "seismic: no channel has reported\n" }
+    rows = ["B@1", "A@1"].map(channel => {
+      record(seal("{channel} {at(0)} 0 1"))
+      expect run_command("withdraw quakes {channel} {window(0, 1)} --reason bad")
+        == receipt(1, 0, 1)
+      "{channel},1,{at(0)},{at(1)},,,active,bad\n"
+    })
+
+    expect_output("withdrawals quakes {window(0, 1)}", withdrawals.header + rows[1] + rows[0])
+    expect run_command("withdrawals quakes B@1 C@1 A@1 {window(0, 1)}") == CommandResult {
+      stdout: withdrawals.header + rows.join(""),
+      stderr: "seismic: \"C@1\" has never reported\n",
+    }
+  })
+}
+
+test "withdrawals that can't be read fail their channel, except for recording and --raw"
+    with scenarios {
+  obstacle = each(none, Obstacle.link, Obstacle.wrong_kind, Obstacle.denial)
+  with_tool(() => {
+    record(packet(0, "1") + seal("B@1 {at(0)} 0 1") + seal("B@1 {at(0)} 1 2"))
+    expect run_command(withdrawal(0, 2)).exit_code == 0
+    expect run_command("withdraw quakes B@1 {window(1, 2)} --reason bad").exit_code == 0
+    if obstacle is some(kind) {
+      if kind is not :denial { remove_file(ledger_path) }
+      kind.put(ledger_path)
+    } else {
+      damage(ledger_path, 9)
+    }
+
+    for query in ["gaps", "conflicts", "withdrawals"][..] {
+      result = run_command("{query} quakes {window(0, 3)}")
+      expect result.exit_code == 1
+      expect result.stderr.starts_with("seismic: can't read A@1: \"{ledger_path}\": ")
+      expect_output("{query} quakes B@1 {window(0, 3)}", result.stdout)
+    }
+
+    for command in ["extract quakes A@1 {window(0, 3)}", withdrawal(0, 3), "restore quakes A@1 1"] {
+      result = run_command(command)
+      expect result.exit_code == 1 and result.stdout.trim_prefix("time,value\n") == ""
+    }
+
+    record(packet(0, "2 2", revision: 1))
+    expect_output("extract quakes A@1 {window(1, 2)} --raw", "time,value\n{at(1)},2\n")
+    expect_output("gaps quakes A@1 {window(0, 2)} --raw", gaps.header)
+    expect_output("conflicts quakes A@1 {window(1, 2)} --raw", conflicts.header)
+  })
+}

@@ -1,8 +1,10 @@
-// What a withdrawal looks like on the command line.
+// What a withdrawal looks like on the command line, and in a listing.
 import cli
 import system
-import ./grid { Rate }
-import ./ledgers { Reason }
+import ./archive { Archive }
+import ./channels { Channel }
+import ./grid { Rate, Span }
+import ./ledgers { Reason, Withdrawal }
 import ./readings { Fingerprint, Revision }
 import ./scopes { Scope }
 import ./windows { Instant, Window }
@@ -45,4 +47,26 @@ pub fn Withdraw.scope(self, rate: Rate) -> Scope? {
 
 pub fn Withdraw.checked_reason(self) -> Reason? {
   Reason.of(try system.raw_name_bytes(@reason.text()).into_text())
+}
+
+pub const header = "channel,number,from,to,revision,packet,state,reason\n"
+
+fn quoted(cell: Str) -> Text {
+  if cell.has(',') or cell.has('"') { `"` + cell.replace(`"`, `""`) + `"` } else { cell }
+}
+
+fn row(channel: Channel, number: Int, withdrawal: Withdrawal) -> Text {
+  span = withdrawal.scope.span
+  (from, to) = (grid.time_text(span.start, channel.rate), grid.time_text(span.end, channel.rate))
+  revision = withdrawal.scope.revision.map(given => "{given}") else ""
+  packet = withdrawal.scope.packet.map(given => given.hex(6)) else ""
+  (state, reason) = (withdrawal.state.name, quoted(withdrawal.reason))
+  "{channel},{number},{from},{to},{revision},{packet},{state},{reason}\n"
+}
+
+// Lists the withdrawals that share a tick with a window.
+pub fn print<E>(archive: Archive, channel: Channel, window: Span, add: fn([u8]) fails E) {
+  for at, withdrawal in archive.ledger(channel).withdrawals {
+    if withdrawal.scope.span.overlap(window) is not none { add(row(channel, at + 1, withdrawal)) }
+  }
 }
