@@ -308,3 +308,34 @@ test "a long query never shows a reading that was withdrawn before it arrived" {
 
   expect found == [0, 0, none]
 }
+
+test "whichever two changes fail, the readings that agreed survive a power cut" {
+  archive = Archive.open_or_create("quakes")
+  _ = archive.file([packet(0, [1; 200])])
+  _ = archive.withdraw(channel, Scope { span: Span { start: 0, end: 200 }, revision: 1 }, "bad")
+  correction = [packet(0, [1; 200], revision: 1)]
+  Disk.failing_changes = [each(0..14), each(0..32)]
+  for _ in 0..2 {
+    _ = archive.file(correction) catch _ { continue }
+    break
+  }
+
+  Disk.failing_changes = []
+  _ = archive.file(correction)
+  Disk.restart(0)
+  expect Archive.open_to_read("quakes").held(0, 1000) == List.filled_by(200, tick => (tick, 1))
+}
+
+test "a disk error never passes for an empty ledger or an empty log" {
+  archive = Archive.open_or_create("quakes")
+  _ = archive.file([packet(0, [1, 1]), packet(0, [2, 3], 1), packet(0, [3, 3], 2)])
+  _ = archive.withdraw(channel, Scope { span: Span { start: 0, end: 2 }, revision: 2 }, "bad")
+  calls = each(0..=150)
+  Disk.failing_calls = [calls]
+  answers = (archive.held(0, 2), archive.lost(0, 2)) catch _ {
+    expect calls < 150  // So no call was left out.
+    return
+  }
+
+  expect answers == ([(0, 2), (1, 3)], [0, 1])
+}

@@ -6,8 +6,8 @@ import system
 import tasks
 import unix
 import server/scenarios {
-  CommandResult, check_concurrent, main_host, power_loss, read_file_bytes, remove_file, run_command,
-  set_disk_fault, start_command, wait, write_file,
+  CommandResult, check_all_or_nothing, check_concurrent, main_host, power_loss, read_file_bytes,
+  remove_file, run_command, set_disk_fault, start_command, wait, write_file,
 }
 
 fn with_tool(scene: fn()) { scenarios.run(main, autostart: false, scene) }
@@ -264,8 +264,18 @@ fn Sent.line(self) -> Text {
 
 fn Said.text(self) -> Text { "{@value},{@revision},{@shift},{@packet}" }
 
+// A withdrawal, as the model keeps it.
+data Ban { from: Int, to: Int, revision: Int?, packet: Text?, is_active: Bool = true }
+
+fn Ban.hides(self, second: Int, said: Said) -> Bool {
+  @is_active
+    and @from <= second < @to
+    and (@revision else said.revision) == said.revision
+    and (@packet else said.packet) == said.packet
+}
+
 // The best comes first.
-fn said_about(second: Int, history: [Sent]) -> List<Said> {
+fn said_about(second: Int, history: [Sent], bans: [Ban] = []) -> List<Said> {
   history
     .filter_map(sent => {
       nearest = (sent.tenths + 5) / 10
@@ -276,20 +286,22 @@ fn said_about(second: Int, history: [Sent]) -> List<Said> {
         packet: fingerprint_of(sent.line()),
       }
     })
+    .filter(said => not bans.any(ban => ban.hides(second, said)))
     .sorted_by(said => (said.revision, -said.shift.abs(), said.shift, said.packet[..]))
     .reversed()
 }
 
 // Returns what extract, gaps and conflicts should print for a window.
-fn model_answers(history: [Sent], from: Int, to: Int) -> List<Text> {
+fn model_answers(history: [Sent], from: Int, to: Int, bans: [Ban] = []) -> List<Text> {
   var samples = "time,value,revision,shift_ns,packet\n"
   var missing: Text = gaps.header, lost: Text = conflicts.header
   for second in from..to {
-    said = said_about(second, history)
+    said = said_about(second, history, bans)
     samples.add("{model_time(second)},{said.first()?.text() else "NaN,,,"}\n")
-    if said.is_empty() and (second == from or not said_about(second - 1, history).is_empty()) {
+    if said.is_empty()
+        and (second == from or not said_about(second - 1, history, bans).is_empty()) {
       var end = second
-      while end < to and said_about(end, history).is_empty() { end += 1 }
+      while end < to and said_about(end, history, bans).is_empty() { end += 1 }
       missing.add("A@1,{model_time(second)},{model_time(end)},{end - second}\n")
     }
 
@@ -583,8 +595,8 @@ fn Obstacle.clear(self, name: Str) {
   }
 }
 
-fn answers(from: Int, to: Int) -> List<Text> {
-  asked = "quakes A@1 --from {model_time(from)} --to {model_time(to)}"
+fn answers(from: Int, to: Int, options: Str = "") -> List<Text> {
+  asked = "quakes A@1 {options} --from {model_time(from)} --to {model_time(to)}"
   ["extract --details", "gaps", "conflicts"].map(query => run_command("{query} {asked}").stdout)
 }
 
@@ -1030,5 +1042,152 @@ test "withdrawals that can't be read fail their channel, except for recording an
     expect_output("extract quakes A@1 {window(1, 2)} --raw", "time,value\n{at(1)},2\n")
     expect_output("gaps quakes A@1 {window(0, 2)} --raw", gaps.header)
     expect_output("conflicts quakes A@1 {window(1, 2)} --raw", conflicts.header)
+  })
+}
+
+// A `Pick` chooses among the packets of the history, or the withdrawals so far.
+type Pick = Int where 0 <= it < 8
+type Early = Int where 0 <= it <= 4
+
+type Step =
+  | send(Pick)
+  | withdraw(from: Early, extra: Pick, revision: FewRevisions?, packet: Pick?)
+  | restore(Pick)
+
+type Steps = List<Step> where it.size <= 8
+
+fn model_receipt(history: [Sent], bans: [Ban]) -> CommandResult {
+  var replaced = 0, missing = 0
+  for second in 0..12 {
+    was = said_about(second, history, bans[..bans.size - 1])
+    now = said_about(second, history, bans)
+    if was.first() == now.first() { continue }
+    if now.is_empty() { missing += 1 } else { replaced += 1 }
+  }
+
+  receipt(bans.size, replaced, missing)
+}
+
+test "packets, withdrawals and restores agree with the model, in any order" (
+  history: [Sent; 8],
+  sent_first: Pick,
+  steps: Steps,
+) with scenarios {
+  with_tool(() => {
+    var arrived = copy history[..sent_first + 1], bans = List<Ban>()
+    record(arrived.map(sent => sent.line()).join(""))
+    for step in steps {
+      match step {
+        :send(pick) => {
+          record(history[pick].line())
+          arrived.push(history[pick])
+        }
+        :withdraw(from, extra, revision, pick) => {
+          fingerprint = pick.map(chosen => fingerprint_of(history[chosen].line()))
+          bans.push(Ban { from, to: from + extra + 1, revision, packet: fingerprint })
+          var asked = "--from {model_time(from)} --to {model_time(from + extra + 1)} --reason bad"
+          if revision is some(given) { asked.add(" --revision {given}") }
+          if fingerprint is some(given) { asked.add(" --packet {given}") }
+          expect run_command("withdraw quakes A@1 {asked}") == model_receipt(arrived, bans)
+        }
+        :restore(pick) => if not bans.is_empty() {
+          expect run_command("restore quakes A@1 {pick % bans.size + 1}").exit_code == 0
+          bans[pick % bans.size].is_active = false
+        }
+      }
+    }
+
+    for (from, to) in [(0, 12), (2, 5)] {
+      expect answers(from, to) == model_answers(arrived, from, to, bans)
+    }
+
+    expect answers(0, 12, "--raw") == model_answers(arrived, 0, 12)
+    for number in 1..=bans.size {
+      expect run_command("restore quakes A@1 {number}").exit_code == 0
+    }
+
+    expect answers(0, 12) == model_answers(arrived, 0, 12)
+  })
+}
+
+fn all_queries() -> List<Text> {
+  ["extract --details", "conflicts", "withdrawals"].map(
+    query => "{query} quakes A@1 {window(0, 5)}"
+  )
+}
+
+fn record_and_withdraw() {
+  record(packet(0, "1 1 1") + packet(0, "2 1 2", revision: 1))
+  expect run_command(withdrawal(0, 2, "--revision 1")) == receipt(1, replaced: 2, missing: 0)
+}
+
+test "a withdraw or a restore, and any other command, act as if one ran after the other"
+    with scenarios {
+  commands =
+    [withdrawal(1, 4, "--revision 1"), "restore quakes A@1 1", "record quakes late"] + all_queries()
+  (one, other) = (commands[each(0..2)], commands[each(0..6)])
+  with_tool(() => {
+    record_and_withdraw()
+    write_file("late", packet(2, "3 3", revision: 1))
+    if each(true, false) {
+      check_concurrent(one, other, all_queries())
+    } else {
+      check_concurrent(other, one, all_queries())
+    }
+  })
+}
+
+test "three withdrawals at once get a number each, and count each sample once" with scenarios {
+  with_tool(() => {
+    record(packet(0, "1 1"))
+    results = simulate(only: [], () => tasks.map([0, 1, 2], _ => run_command(withdrawal(0, 2))))
+    expect results.sorted_by(result => result.stdout[..])
+      == [receipt(1, 0, 2), receipt(2, 0, 0), receipt(3, 0, 0)]
+  })
+}
+
+test "whatever fails, a withdraw is wholly done or not done, and lasts once it has printed"
+    with scenarios {
+  is_first = each(true, false)
+  with_tool(() => {
+    if is_first { record(packet(0, "1 1 2")) } else { record_and_withdraw() }
+    listing = "withdrawals quakes {window(0, 5)}"
+    before = run_command(listing).stdout
+    result = simulate(() => run_command(withdrawal(1, 3)))
+    power_loss()
+    if result.stdout.is_empty() and values(0, 3) == "1 1 2" {
+      expect_output(listing, before)
+    } else {
+      number = if is_first { 1 } else { 2 }
+      expect_output(listing, "{before}A@1,{number},{at(1)},{at(3)},,,active,bad\n")
+      expect values(0, 3) == "1 NaN NaN"
+    }
+  })
+}
+
+test "whatever fails, a restore is wholly done or not done" with scenarios {
+  with_tool(() => {
+    record_and_withdraw()
+    check_all_or_nothing("restore quakes A@1 1", reads: all_queries())
+  })
+}
+
+test "whatever fails, a correction that's withdrawn gives way to what it replaced" with scenarios {
+  with_tool(() => {
+    record(packet(0, "1 1"))
+    expect run_command(withdrawal(0, 3, "--revision 1")).exit_code == 0
+    write_file("late", packet(0, "1 2 2", revision: 1))
+    _ = simulate(() => run_command("record quakes late"))
+    expect values(2, 3) == "NaN"
+
+    // A write that's cut short can damage a slot, which is then missing, and is reported.
+    result = run_command("extract quakes A@1 {window(0, 2)}")
+    torn = result.stdout.count(",NaN\n")
+    expect result.stdout.count(",1\n") == 2 - torn
+    expect result.stderr == if torn == 0 { "" } else { damage_report(torn) }
+
+    expect run_command("record quakes late").exit_code == 0
+    power_loss()
+    expect values(0, 3) == "1 1 NaN"
   })
 }
