@@ -1,0 +1,71 @@
+#!/usr/bin/env python3
+"""Withdraws a whole day at 100 Hz, and runs real withdrawals against each other and a recorder."""
+import os
+import re
+import shutil
+import subprocess
+import zlib
+
+PROGRAM = os.environ["PROGRAM"]
+DAY = ["--from", "2027-01-05", "--to", "2027-01-06"]
+SECOND = ["--from", "2027-01-05", "--to", "2027-01-05T00:00:01Z"]
+HIGHER = ["--revision", "1", "--reason", "faulty"]
+COUNT = 8_640_000
+
+
+def packet(minute, revision, values):
+    body = f"A@100 2027-01-05T{minute // 60:02}:{minute % 60:02}:00Z {revision}{values}"
+    return f"${body}*{zlib.crc32(body.encode()):08x}\n".encode()
+
+
+def run(*arguments, data=b"", code=0):
+    done = subprocess.run([PROGRAM, *arguments], input=data, capture_output=True, timeout=60)
+    assert done.returncode == code, (arguments, done.stderr)
+    return done.stdout
+
+
+def start(*arguments):
+    command = ["timeout", "60", PROGRAM, *arguments]
+    return subprocess.Popen(command, stdin=subprocess.PIPE, stdout=subprocess.PIPE)
+
+
+# The correction agrees with every other sample, so both logs are needed. It comes out of order.
+run("record", "day", "-", data=b"".join(packet(n, 0, f" 0 {n}" * 3000) for n in range(1440)))
+sound = zlib.crc32(run("extract", "day", "A@100", *DAY, "--details"))
+run("record", "day", "-", data=b"".join(packet(n * 77 % 1440, 1, " 0 -1" * 3000) for n in range(1440)))
+receipt = run("withdraw", "day", "A@100", *DAY, *HIGHER)
+assert receipt == b"withdrawal 1: samples replaced: %d, now missing: 0\n" % COUNT, receipt
+assert zlib.crc32(run("extract", "day", "A@100", *DAY, "--details")) == sound
+for query in ["gaps", "conflicts"]:
+    assert run(query, "day", *DAY).count(b"\n") == 1
+run("restore", "day", "A@100", "1")
+assert run("extract", "day", "A@100", *DAY).count(b",-1\n") == COUNT // 2
+shutil.rmtree("day")
+
+# An old archive has no log of what agreed, so such a reading counts once it's sent again.
+run("record", "old", "-", data=packet(0, 0, " 7") + packet(0, 1, " 7"))
+os.remove("old/A@100/2027-01-05.agreed")
+assert run("withdraw", "old", "A@100", *SECOND, *HIGHER).endswith(b"replaced: 0, now missing: 1\n")
+run("record", "old", "-", data=packet(0, 0, " 7"))
+assert b"Z,7,0,0," in run("extract", "old", "A@100", *SECOND, "--details")
+
+# A copy carries its withdrawals, and a pipe in their place doesn't make a query hang.
+shutil.copytree("old", "copy")
+assert b"Z,7,0,0," in run("extract", "copy", "A@100", *SECOND, "--details")
+run("withdraw", "copy", "A@100", *SECOND, "--reason", b"not UTF-8: \xff", code=2)
+os.remove("copy/A@100/withdrawals")
+os.mkfifo("copy/A@100/withdrawals")
+run("gaps", "copy", *SECOND, code=1)
+
+# Twelve at once, beside a recorder, get a number each, and just one of them takes the sample.
+recorder = start("record", "old", "-")
+rivals = []
+for minute in range(1, 13):
+    recorder.stdin.write(packet(minute, 0, " 1" * 6000))
+    recorder.stdin.flush()
+    rivals.append(start("withdraw", "old", "A@100", *SECOND, "--reason", "unplugged"))
+receipts = sorted([int(n) for n in re.findall(rb"\d+", rival.communicate()[0])] for rival in rivals)
+counts = recorder.communicate()[0]
+assert receipts == [[number, 0, int(number == 2)] for number in range(2, 14)], receipts
+assert counts == b"packets filed: 12, refused: 0, new samples: 72000, conflicts: 0\n", counts
+assert run("withdrawals", "old", *DAY).count(b",active,") == 13
