@@ -160,6 +160,18 @@ pub fn merge(edit run: Run, packet: Packet, edit changes: Changes) -> Bool {
     outcome_at(old run, packet, changes.losers[i].tick)?.loser == changes.losers[i].reading
   }
 
+  // The same goes for the readings that only agreed.
+  claim (old changes.agreed).is_prefix_of(changes.agreed)
+  claim every tick in run.start..run.end() {
+    if outcome_at(old run, packet, tick)?.agreed is some(reading) {
+      changes.agreed.has(Loser { tick, reading })
+    }
+  }
+
+  claim every i in old changes.agreed.size..changes.agreed.size {
+    outcome_at(old run, packet, changes.agreed[i].tick)?.agreed == changes.agreed[i].reading
+  }
+
   // A run that's changed won't be left unwritten.
   claim result
     or every tick in run.start..run.end() { run.slot_at(tick) == (old run).slot_at(tick) }
@@ -181,6 +193,17 @@ pub fn merge(edit run: Run, packet: Packet, edit changes: Changes) -> Bool {
 
     invariant every i in old changes.losers.size..changes.losers.size {
       outcome_at(old run, packet, changes.losers[i].tick)?.loser == changes.losers[i].reading
+    }
+
+    invariant (old changes.agreed).is_prefix_of(changes.agreed)
+    invariant every done in run.start..tick {
+      if outcome_at(old run, packet, done)?.agreed is some(reading) {
+        changes.agreed.has(Loser { tick: done, reading })
+      }
+    }
+
+    invariant every i in old changes.agreed.size..changes.agreed.size {
+      outcome_at(old run, packet, changes.agreed[i].tick)?.agreed == changes.agreed[i].reading
     }
 
     invariant is_changed
@@ -216,6 +239,13 @@ spec fn is_kept(value: i32, tick: Int, run: Run, losers: [Loser]) -> Bool {
       or any loser in losers { loser.tick == tick and loser.reading.value == value })
 }
 
+// Whether a whole reading, with its details, is its tick's sample or is on one of the lists.
+spec fn is_on_record(reading: Reading, tick: Int, run: Run, changes: Changes) -> Bool {
+  (run.start <= tick < run.end() and run.slot_at(tick) == :held(reading))
+    or changes.losers.has(Loser { tick, reading })
+    or changes.agreed.has(Loser { tick, reading })
+}
+
 // Merges these packets of a batch into a run. Returns whether that changed the run.
 pub fn merge_all(edit run: Run, members: [Int], batch: [Packet], edit changes: Changes) -> Bool {
   claim run.start == old run.start and run.bytes.size == old run.bytes.size
@@ -242,6 +272,18 @@ pub fn merge_all(edit run: Run, members: [Int], batch: [Packet], edit changes: C
     }
   }
 
+  // Nor is any reading, since a withdrawal may leave it as the best.
+  claim (old changes.agreed).is_prefix_of(changes.agreed)
+  claim every tick in run.start..run.end() {
+    if (old run).slot_at(tick) is :held(held) { is_on_record(held, tick, run, changes) }
+  }
+
+  claim every member in members {
+    every tick in run.start..run.end() {
+      if batch[member].says(tick) is some(said) { is_on_record(said, tick, run, changes) }
+    }
+  }
+
   claim result
     or every tick in run.start..run.end() { run.slot_at(tick) == (old run).slot_at(tick) }
 
@@ -264,6 +306,17 @@ pub fn merge_all(edit run: Run, members: [Int], batch: [Packet], edit changes: C
     invariant every done in members[..at] {
       0 <= done < batch.size and every tick in run.start..run.end() {
         if batch[done].says(tick) is some(said) { is_kept(said.value, tick, run, changes.losers) }
+      }
+    }
+
+    invariant (old changes.agreed).is_prefix_of(changes.agreed)
+    invariant every tick in run.start..run.end() {
+      if (old run).slot_at(tick) is :held(held) { is_on_record(held, tick, run, changes) }
+    }
+
+    invariant every done in members[..at] {
+      0 <= done < batch.size and every tick in run.start..run.end() {
+        if batch[done].says(tick) is some(said) { is_on_record(said, tick, run, changes) }
       }
     }
 

@@ -59,6 +59,8 @@ pub fn open_for(losers: [Loser], folder: io.Folder, name: Str) -> io.Appender? {
 
 // Returns once the losers are durable.
 pub fn append(take log: io.Appender, losers: [Loser]) {
+  proved require log.added.is_empty()
+
   claim if succeeds { io.Appender.sync returned _ }
   claim before io.Appender.sync(_) { io.Appender.add returned _ }
 
