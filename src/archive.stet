@@ -15,7 +15,7 @@ import ./batches { Changes, Cluster, Day, Loser }
 import ./channels { Channel }
 import ./grid { Span }
 import ./ledger_file { DamagedLedger, Watch }
-import ./ledgers { Ledger, Reason }
+import ./ledgers { Ledger, Reason, Withdrawal }
 import ./loser_log { Conflict, Index, Review }
 import ./obstacles { DiskFailure, has_disk_failed, is_obstacle }
 import ./packets { Packet }
@@ -496,6 +496,22 @@ fn Logs.review_piece(
 
 // Adds a withdrawal, and returns its number and its effect once it's durable.
 pub fn Archive.withdraw(self, channel: Channel, scope: Scope, reason: Reason) -> (Int, Effect) {
+  // Withdrawing destroys nothing.
+  claim never uses files except [files.read, io.Folder.lock, io.Folder.sync, ledger_file.save]
+
+  // It saves once, and the number that it returns is this withdrawal's in what it saved.
+  claim ledger_file.save.calls.size <= 1
+  claim if succeeds {
+    any ledger_file.save(_, saved) returned _ {
+      saved.withdrawals.size == result.0
+        and saved.withdrawals.last() == Withdrawal { scope, reason, state: :active }
+    }
+  }
+
+  claim before ledger_file.save(_, saved) {
+    last ledger_file.load returned loaded and loaded.withdrawals.is_prefix_of(saved.withdrawals)
+  }
+
   folder = @folder_for_ledger(channel)
   loop {
     // Counting a long window would hold up every station, so it lets them in as a query does.
@@ -528,6 +544,14 @@ fn effect_of(scope: Scope, earlier: [Scope], folder: io.Folder, channel: Channel
 // Ends a withdrawal, and returns once that's durable. A repeat saves again, since the first try may
 // have been killed before its sync.
 pub fn Archive.restore(self, channel: Channel, number: Int) {
+  claim never uses files except [files.read, io.Folder.lock, io.Folder.sync, ledger_file.save]
+  claim ledger_file.save.calls.size <= 1
+  claim if succeeds {
+    any ledger_file.save(_, saved) returned _ {
+      saved.withdrawals.get(number - 1)?.state == :restored
+    }
+  }
+
   folder = @folder_for_ledger(channel)
   _lock = folder.lock()
   var ledger = ledger_file.load(folder)

@@ -25,7 +25,14 @@ fn decode(folder: io.Folder, saved: List<u8>?) -> Ledger {
 pub fn load(folder: io.Folder) -> Ledger { decode(folder, read_bytes(folder)) }
 
 // Returns once the ledger is durable. The caller holds the channel's lock alone.
-pub fn save(folder: io.Folder, ledger: Ledger) { folder.save(name, ledger.encode()) }
+pub fn save(folder: io.Folder, ledger: Ledger) {
+  // No other file is changed.
+  claim never uses files except [io.Folder.save]
+  claim before io.Folder.save(_, path, _, _, durable) { path == "withdrawals" and durable }
+  claim if succeeds { io.Folder.save returned _ }
+
+  folder.save(name, ledger.encode())
+}
 
 // What a query knows of the ledger. It looks again for each piece that it reads, or it could show a
 // reading that was withdrawn before it arrived. A raw query never looks.

@@ -168,6 +168,8 @@ fn write_row(row: [u8], add: fn([u8]) fails io.Error) {
 }
 
 fn run_withdraw(path: Path, channel: Channel, options: Withdraw) -> u8 {
+  claim before Console.print(_) { Archive.withdraw returned _ }
+
   scope = options.scope(channel.rate) else return refuse("the window has no sample time")
   reason = options.checked_reason()
     else return refuse("--reason must have 1 to 200 characters, and no control character")
@@ -179,6 +181,8 @@ fn run_withdraw(path: Path, channel: Channel, options: Withdraw) -> u8 {
 }
 
 fn run_restore(path: Path, channel: Channel, number: Int) -> u8 {
+  claim before Console.print(_) { Archive.restore(_, channel, number) returned _ }
+
   Archive.open_to_edit(path).restore(channel, number)
   Console.print("withdrawal {number}: restored")
   0
@@ -263,6 +267,10 @@ claim before archive.recover(_, _) inside archive.file_day {
 
 claim before archive.save(_, _, _, _, _) inside archive.file_day {
   io.Folder.lock(shared: false) returned _ and archive.recover returned _
+}
+
+claim before ledger_file.save(_, _) inside Archive.withdraw, Archive.restore {
+  io.Folder.lock(shared: false) returned _
 }
 
 fn main() -> u8 {

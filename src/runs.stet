@@ -51,6 +51,16 @@ pub fn Run.offer(edit self, tick: Int, reading: Reading) -> (Slot, Outcome) {
 pub fn Run.clear(edit self, tick: Int) {
   require @start <= tick < @end()
 
+  claim @slot_at(tick) is :missing
+  claim @start == old @start and @bytes.size == old @bytes.size
+  claim every i in 0..@bytes.size {
+    if @start + i / slot_size != tick { @bytes[i] == (old @bytes)[i] }
+  }
+
+  claim every other in @start..@end() {
+    other == tick or @slot_at(other) == (old self).slot_at(other)
+  }
+
   at = (tick - @start) * slot_size
   @bytes[at..at + slot_size].fill(0)
 }

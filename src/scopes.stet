@@ -5,6 +5,12 @@ import ./readings { Fingerprint, Reading, Revision }
 pub data Scope { span: Span, revision: Revision? = none, packet: Fingerprint? = none }
 
 pub fn Scope.covers(self, tick: Int, reading: Reading) -> Bool {
+  // A reading is only spared if it's outside the window, or an option names something else.
+  claim (not result)
+    == (not @span.has(tick)
+      or (@revision is some(revision) and revision != reading.revision)
+      or (@packet is some(packet) and packet != reading.packet))
+
   @span.start <= tick < @span.end
     and (@revision is none or @revision == reading.revision)
     and (@packet is none or @packet == reading.packet)
@@ -16,6 +22,12 @@ pub fn is_withdrawn(tick: Int, reading: Reading, withdrawn: [Scope]) -> Bool {
 
 // Returns the scopes that share a tick with a span.
 pub fn touching(withdrawn: [Scope], span: Span) -> List<Scope> {
+  claim every tick in span.start..span.end {
+    every reading: Reading {
+      is_withdrawn(tick, reading, result) == is_withdrawn(tick, reading, withdrawn)
+    }
+  }
+
   withdrawn.filter(scope => scope.span.overlap(span) is not none)
 }
 
