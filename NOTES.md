@@ -46,9 +46,9 @@ None.
   brings another reading into it, since nobody can tell whether it had a withdrawn one.
 - A query only reports the damage that it meets. `conflicts` looks at the samples that have losers,
   and at the whole `.losers` file of each day in its window.
-- Both of a day's logs are read whole by a command that meets a withdrawn sample in that day, and by
-  `conflicts` if an active withdrawal shares a time with its window there. A damaged record counts
-  as a reading that never came, and makes the exit code 3.
+- Both of a day's logs are read whole by `extract`, `gaps` or `withdraw` if it meets a withdrawn
+  sample in that day, and by `conflicts` if its window there has a loser and an active withdrawal. A
+  damaged record counts as a reading that never came, and makes the exit code 3.
 - `withdraw` counts before it saves. If a day in its window can't be read, it exits with 1 and
   changes nothing. If it meets damage, it withdraws, and exits with 3.
 - A reason's characters are Unicode code points, and the control characters are U+0000 to U+001F and
@@ -77,8 +77,8 @@ None.
 - A long query lets recorders in as it goes, so it may show a packet that arrives meanwhile, or part
   of one. So may the counts of a long `withdraw`. A query heeds a `withdraw` or a `restore` that's
   made meanwhile in all that it hasn't yet read.
-- A channel that has never reported is all missing, with a warning. With no channel named, `gaps`
-  and `conflicts` cover only those that have reported.
+- A channel that has never reported is all missing, with a warning. With no channel named, `gaps`,
+  `conflicts` and `withdrawals` cover only those that have reported.
 - A plain file that's named like a channel isn't a channel. It blocks the recorder, and a command
   that names it fails, but a listing of all channels passes over it.
 - The rows that were printed for a channel before it proved unreadable stand. A gap that was still
