@@ -552,6 +552,15 @@ pub fn Archive.restore(self, channel: Channel, number: Int) {
     }
   }
 
+  claim before ledger_file.save(_, saved) {
+    last ledger_file.load returned loaded
+      and saved.withdrawals.size == loaded.withdrawals.size
+      and every at, was in loaded.withdrawals {
+        saved.withdrawals[at]
+          == if at + 1 == number { Withdrawal { ..was, state: :restored } } else { was }
+      }
+  }
+
   folder = @folder_for_ledger(channel)
   _lock = folder.lock()
   var ledger = ledger_file.load(folder)

@@ -29,6 +29,10 @@ pub fn save(folder: io.Folder, ledger: Ledger) {
   // No other file is changed.
   claim never uses files except [io.Folder.save]
   claim before io.Folder.save(_, path, _, _, durable) { path == "withdrawals" and durable }
+
+  // This one gets the whole ledger, in one step.
+  claim before io.Folder.save(_, _, contents, _, _) { contents == ledger.encode() }
+  claim io.Folder.save.calls.size <= 1
   claim if succeeds { io.Folder.save returned _ }
 
   folder.save(name, ledger.encode())
