@@ -1,12 +1,17 @@
 # Notes
 
 ## Open questions
-None.
+- **What should `extract --every` show for an interval that has only some of its samples?** The
+  ticket doesn't say. The swing of just those would be small for a station that died in a quiet
+  second, and would be passed over as still ground, against rule 1. So the row has `NaN` for `min`,
+  `max` and `swing`, even if only one sample is missing. The cost is that a tremor in the part that
+  was recorded takes a shorter `--every` to see. Showing both would need another column.
 
 ## Rules that must always hold
 1. **A dead station never looks like still ground.** A zero that was measured reads back as zero,
    and a sample that never came reads as missing, even within one disk block, and even after a copy
-   has filled in the holes.
+   has filled in the holes. An interval of `extract --every` only has numbers if none of its samples
+   is missing.
 2. **Every sample is filed at its own time,** to the nearest sample, however late it comes.
 3. **The order of arrival doesn't matter.** The same packets and active withdrawals give the same
    samples, gaps and conflicts, in any order and however often the packets are repeated.
@@ -25,6 +30,7 @@ None.
     conflicts are as if none had been made.
 13. **`withdraw` and `restore` are done wholly or not at all,** and are durable before they print.
     No number is used twice in a channel.
+14. **Each sample time of the window belongs to exactly one row** of `extract --every`.
 
 ## Other rules
 - A channel's name has 1 to 64 letters, digits, `.`, `_` or `-`, and begins with a letter or a digit.
@@ -83,4 +89,5 @@ None.
   that names it fails, but a listing of all channels passes over it.
 - The rows that were printed for a channel before it proved unreadable stand. A gap that was still
   open isn't printed, since its end is unknown. Only the days in the window have to be readable.
+- If `extract --every` fails partway, it prints no row for an interval that it hadn't read whole.
 - Links inside the archive aren't followed.
