@@ -9,6 +9,7 @@ import ./conflicts
 import ./extract
 import ./gaps
 import ./ledger_file { DamagedLedger }
+import ./overview { IntervalSeconds }
 import ./recorder
 import ./sources { Source }
 import ./sparse_copy
@@ -38,13 +39,18 @@ data Record {
 }
 
 data Extract {
-  from: Instant,  // the start of the window, as a date or an RFC 3339 time
-  to: Instant,    // its end, which isn't part of it
-  details: Bool,  // add each sample's revision, shift and packet
-  raw: Bool,      // ignore withdrawals
-} where not from.is_after(to), "--from is after --to"
+  from: Instant,               // the start of the window, as a date or an RFC 3339 time
+  to: Instant,                 // its end, which isn't part of it
+  details: Bool,               // add each sample's revision, shift and packet
+  raw: Bool,                   // ignore withdrawals
+  interval: IntervalSeconds?,  // print the min, max and swing of each interval of this length
+}
+  where not from.is_after(to), "--from is after --to",
+    interval is none or not details, "--every can't be used with --details"
 
-Extract is cli.Cli { from as "--from TIME", to as "--to TIME" }
+Extract is cli.Cli {
+  from as "--from TIME", to as "--to TIME", interval as "--every SECONDS"
+}
 
 data Query {
   from: Instant,  // the start of the window, as a date or an RFC 3339 time
@@ -90,7 +96,11 @@ fn run_extract(path: Path, channel: Channel, options: Extract) -> u8 {
   window = Window { from: options.from, to: options.to }.span(channel.rate)
   var damaged = 0
   io.with_stdout(add => {
-    damaged = extract.print(source, channel, window, options.details, options.raw, add)
+    damaged = if options.interval is some(seconds) {
+      overview.print(source, channel, window, seconds, options.raw, add)
+    } else {
+      extract.print(source, channel, window, options.details, options.raw, add)
+    }
   })
 
   report_damage(damaged)
