@@ -315,6 +315,23 @@ fn model_answers(history: [Sent], from: Int, to: Int, bans: [Ban] = []) -> List<
   [samples, missing, lost]
 }
 
+// Returns what extract should print with `--every`.
+fn model_overview(history: [Sent], from: Int, to: Int, seconds: Int, bans: [Ban] = []) -> Text {
+  var rows: Text = overview_header
+  for interval in List.filled_by(to - from, i => from + i).chunks(seconds) {
+    shown = interval.filter_map(second => said_about(second, history, bans).first()?.value).sorted()
+    rows.add("{model_time(interval[0])},")
+    if shown.size < interval.size {
+      rows.add("NaN,NaN,NaN\n")
+    } else {
+      (lowest, highest) = (shown[0], shown[shown.size - 1])
+      rows.add("{lowest},{highest},{highest - lowest}\n")
+    }
+  }
+
+  rows
+}
+
 type Second = Int where 0 <= it <= 12
 
 test "every query agrees with a model that ignores the order of arrival" (
@@ -338,6 +355,8 @@ test "every query agrees with a model that ignores the order of arrival" (
         ["extract --details", "gaps", "conflicts"].map(query => run_command("{query} {asked}"))
       expect results.all(result => result.exit_code == 0)
       expect results.map(result => result.stdout) == model_answers(history, from, to)
+      expect run_command("extract {asked} --every 2")
+        == CommandResult { ..results[0], stdout: model_overview(history, from, to, 2) }
     }
   })
 }
@@ -858,7 +877,7 @@ test "damage in a log that a withdrawal needs is reported" with scenarios {
     expect run_command(withdrawal(0, 2, "--revision 1"))
       == CommandResult { ..receipt(1, 1, 1), exit_code: 3, stderr: damage_report(1) }
     expect values(0, 2) == "NaN 1"
-    for query in ["extract", "gaps", "conflicts"][..] {
+    for query in ["extract", "extract --every 2", "gaps", "conflicts"][..] {
       result = run_command("{query} quakes A@1 {window(0, 3)}")
       expect result.exit_code == 3 and result.stderr == damage_report(1)
       expect run_command("{query} quakes A@1 {window(0, 3)} --raw").exit_code
@@ -1048,6 +1067,7 @@ test "withdrawals that can't be read fail their channel, except for recording an
 // A `Pick` chooses among the packets of the history, or the withdrawals so far.
 type Pick = Int where 0 <= it < 8
 type Early = Int where 0 <= it <= 4
+type FewSeconds = Int where 1 <= it <= 5
 
 type Step =
   | send(Pick)
@@ -1072,6 +1092,7 @@ test "packets, withdrawals and restores agree with the model, in any order" (
   history: [Sent; 8],
   sent_first: Pick,
   steps: Steps,
+  seconds: FewSeconds,
 ) with scenarios {
   with_tool(() => {
     var arrived = copy history[..sent_first + 1], bans = List<Ban>()
@@ -1099,6 +1120,9 @@ test "packets, withdrawals and restores agree with the model, in any order" (
 
     for (from, to) in [(0, 12), (2, 5)] {
       expect answers(from, to) == model_answers(arrived, from, to, bans)
+      asked = "extract quakes A@1 --from {model_time(from)} --to {model_time(to)} --every {seconds}"
+      expect_output(asked, model_overview(arrived, from, to, seconds, bans))
+      expect_output("{asked} --raw", model_overview(arrived, from, to, seconds))
     }
 
     expect answers(0, 12, "--raw") == model_answers(arrived, 0, 12)
@@ -1284,5 +1308,29 @@ test "a station that was dead for any of an interval doesn't look like still gro
       stdout: "{overview_header}{at(0)},NaN,NaN,NaN\n",
       stderr: "seismic: \"B@1\" has never reported\n",
     }
+  })
+}
+
+test "an overview counts a damaged slot as missing, and reports it" with scenarios {
+  with_tool(() => {
+    record(packet(0, "1 2 3 4 5 7"))
+    for second in [0, 2] { damage(samples_file, 16 * second) }
+    expect run_command("extract quakes A@1 {window(0, 6)} --every 3") == CommandResult {
+      exit_code: 3,
+      stdout: "{overview_header}{at(0)},NaN,NaN,NaN\n{at(3)},4,7,3\n",
+      stderr: damage_report(2),
+    }
+  })
+}
+
+test "an overview that fails prints no row for the interval that it was reading" with scenarios {
+  obstacle = each(Obstacle.all)
+  with_tool(() => {
+    record(seal("A@1 {model_time(0)} 0 1 2 3 4"))
+    if obstacle is not :denial { remove_file(samples_file) }
+    obstacle.put(samples_file)
+    result = run_command("extract quakes A@1 --from {model_time(0)} --to {at(1)} --every 2")
+    expect result.exit_code == 1 and result.stderr.contains(samples_file)
+    expect result.stdout == "{overview_header}{model_time(0)},1,2,1\n"
   })
 }
