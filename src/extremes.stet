@@ -44,6 +44,8 @@ pub fn find(run: Run, span: Span, edit damaged: Int) -> Extremes? {
 
   var found: Extremes? = none
   for tick in span.start..span.end {
+    invariant tick == span.start or describes(found, run, span.start, tick)
+
     slot = run.slot_at(tick)
     if slot is :damaged { damaged += 1 }
     here = slot.reading().map(reading => Extremes { min: reading.value, max: reading.value })
