@@ -1,0 +1,78 @@
+# Reviews
+
+## 2027-01-06, at 60640b9
+
+One bug, which costs only time. I saw no panic, and no wrong answer from an undamaged archive.
+
+### Bug: `conflicts` takes minutes on a corrected day at a high rate
+
+**Input.** A day at 1,000 Hz, and a correction of all of it. It needs about 4 GB of disk.
+
+    python3 - <<'END' | tmp/main record q -
+    import zlib
+    for revision, value in (0, 5), (1, 7):
+        for s in range(86400):
+            time = f"2027-01-05T{s // 3600:02}:{s // 60 % 60:02}:{s % 60:02}Z"
+            body = f"A@1000 {time} {revision}" + f" {value}" * 1000
+            print(f"${body}*{zlib.crc32(body.encode()):08x}")
+    END
+    tmp/main conflicts q --from 2027-01-05 --to 2027-01-06 | cksum
+
+**The right answer** is these rows in under a minute, since the program can do that. After this
+withdrawal, which covers no reading, the same query takes 57 s and has the same checksum:
+
+    tmp/main withdraw q A@1000 --from 2027-01-05 --to 2027-01-05T00:00:01Z --revision 9 --reason x
+
+**What it did.** It took 206 s, and the time grows much faster than the number of rows. Rates go up
+to 10,000 Hz, which I didn't run. Each time is of one run, and only the last row went through `cksum`.
+
+| Rate | Rows | As recorded | After that withdrawal |
+|-|-|-|-|
+| 100 Hz | 8.6 million | 7 s | 6 s |
+| 200 Hz | 17 million | 19 s | 9 s |
+| 500 Hz | 43 million | 65 s | 22 s |
+| 1,000 Hz | 86 million | 206 s | 57 s |
+
+### For the owner to decide
+
+Each of these looks deliberate, or is a named gap, but could hurt. The worst is first.
+
+1. **A log that's cut short loses readings without a warning.** Send one sample time as 0, 500 and 9,
+   in revisions 0, 1 and 2, and cut the last byte off `.losers`, as a copy that's interrupted might.
+   `conflicts` no longer lists the 500. Withdraw revision 2, and `extract` shows 0 in place of 500.
+   All exit with 0. A log that's emptied, zeroed or deleted is as silent, and so is `.agreed`. A test
+   asks that a torn end not count as damage, since a power cut can leave one. Should it warn?
+2. **`withdraw --packet` can hide a sound packet too.** In the `--perfect` day of `ALPS.HHZ@100` on
+   2027-01-05, 473 of 86,400 packets share a fingerprint with another. `--packet fdb7c3` over that day
+   hides both 00:01:16 and 02:20:05, and only the count of 200 hints at it. A narrow window avoids it.
+3. **An option that's given twice keeps only its last value.** `withdraw --revision 2 --revision 1`
+   exits with 0 and leaves revision 2 showing. The same goes for `--packet`. Should it be refused?
+4. **`--every` hides a tremor in an interval that lacks one sample.** 59 samples of a minute at 1 Hz,
+   with a swing of 9,000, print as `NaN`. This is the open question in NOTES.md.
+5. **A `withdrawals` file that's deleted, or left out of a copy,** brings every withdrawn reading back,
+   with exit code 0. One that's emptied or cut is caught.
+6. **A stop loses a whole pipeful from a station that's sending flat out.** In 4 runs of 4, 256 packets
+   that the pipe had taken were neither filed nor refused. The station only gets an error for the next
+   one, so it has to send those again too. NOTES.md calls this "the instant before" the pipe closes.
+7. **A stuck clock takes much memory.** With a day's 86,400 packets at 100 Hz all stamped alike,
+   `conflicts` takes 1 GB. Withdrawing them takes 665 MB, and so does `extract --every` afterward.
+8. **Each wide withdrawal slows its day.** After 100 of them, each for one packet but with the whole
+   day as its window, `--every` at 100 Hz takes 2.8 s in place of 0.2 s. Making them took 4 minutes.
+
+These are still so, but the owner has said that they need no change:
+- A damaged slot takes the next packet, even one that had lost.
+- Holes are read, so `gaps` takes 46 s over 30 days at 1,000 Hz that have one late sample each.
+- An archive that's moved goes on being written in its new place.
+- A lock that's held stalls every channel, and after 30 s a stop drops what's waiting.
+
+### What I tried that held
+
+- 600 random histories of packets, repeats, withdrawals, restores and recoveries, against a model of
+  my own. They had nine rates from 1 to 10,000 Hz, ties, extreme values, midnights and dates before
+  1970. `extract`, `--every`, `gaps`, `conflicts`, `--raw` and the counts of `withdraw` all agreed.
+- The years 0 and 9999, leap seconds, empty windows, each edge of `--every`, and odd reasons and paths.
+- The samples, both logs and the withdrawals, each cut, emptied, zeroed, deleted, or replaced by a
+  link, a pipe or a folder. Apart from 1 and 5, each was reported or read as missing.
+- Pipes that were made anew or reached through links that changed, 200 pipes at once, and `nohup`.
+- Three recorders, killed 25 times beside a reader, with a withdrawal active.
+- README.md's examples, a copy with its holes filled in, and `extract` piped into `record`.
