@@ -2,7 +2,42 @@
 
 ## 2027-01-06, at 60640b9
 
-One bug, which costs only time. I saw no panic, and no wrong answer from an undamaged archive.
+Two bugs. One stops a recorder and loses a packet, and the other costs only time. I saw no panic,
+and no wrong answer from an undamaged archive.
+
+### Bug: a pipe that's made anew just as the recorder starts stops it, and loses a packet
+
+**Input.** A station sends a packet as soon as the recorder lets it in, and then makes its pipe anew.
+It's a race, so this keeps both on one core.
+
+    python3 - <<'END'
+    import os, subprocess, time
+    os.sched_setaffinity(0, {min(os.sched_getaffinity(0))})
+    os.mkfifo("p")
+    recorder = subprocess.Popen(["timeout", "3", "tmp/main", "record", "q", "p"])
+    with open("p", "wb", buffering=0) as station:
+        station.write(b"$ALPS.HHZ@1 2027-01-05T10:00:00Z 0 12 0 -7*b0b03051\n")
+        os.remove("p")
+        time.sleep(0.05)
+        os.mkfifo("p")
+    print("exit", recorder.wait())
+    END
+    tmp/main extract q ALPS.HHZ@1 --from 2027-01-05T10:00:00Z --to 2027-01-05T10:00:03Z
+
+**The right answer** is 12, 0 and -7, from a recorder that listens until it's stopped. NOTES.md says
+that it reads the old pipe until its writers leave, and then moves to the next one of that name.
+
+**What it did.** In 20 runs of 20, it printed `"p": no such file or folder` and exited with 1. The
+station got no error, and its three samples are `NaN`. On four cores that happened in 1 run of 40,
+and in 22 of 160 with 16 running at once.
+
+If the pipe is made anew with no pause, and the packet goes to the new one, it can fail another way.
+In 9 runs of 160, with 16 at once, the recorder filed the packet and exited with 0, as if it had been
+given `--once`. In one more it exited with 1, and left the station waiting.
+
+**This can turn the gate red.** The case `(0, ':')` of test/waiting_writer.py makes its pipe anew at
+that moment, and failed once in CI with "the station ended with 124". The test is right, but seldom
+meets the race: it passed 40 runs of 40 here.
 
 ### Bug: `conflicts` takes minutes on a corrected day at a high rate
 
@@ -73,6 +108,7 @@ These are still so, but the owner has said that they need no change:
 - The years 0 and 9999, leap seconds, empty windows, each edge of `--every`, and odd reasons and paths.
 - The samples, both logs and the withdrawals, each cut, emptied, zeroed, deleted, or replaced by a
   link, a pipe or a folder. Apart from 1 and 5, each was reported or read as missing.
-- Pipes that were made anew or reached through links that changed, 200 pipes at once, and `nohup`.
+- Pipes that were made anew after the recorder had started, or reached through links that changed,
+  200 pipes at once, and `nohup`.
 - Three recorders, killed 25 times beside a reader, with a withdrawal active.
 - README.md's examples, a copy with its holes filled in, and `extract` piped into `record`.
