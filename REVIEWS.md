@@ -112,3 +112,83 @@ These are still so, but the owner has said that they need no change:
   200 pipes at once, and `nohup`.
 - Three recorders, killed 25 times beside a reader, with a withdrawal active.
 - README.md's examples, a copy with its holes filled in, and `extract` piped into `record`.
+
+## 2027-01-06, a second look, at e318a12
+
+The program is the same as above, so all of that stands, and I looked elsewhere. Two more bugs. One
+loses packets, and the other is a missing message.
+
+### Bug: a recorder that fails to start loses the packet of a station that was waiting
+
+**Input.** A station waits for a recorder, which is started with a later source misspelled, and then
+started properly.
+
+    mkfifo alps coast
+    (echo '$ALPS.HHZ@1 2027-01-05T10:00:00Z 0 12 0 -7*b0b03051' > alps; echo "station: $?") &
+    sleep 1
+    tmp/main record q alps caost
+    timeout 2 tmp/main record q alps coast
+    tmp/main extract q ALPS.HHZ@1 --from 2027-01-05T10:00:00Z --to 2027-01-05T10:00:03Z
+
+**The right answer** is 12, 0 and -7, as it is without the misspelled command. That command should
+exit with 1, but either leave the station waiting for the next recorder, or file what it sent. When
+the bad source is a folder, as in `record q alps .`, it does file the packet before it fails.
+
+**What it did.** In 20 runs of 20 on four cores, the station was let in and ended with 0, and its
+three samples are `NaN`. The first recorder said only `"caost": no such file or folder`, and the
+second filed nothing. So nobody is told that `alps` lost anything.
+
+The same happened in 20 runs of 20 when the later source was a pipe that another recorder had. On
+one core the station was killed by SIGPIPE instead, in 20 of 20. NOTES.md allows for a loss in the
+instant before a pipe is closed, but this station was waiting before the recorder began, and needs
+no bad luck. Unlike in the first review's race, no pipe is removed or made anew.
+
+### Small bug: the recorder doesn't say that an idle pipe has been removed
+
+**Input.**
+
+    mkfifo p
+    (sleep 0.5; rm p) &
+    timeout 4 tmp/main record q p
+
+**The right answer** is "the pipe is gone" on standard error. NOTES.md says "If a named pipe is
+removed or made anew, the recorder says so", and no station can reach this one any more.
+
+**What it did.** It printed only its closing counts. The message does come once something else has
+taken the name, and a new pipe is then read.
+
+### For the owner to decide
+
+These go on from the list above. The worst is first.
+
+9. **A stop can drop a backlog with no lock held, and a sound disk.** 300 stations each sent one
+   short packet for each of 365 days, and left without error. At SIGTERM the recorder ran out its
+   30 s, having made 60,117 of the 109,500 files. It said that its time had run out, but gave no
+   counts, and not what to send again. With 30 stations it filed everything in 4 s.
+10. **A clock that sits halfway between samples spoils every row of `--every`.** Send an hour at
+    100 Hz, in packets of a second stamped in turn at .004999 and .005001. Every sample was sent, yet
+    there are 1,800 gaps and 1,799 conflicts, and all 60 rows of `--every 60` are `NaN`. That's rule 2
+    meeting the open question in NOTES.md.
+11. **A standard error that nobody reads stalls every station.** With it on a pipe that isn't being
+    read, as under a pager, 2,000 bad lines from one station held up another's sound packet until the
+    stop. Nor is the log limited: 10 MB of `yes` from one station made 364 MB of refusals.
+12. **`record` has all its files open at once.** Given a day as 1,440 files under `ulimit -n 1024`,
+    it files nothing, and says that too many files are open. Only the hard limit matters. With a
+    limit of 20,000, it took 8,640 files and failed on 25,000.
+13. **One station's files pass for another's.** Copy the folder `A@1` to `B@1`, and `extract` gives
+    A's samples as B's, with exit code 0. Copied to `A@2`, they're reported as damaged.
+
+### What I tried that held
+
+- Timestamps with offsets, in lower case, with 13 decimal places, with no zone, and with offsets that
+  leave the years 0 to 9999. Samples such as `+5`, `-0`, `007`, `1e3`, and just outside 32 bits.
+- CRLF, CR, no line ends, a byte order mark, NULs between packets, and a line of 1 MiB and one more.
+- As sources: `<(command)`, `/dev/stdin`, a pipe whose writer had left, a closed standard input, and
+  one pipe named twice. A pipe whose whole folder was made anew.
+- A closed or full standard error, an archive behind a link, the modes of its files under umask 002,
+  and stray names in it that look like days or aren't UTF-8.
+- A write that fails at `ulimit -f`, and then the same packets again: the samples and conflicts were
+  those of an undisturbed run. Recovering a sparse day at 10,000 Hz took 12 s, and kept its holes.
+- Up to eight busy `gaps` or `conflicts` on a channel, which held up its recorder by 0.4 s at most.
+- The unreliable simulator against `--perfect`, at five rates, with extreme seeds, and in the years
+  0, 1969 and 9999. Every sample that was filed agreed.
