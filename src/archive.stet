@@ -47,6 +47,11 @@ pub fn Archive.reserve_pipe(self, pipe: io.Stat) -> io.File? {
   file
 }
 
+// Fails unless this many more files could be open at once. A pipe has to have been reserved.
+pub fn Archive.check_can_open(self, count: Int) {
+  _ = List.filled_by(count, _ => @top.subfolder(".pipes"))
+}
+
 fn samples_name(day: Day) -> Text { "{day.date}.samples" }
 fn losers_name(day: Day) -> Text { "{day.date}.losers" }
 fn agreed_name(day: Day) -> Text { "{day.date}.agreed" }

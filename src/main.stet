@@ -3,6 +3,7 @@ import cli
 import io
 import sockets
 import system
+import tasks
 import ./archive { Archive }
 import ./channels { Channel }
 import ./conflicts
@@ -11,7 +12,7 @@ import ./gaps
 import ./ledger_file { DamagedLedger }
 import ./overview { IntervalSeconds }
 import ./recorder
-import ./sources { Source }
+import ./sources
 import ./sparse_copy
 import ./stations
 import ./windows { Instant, Window }
@@ -77,7 +78,11 @@ const grace = 30s
 
 fn run_record(path: Path, operands: [cli.FileOrDash], options: Record) -> u8 {
   target = Archive.open_or_create(path)
-  var inputs = operands.map(operand => Source.open(operand, target))
+  var inputs = sources.prepare(operands, target) catch e {
+    record_inherited(target, operands) catch cause { Log.line("seismic: {cause}") }
+    fail e
+  }
+
   (tally, received) = sockets.until_signal([:int, :term, :hup], grace, () => {
     recorder.record(target, edit inputs, follows: not options.once)
   })
@@ -88,6 +93,18 @@ fn run_record(path: Path, operands: [cli.FileOrDash], options: Record) -> u8 {
   )
   if received is some(signal) { Signals.exit_with_signal(signal) }
   if tally.blocked > 0 { failed } else if tally.refused > 0 { met_damage } else { 0 }
+}
+
+// How long a recorder that can't start gives the stations that its shell has let in.
+const last_call = 3s
+
+// A pipe that the shell has opened can't be left for the next recorder, so this files what it gets.
+fn record_inherited(target: Archive, operands: [cli.FileOrDash]) {
+  var inputs = sources.prepare_inherited(operands, target)
+  _ = tasks.cancel_when(
+    () => recorder.record(target, edit inputs, follows: false),
+    () => { _ = tasks.sleep(last_call) },
+  )
 }
 
 fn run_extract(path: Path, channel: Channel, options: Extract) -> u8 {

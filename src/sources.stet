@@ -2,6 +2,7 @@
 import cli
 import io
 import tasks
+import unix { FileInfo }
 import ./archive { Archive }
 import ./packets { Arrival, Splitter }
 
@@ -10,8 +11,10 @@ pub type Source {
   path: Path? = none,
   // Opening a named pipe lets in a writer that's waiting, and only that handle sees it leave.
   pipe: io.File? = none,
-  reservation: io.File? = none,
+  reservation: Reservation? = none,
 }
+
+type Reservation { pipe: io.Stat, lock: io.File }
 
 pub data PipeTaken { name: Text }
 
@@ -19,11 +22,47 @@ pub PipeTaken is Shown {
   fn text(self) -> LogLine { "{@name}: another recorder is reading this pipe" }
 }
 
-pub fn Source.open(operand: cli.FileOrDash, archive: Archive) -> Source {
+// Filing a batch has five files open at most, and looking up a pipe meanwhile takes a few more.
+const working_files = 8
+
+// Finds whatever would stop the recorder from starting, and reserves the named pipes. It opens none
+// of them, so if it fails, their stations are still waiting.
+pub fn prepare(operands: [cli.FileOrDash], archive: Archive) -> List<Source> {
+  prepared = operands.map(operand => Source.prepare(operand, archive))
+
+  // These faults would otherwise only show once the stations had been let in.
+  if prepared.any(source => source.reservation is not none) {
+    for source in prepared {
+      if source.path is some(path) and io.stat(path)?.kind == :folder {
+        fail io.error(path, :is_folder)
+      }
+    }
+
+    archive.check_can_open(prepared.size + working_files)
+  }
+
+  prepared
+}
+
+// Prepares what it can of the named pipes that were open before the recorder ran, as in `- < pipe`.
+pub fn prepare_inherited(operands: [cli.FileOrDash], archive: Archive) -> List<Source> {
+  operands.filter_map(operand => {
+    if not is_descriptor(operand.text()) { return none }
+    source = Source.prepare(operand, archive) catch _ { return none }
+    if source.reservation is none { none } else { source }
+  })
+}
+
+fn is_descriptor(name: Str) -> Bool {
+  name is "-" | "/dev/stdin" or name.starts_with("/dev/fd/") or name.starts_with("/proc/self/fd/")
+}
+
+fn Source.prepare(operand: cli.FileOrDash, archive: Archive) -> Source {
   var source = Source { name: operand.text(), path: operand.path() }
   if source.path is some(path) {
-    file = io.open(path)
-    if is_named_pipe(path) { source.listen_to(file, archive) }
+    if FileInfo.check_access(path, :read) is :failed(reason) { fail io.error(path, reason) }
+    found = io.stat(path) else fail io.error(path, :missing)
+    if is_named_pipe(path) { source.reserve(found, archive) } else { _ = io.open(path) }
   } else if is_named_pipe("/dev/stdin") and io.stat("/dev/stdin") is some(pipe) {
     source.reserve(pipe, archive)
   }
@@ -31,14 +70,24 @@ pub fn Source.open(operand: cli.FileOrDash, archive: Archive) -> Source {
   source
 }
 
-fn Source.listen_to(edit self, take pipe: io.File, archive: Archive) {
+// Opens the named pipe that has the source's name, or returns false if there's none. It's reserved
+// first, since that can fail.
+fn Source.listen(edit self, archive: Archive) -> Bool {
+  path = copy (@path else return false)
+  named = io.stat(path) else return false
+  if named.kind != :pipe { return false }
+  @reserve(named, archive)
+  pipe = @open_by_name() else return false
   @reserve(pipe.stat(), archive)
   @pipe = pipe
+  true
 }
 
 // Fails if another recorder has the pipe, since each of them would get scraps of the packets.
 fn Source.reserve(edit self, pipe: io.Stat, archive: Archive) {
-  @reservation = archive.reserve_pipe(pipe) else fail PipeTaken { name: @name }
+  if @reservation is some(held) and held.pipe.is_same_file(pipe) { return }
+  lock = archive.reserve_pipe(pipe) else fail PipeTaken { name: @name }
+  @reservation = Reservation { pipe, lock }
 }
 
 // A shell's <(command) is a pipe too, but it has no name by which another writer could come.
@@ -64,6 +113,8 @@ pub fn Source.read(
   follows: Bool,
   deliver: fn(take List<Arrival>) -> Bool,
 ) {
+  is_named = @path is not none and @reservation is not none
+  if is_named and not @listen(archive) and not @await_new_pipe(archive) { return }
   loop {
     var reader = @reader(), splitter = Splitter.new(), has_ended = false
     while not has_ended and not tasks.is_canceled() {
@@ -111,11 +162,7 @@ fn Source.reopen(edit self) -> Bool {
 fn Source.await_new_pipe(edit self, archive: Archive) -> Bool {
   Log.line("seismic: {@name}: the pipe is gone, so waiting for a new one by that name")
   loop {
-    if @open_by_name() is some(pipe) {
-      @listen_to(pipe, archive)
-      return true
-    }
-
+    if @listen(archive) { return true }
     if tasks.sleep(check_interval) != :woke { return false }
   }
 }

@@ -1,5 +1,6 @@
 #!/usr/bin/env python3
 """However a recorder fails to start, what a waiting station sends is filed, by it or by the next."""
+import atexit
 import concurrent.futures
 import ctypes
 import itertools
@@ -20,8 +21,10 @@ def packet(second, values, revision=0):
 
 
 def start(folder, script, *arguments):
-    command = ["timeout", "-s", "KILL", "100", "sh", "-c", script, *arguments]
-    return subprocess.Popen(command, cwd=folder, stdout=subprocess.PIPE, stderr=subprocess.PIPE, text=True)
+    command = ["sh", "-c", script, *arguments]
+    process = subprocess.Popen(command, cwd=folder, stdout=subprocess.PIPE, stderr=subprocess.PIPE, text=True)
+    atexit.register(process.kill)
+    return process
 
 
 def record(folder, sources, max_open=100):
@@ -44,14 +47,14 @@ def filed(folder):
 def expect_next_recorder_has(folder, stations, values):
     recorder = record(folder, "alps coast")
     try:
-        codes = [process.wait() for process in stations]
+        codes = [process.wait(timeout=30) for process in stations]
         assert not any(codes), f"the stations ended with {codes}"
         deadline = time.monotonic() + 20
         while filed(folder) != values:
             assert time.monotonic() < deadline, f"a packet was lost: {filed(folder)}"
             time.sleep(0.05)
     finally:
-        recorder.terminate()
+        recorder.kill()
         recorder.communicate()
 
 
@@ -90,16 +93,16 @@ def check_fault(fault, sources, pause):
 
     rival = record(folder, "taken")
     try:
-        assert station(folder, "taken", "").wait() == 0
+        assert station(folder, "taken", "").wait(timeout=30) == 0
         stations = [station(folder, "alps", packet(0, "12 0 -7"), pause), station(folder, "coast", packet(3, 5), pause)]
         bad, message = FAULTS[fault]
         recorder = record(folder, sources.format(bad))
-        counts, log = recorder.communicate()
+        counts, log = recorder.communicate(timeout=30)
         assert (recorder.returncode, counts) == (1, "") and message in log.splitlines()[-1], log
         time.sleep(2 * pause)  # A slow station that was let in mustn't be saved by a quick restart.
         expect_next_recorder_has(folder, stations, [12, 0, -7, 5])
     finally:
-        rival.terminate()
+        rival.kill()
         rival.communicate()
 
 
@@ -111,7 +114,7 @@ def check_limit(max_open):
     open(f"{folder}/q/A@1/2027-01-05.unsynced", "w").close()
     stations = [station(folder, "alps", packet(0, "1 3", revision=2)), station(folder, "coast", packet(3, 5))]
     recorder = record(folder, "alps empty coast --once", max_open)
-    _, log = recorder.communicate()
+    _, log = recorder.communicate(timeout=30)
     assert recorder.returncode == 0 or (max_open < 30 and recorder.returncode == 1 and "too many files" in log), log
     expect_next_recorder_has(folder, stations, [1, 3, 5])
 
