@@ -31,6 +31,8 @@
 13. **`withdraw` and `restore` are done wholly or not at all,** and are durable before they print.
     No number is used twice in a channel.
 14. **Each sample time of the window belongs to exactly one row** of `extract --every`.
+15. **Starting a recorder, even one that then fails to start, never costs a waiting station its
+    packet.**
 
 ## Other rules
 - A channel's name has 1 to 64 letters, digits, `.`, `_` or `-`, and begins with a letter or a digit.
@@ -68,13 +70,20 @@
   that was being corrected keeps its old value, until the packet is sent again. Meanwhile
   `conflicts` may list a value as having lost to a worse one, or to `NaN`.
 - A recorder that's stopped in the middle of a file leaves the rest of it unfiled.
+- A recorder lets no station in until it has checked every source and reserved every pipe. If it has
+  a named pipe, it also needs room to open a file for each source and eight more. Otherwise it exits
+  with 1, and the stations go on waiting.
+- With `- < pipe` or `/dev/fd/N`, the shell lets the station in before the recorder runs. A recorder
+  that can't start then files what that pipe brings within 3 s, and fails with no counts. It can't
+  if the command line is wrong or the archive is unusable, so give such a pipe by its name.
 - A recorder closes a named pipe as soon as it's done with it, so a station that calls later waits
   for the next recorder, or gets an error. What's written in the instant before that can be lost.
 - Standard input is read until its first end or a stop, but stays open until the recorder exits, so
   what's written to it in between is lost. Give a pipe by its name if a station may call again.
-- If a named pipe is removed or made anew, the recorder says so, and moves to the next pipe of that
-  name. It first reads the old one until its writers leave, or until it's been replaced and they've
-  been silent for a second. After that they get an error.
+- If a named pipe is removed or made anew, even as the recorder starts, the recorder moves to the
+  next pipe of that name. It first reads the old one until its writers leave, or until it's been
+  replaced and they've been silent for a second. Then it says that the pipe is gone, and they get an
+  error. A name that's missing when the recorder first looks at it fails the start.
 - A recorder stops with exit code 1, and no counts, if a source can't be read, the disk is full, or
   a read, a write or a sync fails. A lock that's held makes it wait, for every channel.
 - Two recorders of one archive can't read the same named pipe, by any name or as standard input.

@@ -39,11 +39,12 @@ pub fn Archive.open_or_create(path: Path) -> Archive {
 }
 
 // Reserves a named pipe for this recorder until the result is dropped, or returns none if another
-// has it. The lock is kept in the archive, since a recorder only has leave to read the pipe.
-pub fn Archive.reserve_pipe(self, pipe: io.Stat) -> io.File? {
+// has it for all of `wait`. The lock is kept in the archive, since a recorder only has leave to
+// read the pipe.
+pub fn Archive.reserve_pipe(self, pipe: io.Stat, wait: Duration) -> io.File? {
   @top.make_folders(".pipes", durable: false)
   file = @top.open_to_write(".pipes/{pipe.device}-{pipe.inode}", durable: false)
-  file.lock(0s) catch io.Error { reason: :busy, .. } { return none }
+  file.lock(wait) catch io.Error { reason: :busy, .. } { return none }
   file
 }
 

@@ -14,6 +14,8 @@ pub type Source {
   reservation: Reservation? = none,
 }
 
+// A pipe is reserved by its inode. If it's removed before it's opened, a new pipe can get that
+// inode, and seems to be taken until the old one's source has noticed and let go.
 type Reservation { pipe: io.Stat, lock: io.File }
 
 pub data PipeTaken { name: Text }
@@ -28,7 +30,10 @@ const working_files = 8
 // Finds whatever would stop the recorder from starting, and reserves the named pipes. It opens none
 // of them, so if it fails, their stations are still waiting.
 pub fn prepare(operands: [cli.FileOrDash], archive: Archive) -> List<Source> {
-  prepared = operands.map(operand => Source.prepare(operand, archive))
+  // A pipe may only seem to be taken, if it was made anew just now. See `Reservation`.
+  prepared = prepare_each(operands, archive) catch PipeTaken { .. } {
+    prepare_each(operands, archive)
+  }
 
   // These faults would otherwise only show once the stations had been let in.
   if prepared.any(source => source.reservation is not none) {
@@ -42,6 +47,10 @@ pub fn prepare(operands: [cli.FileOrDash], archive: Archive) -> List<Source> {
   }
 
   prepared
+}
+
+fn prepare_each(operands: [cli.FileOrDash], archive: Archive) -> List<Source> {
+  operands.map(operand => Source.prepare(operand, archive))
 }
 
 // Prepares what it can of the named pipes that were open before the recorder ran, as in `- < pipe`.
@@ -62,39 +71,31 @@ fn Source.prepare(operand: cli.FileOrDash, archive: Archive) -> Source {
   if source.path is some(path) {
     if FileInfo.check_access(path, :read) is :failed(reason) { fail io.error(path, reason) }
     found = io.stat(path) else fail io.error(path, :missing)
-    if is_named_pipe(path) { source.reserve(found, archive) } else { _ = io.open(path) }
-  } else if is_named_pipe("/dev/stdin") and io.stat("/dev/stdin") is some(pipe) {
-    source.reserve(pipe, archive)
+    if source.is_named_pipe(path, found) {
+      source.reserve(found, archive)
+    } else {
+      _ = io.open(path)
+    }
+  } else if io.stat("/dev/stdin") is some(found) and source.is_named_pipe("/dev/stdin", found) {
+    source.reserve(found, archive)
   }
 
   source
 }
 
-// Opens the named pipe that has the source's name, or returns false if there's none. It's reserved
-// first, since that can fail.
-fn Source.listen(edit self, archive: Archive) -> Bool {
-  path = copy (@path else return false)
-  named = io.stat(path) else return false
-  if named.kind != :pipe { return false }
-  @reserve(named, archive)
-  pipe = @open_by_name() else return false
-  @reserve(pipe.stat(), archive)
-  @pipe = pipe
-  true
-}
-
 // Fails if another recorder has the pipe, since each of them would get scraps of the packets.
-fn Source.reserve(edit self, pipe: io.Stat, archive: Archive) {
+fn Source.reserve(edit self, pipe: io.Stat, archive: Archive, wait: Duration = 0s) {
   if @reservation is some(held) and held.pipe.is_same_file(pipe) { return }
-  lock = archive.reserve_pipe(pipe) else fail PipeTaken { name: @name }
+  @reservation = none
+  lock = archive.reserve_pipe(pipe, wait) else fail PipeTaken { name: @name }
   @reservation = Reservation { pipe, lock }
 }
 
 // A shell's <(command) is a pipe too, but it has no name by which another writer could come.
-fn is_named_pipe(path: Path) -> Bool {
-  if io.stat(path)?.kind != :pipe { return false }
+fn Source.is_named_pipe(self, path: Path, found: io.Stat) -> Bool {
+  if found.kind != :pipe { return false }
   real = io.real_path(path) catch e {
-    if e.reason is :missing { return false }
+    if e.reason is :missing { return not is_descriptor(@name) }  // It may be about to be made anew.
     if e.reason is :denied { return true }  // It was handed over from a folder that's closed to us.
     fail e
   }
@@ -136,7 +137,7 @@ pub fn Source.read(
     goes_on = @pipe is not none and (follows or not has_ended) and not tasks.is_canceled()
     if not goes_on or not @reopen() { @close() }
     if not deliver(last) or not goes_on { return }
-    if @pipe is none and not @await_new_pipe(archive) { return }
+    if @reservation is none and not @await_new_pipe(archive) { return }
   }
 }
 
@@ -153,7 +154,9 @@ fn Source.is_replaced(self) -> Bool {
 fn Source.reopen(edit self) -> Bool {
   if @is_replaced() { return false }  // Opening a new pipe would let its writer in.
   again = @open_by_name() else return false
-  if @pipe is some(old) and not again.stat().is_same_file(old.stat()) { return false }
+
+  // If it has been replaced since, the new pipe's writer is in, so that one has to be kept.
+  if @pipe is some(old) and not again.stat().is_same_file(old.stat()) { @reservation = none }
   @pipe = again
   true
 }
@@ -167,10 +170,28 @@ fn Source.await_new_pipe(edit self, archive: Archive) -> Bool {
   }
 }
 
-fn Source.open_by_name(self) -> io.File? {
+// Gets a pipe open and reserved, or returns false if none has the name. Reserving can fail, so it's
+// done before the writer is let in, and only done again if that turns out to be another pipe.
+fn Source.listen(edit self, archive: Archive) -> Bool {
+  if @pipe is none and @look_up() is some(found) {
+    @reserve(found, archive, wait: check_interval)
+    @pipe = @open_by_name()
+  }
+
+  if @pipe is some(pipe) { @reserve(pipe.stat(), archive, wait: check_interval) } else { @close() }
+  @pipe is not none
+}
+
+fn Source.look_up(self) -> io.Stat? {
   path = try @path
-  if not is_named_pipe(path) { return none }
-  io.open(path) catch io.Error { reason: :missing, .. } { return none }
+  found = try io.stat(path)
+  if @is_named_pipe(path, found) { found } else { none }
+}
+
+fn Source.open_by_name(self) -> io.File? {
+  _ = try @look_up()
+  opened = io.open(try @path) catch io.Error { reason: :missing, .. } { return none }
+  if opened.stat().kind == :pipe { opened } else { none }
 }
 
 // A pipe that's open takes packets even if nobody will read them. Once it's closed, its writers

@@ -61,8 +61,9 @@ def step(recorder):
 def held_at(moment):
     """Yields a recorder that's that many calls past making its archive, and what has been sent to it."""
     os.chdir(tempfile.mkdtemp(dir=TOP))
-    os.mkfifo("p")
-    recorder = subprocess.Popen([PROGRAM, "record", "q", "p"], preexec_fn=lambda: ptrace(TRACEME), **QUIET)
+    for name in ["p", "other"]:
+        os.mkfifo(name)
+    recorder = subprocess.Popen([PROGRAM, "record", "q", "p", "other"], preexec_fn=lambda: ptrace(TRACEME), **QUIET)
     try:
         os.waitpid(recorder.pid, 0)
         while not os.path.exists("q"):
@@ -122,6 +123,18 @@ def remove(moment):
         expect_still_listening(recorder, [*sent, 1])
 
 
+def renew_both(moment):
+    """A new pipe can get the inode of either old one, unless that's open."""
+    with held_at(moment) as (recorder, sent):
+        for name in ["p", "other"]:
+            os.remove(name)
+        for name in ["p", "other"] if moment % 2 else ["other", "p"]:
+            os.mkfifo(name)
+        ptrace(DETACH, recorder.pid)
+        wait_until(lambda: try_send(1), recorder)
+        expect_still_listening(recorder, [*sent, 1])
+
+
 def stop(moment):
     with held_at(moment) as (recorder, sent):
         recorder.terminate()
@@ -133,6 +146,7 @@ def stop(moment):
 
 def race(_):
     """Untraced, but on one core, where the station usually runs as soon as it's let in."""
+    signal.alarm(100)  # Opening the pipe would wait forever for a recorder that has died.
     os.sched_setaffinity(0, {min(os.sched_getaffinity(0))})
     os.chdir(tempfile.mkdtemp(dir=TOP))
     os.mkfifo("p")
@@ -172,5 +186,5 @@ with held_at(0) as (recorder, _):
         if has_started():
             break
 
-failures |= run_all(itertools.product([replace, remove, stop], range(count)), 12)
+failures |= run_all(itertools.product([replace, remove, renew_both, stop], range(count)), 12)
 assert not failures, f"{len(failures)} failed, in {count} moments: {failures}"
