@@ -1334,3 +1334,58 @@ test "an overview that fails prints no row for the interval that it was reading"
     expect result.stdout == "{overview_header}{model_time(0)},1,2,1\n"
   })
 }
+
+test "a log that has lost its last byte doesn't give a false zero without a warning"
+    with scenarios {
+  log = "quakes/A@1/1970-01-01.losers"
+  with_tool(() => {
+    record(packet(0, "0") + packet(0, "500", revision: 1) + packet(0, "9", revision: 2))
+    bytes = read_file_bytes(log) else panic("it was just recorded")
+    write_file(log, bytes[..bytes.size - 1])
+    expect run_command("conflicts quakes {window(0, 1)}").exit_code == 3 and disputes() == "0:9>0"
+    expect run_command(withdrawal(0, 1, "--revision 2"))
+      == CommandResult { ..receipt(1, 1, 0), exit_code: 3, stderr: damage_report(1) }
+    expect run_command("extract quakes A@1 {window(0, 1)}")
+      == CommandResult { exit_code: 3, stdout: "time,value\n{at(0)},0\n", stderr: damage_report(1) }
+  })
+}
+
+test "a torn log is reported until a recorder drops its end, and says so" with scenarios {
+  (minute, log) = ("2027-01-05T10:00", "q/ALPS@1/2027-01-05.losers")
+  asked = "--from {minute}:00Z --to {minute}:03Z"
+  with_tool(() => {
+    write_file(log, "torn")
+    expect_output(
+      "record q -",
+      "packets filed: 1, refused: 0, new samples: 3, conflicts: 0\n",
+      input: "$ALPS@1 {minute}:00.000000000Z 0 12 0 -7*ce3aa606\n",
+    )
+    expect run_command("conflicts q {asked}")
+      == CommandResult { exit_code: 3, stdout: conflicts.header, stderr: damage_report(1) }
+    expect_output(
+      "extract q ALPS@1 {asked}",
+      "time,value\n{minute}:00.000Z,12\n{minute}:01.000Z,0\n{minute}:02.000Z,-7\n",
+    )
+
+    input = "$ALPS@1 {minute}:01.000000000Z 1 500*a22f7021\n"
+      + "$ALPS@1 {minute}:01.000000000Z 2 9*dd76c88a\n"
+    expect run_command("record q -", input: input) == CommandResult {
+      stdout: "packets filed: 2, refused: 0, new samples: 0, conflicts: 2\n",
+      stderr: torn_report(log),
+    }
+
+    kept = "ALPS@1,{minute}:01.000Z,9,2,0,76c88a"
+    expect_output(
+      "conflicts q {asked}",
+      "{conflicts.header}{kept},0,0,0,3aa606\n{kept},500,1,0,2f7021\n",
+    )
+    expect_output(
+      "withdraw q ALPS@1 {asked} --revision 2 --reason faulty",
+      "withdrawal 1: samples replaced: 1, now missing: 0\n",
+    )
+  })
+}
+
+fn torn_report(log: Str) -> Text {
+  "seismic: \"{log}\": dropped a damaged record, which had been cut short\n"
+}
