@@ -1389,3 +1389,62 @@ test "a torn log is reported until a recorder drops its end, and says so" with s
 fn torn_report(log: Str) -> Text {
   "seismic: \"{log}\": dropped a damaged record, which had been cut short\n"
 }
+
+type Cut = Int where 1 <= it < 32
+type LogName = losers | agreed
+
+// The window has two pieces at 1 Hz, and each of them has a loser and a reading that agreed.
+test "a log that ends within a record is read just as if that record were damaged" (
+  name: LogName,
+  cut: Cut,
+  is_zeroed: Bool,
+  is_withdrawn: Bool,
+) with scenarios {
+  starts = ["1970-01-01T00:00:00Z", "1970-01-01T18:12:20Z"][..]
+  asked = "A@1 --from 1970-01-01 --to 1970-01-01T18:12:22Z"
+  with_tool(() => {
+    input = starts.map(start => seal("A@1 {start} 0 1 1") + seal("A@1 {start} 1 1 2")).join("")
+    for archive in ["torn", "damaged"][..] {
+      expect run_command("record {archive} -", input: input).exit_code == 0
+      if is_withdrawn {
+        expect run_command("withdraw {archive} {asked} --revision 1 --reason bad").exit_code == 0
+      }
+    }
+
+    log = "A@1/1970-01-01.{name.name}"
+    var bytes = read_file_bytes("torn/{log}") else panic("it was just recorded")
+    if is_zeroed { bytes[32..].fill(0) }
+    write_file("torn/{log}", bytes[..64 - cut])
+    damage("damaged/{log}", 48)
+    for command in [
+      "conflicts",
+      "conflicts --raw",
+      "gaps",
+      "gaps --raw",
+      "extract --every 9999",
+      "withdraw --revision 1 --reason bad",
+    ][..] {
+      expect run_command("{command} torn {asked}") == run_command("{command} damaged {asked}")
+    }
+  })
+}
+
+test "a recorder says so just if it drops a torn end, even if it then fails" with scenarios {
+  (name, is_needed) = (each(LogName.all), each(true, false))
+  (is_marked, is_failing) = (each(false, true), each(false, true))
+  log = "quakes/A@1/1970-01-01.{name.name}"
+  value = if (name is :losers) == is_needed { "2" } else { "1" }
+  with_tool(() => {
+    record(packet(0, "1"))
+    write_file(log, "torn")
+    if is_marked { write_file("quakes/A@1/1970-01-01.unsynced", "") }
+    if is_failing { set_disk_fault(:error_after(each(0..6)), optional: true) }
+    result = run_command("record quakes -", input: packet(0, value, revision: 1))
+    is_dropped = read_file_bytes(log)?.size != 4
+    expect result.stderr.starts_with(torn_report(log)) == is_dropped
+    if not is_failing {
+      expect is_dropped == is_needed and result.exit_code == 0
+      expect result.stderr.lines().size == if is_dropped { 1 } else { 0 }
+    }
+  })
+}
