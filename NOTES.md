@@ -33,6 +33,7 @@
 14. **Each sample time of the window belongs to exactly one row** of `extract --every`.
 15. **Starting a recorder, even one that then fails to start, never costs a waiting station its
     packet.**
+16. **A log that ends partway through a record is never read as sound.**
 
 ## Other rules
 - A channel's name has 1 to 64 letters, digits, `.`, `_` or `-`, and begins with a letter or a digit.
@@ -57,6 +58,9 @@
 - Both of a day's logs are read whole by `extract`, `gaps` or `withdraw` if it meets a withdrawn
   sample in that day, and by `conflicts` if its window there has a loser and an active withdrawal. A
   damaged record counts as a reading that never came, and makes the exit code 3.
+- A log that ends partway through a record has one damaged record, whatever left it so. The next
+  recorder that adds to that log drops the end, and says so, with its usual counts and exit code.
+  After that the log reads as sound.
 - `withdraw` counts before it saves. If a day in its window can't be read, it exits with 1 and
   changes nothing. If it meets damage, it withdraws, and exits with 3.
 - A reason's characters are Unicode code points, and the control characters are U+0000 to U+001F and

@@ -73,14 +73,16 @@ pub proof fn offset_is_in_its_day(tick: Int, day: Day) {
 }
 
 spec fn is_filed(day: Day, clusters: [Cluster], batch: [Packet]) -> Bool {
-  file_day(_, day, clusters, batch) returned _
+  file_day(_, day, clusters, batch, _) returned _
 }
 
 spec fn is_blocked(day: Day) -> Bool {
   (any Archive.folder_to_write(_, channel) failed cause {
     channel == day.channel and is_obstacle(cause)
   })
-    or (any file_day(_, tried, _, _) failed io.Error(cause) { tried == day and is_obstacle(cause) })
+    or (any file_day(_, tried, _, _, _) failed io.Error(cause) {
+      tried == day and is_obstacle(cause)
+    })
 }
 
 spec fn has_member(clusters: [Cluster], member: Int) -> Bool {
@@ -145,7 +147,12 @@ pub fn Archive.file(self, batch: [Packet]) -> Filing {
       _rest.has(done) or is_filed(done, its, batch) or filing.reports(its)
     }
 
-    changes = file_day(@folder_to_write(day.channel), day, clusters, batch) catch io.Error(cause) {
+    changes = file_and_warn(
+      @folder_to_write(day.channel),
+      day,
+      clusters,
+      batch,
+    ) catch io.Error(cause) {
       if not is_obstacle(cause) { fail cause }
       filing.block(clusters, cause)
       continue
@@ -165,11 +172,35 @@ fn Archive.folder_to_write(self, channel: Channel) -> io.Folder {
   @top.subfolder("{channel}")
 }
 
-fn file_day(folder: io.Folder, day: Day, clusters: [Cluster], batch: [Packet]) -> Changes {
+// Says which logs lost a torn end. That waits until the lock is free, since a warning can block.
+fn file_and_warn(folder: io.Folder, day: Day, clusters: [Cluster], batch: [Packet]) -> Changes {
+  var trimmed = List<Text>()
+  changes = file_day(folder, day, clusters, batch, edit trimmed) catch e {
+    warn_of_trimmed(trimmed)
+    fail e
+  }
+
+  warn_of_trimmed(trimmed)
+  changes
+}
+
+fn warn_of_trimmed(logs: [Text]) {
+  for log in logs {
+    Log.line("seismic: {log}: dropped a damaged record, which had been cut short")
+  }
+}
+
+fn file_day(
+  folder: io.Folder,
+  day: Day,
+  clusters: [Cluster],
+  batch: [Packet],
+  edit trimmed: List<Text>,
+) -> Changes {
   // Each cluster is merged whole into what the file has for its span.
   claim before read_run(source, _, _) { source.name == folder.name_of(samples_name(day)) }
   claim before batches.merge_all(run, _, _, _) { last read_run returned run }
-  claim before save(_, _, _, _, _) {
+  claim before save(_, _, _, _, _, _) {
     every cluster in clusters {
       any batches.merge_all(run, members, packets, _) returned _ {
         run.start == cluster.span.start
@@ -181,9 +212,9 @@ fn file_day(folder: io.Folder, day: Day, clusters: [Cluster], batch: [Packet]) -
   }
 
   // Each run that changed is saved, along with each reading that was outranked.
-  claim if succeeds { save(folder, _, day, _, _) returned _ }
-  claim before save(_, target, _, _, _) { target.name == folder.name_of(samples_name(day)) }
-  claim before save(_, _, _, changed, saved) {
+  claim if succeeds { save(folder, _, day, _, _, _) returned _ }
+  claim before save(_, target, _, _, _, _) { target.name == folder.name_of(samples_name(day)) }
+  claim before save(_, _, _, changed, saved, _) {
     every batches.merge_all(run, _, _, merged) returned is_changed {
       (not is_changed or changed.has(run))
         and merged.losers.is_prefix_of(saved.losers)
@@ -192,7 +223,7 @@ fn file_day(folder: io.Folder, day: Day, clusters: [Cluster], batch: [Packet]) -
   }
 
   // Nothing else is saved, since any other run would write over samples that were filed.
-  claim before save(_, _, _, changed, _) {
+  claim before save(_, _, _, changed, _, _) {
     every run in changed {
       any batches.merge_all(merged, _, _, _) returned _ { merged == run }
     }
@@ -209,13 +240,14 @@ fn file_day(folder: io.Folder, day: Day, clusters: [Cluster], batch: [Packet]) -
     if batches.merge_all(edit run, cluster.members, batch, edit changes) { changed_runs.push(run) }
   }
 
-  save(folder, file, day, changed_runs, changes)
+  save(folder, file, day, changed_runs, changes, edit trimmed)
   changes
 }
 
 spec fn is_in_log(name: Str, losers: [Loser]) -> Bool {
-  losers.is_empty()
-    or any loser_log.append(log, logged) returned _ { log.file.name == name and logged == losers }
+  losers.is_empty() or any loser_log.append(log, logged, _) returned _ {
+    log.file.name == name and logged == losers
+  }
 }
 
 spec fn is_logged(folder: io.Folder, day: Day, changes: Changes) -> Bool {
@@ -227,7 +259,14 @@ spec fn is_marked(day: Day) -> Bool {
   io.Folder.open_to_write(path: marker_name(day)) returned _ and not io.Folder.remove called
 }
 
-fn save(folder: io.Folder, file: io.File, day: Day, changed: [Run], changes: Changes) {
+fn save(
+  folder: io.Folder,
+  file: io.File,
+  day: Day,
+  changed: [Run],
+  changes: Changes,
+  edit trimmed: List<Text>,
+) {
   claim fails DiskFailure or not has_disk_failed()
 
   // A day that's blocked is given no sample and no loser, so none goes uncounted.
@@ -260,7 +299,7 @@ fn save(folder: io.Folder, file: io.File, day: Day, changed: [Run], changes: Cha
 
   // The marker is there from before the first write to any file until all are synced.
   claim before io.Folder.open_appender(_, _, _, _, _, _) { is_marked(day) }
-  claim before loser_log.append(_, _) { is_marked(day) }
+  claim before loser_log.append(_, _, _) { is_marked(day) }
   claim before io.File.write_at(_, _, _) { is_marked(day) }
   claim before io.Folder.remove(_, _, _) {
     is_logged(folder, day, changes) and (changed.is_empty() or io.File.sync returned _)
@@ -277,8 +316,8 @@ fn save(folder: io.Folder, file: io.File, day: Day, changed: [Run], changes: Cha
   // Both logs are opened first, so that an obstacle at one leaves the other as it was.
   losers_log = loser_log.open_for(changes.losers, folder, losers_name(day))
   agreed_log = loser_log.open_for(changes.agreed, folder, agreed_name(day))
-  if take losers_log is some(log) { loser_log.append(log, changes.losers) }
-  if take agreed_log is some(log) { loser_log.append(log, changes.agreed) }
+  if take losers_log is some(log) { loser_log.append(log, changes.losers, edit trimmed) }
+  if take agreed_log is some(log) { loser_log.append(log, changes.agreed, edit trimmed) }
   {
     for run in changed { file.write_at(offset_of(run.start, day.channel), run.bytes) }
     if not changed.is_empty() { file.sync() }

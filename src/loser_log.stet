@@ -57,8 +57,9 @@ pub fn open_for(losers: [Loser], folder: io.Folder, name: Str) -> io.Appender? {
   if losers.is_empty() { none } else { folder.open_appender(name) }
 }
 
-// Returns once the losers are durable.
-pub fn append(take log: io.Appender, losers: [Loser]) {
+// Returns once the losers are durable. If the log ends partway through a record, that part is
+// dropped, and the log's name is added to `trimmed`, even if this goes on to fail.
+pub fn append(take log: io.Appender, losers: [Loser], edit trimmed: List<Text>) {
   proved require log.added.is_empty()
 
   claim if succeeds { io.Appender.sync returned _ }
@@ -76,7 +77,8 @@ pub fn append(take log: io.Appender, losers: [Loser]) {
 
   records = records_of(losers)
   {
-    log.cut_to(log.size - log.size % record_size)  // A failed write may have left part of a record.
+    if log.size % record_size != 0 { trimmed.push(log.file.name) }
+    log.cut_to(log.size - log.size % record_size)
     log.add(records)
     log.sync()
   } catch cause {
@@ -145,7 +147,7 @@ pub fn Review.compare(
   }
 }
 
-// Returns the number of damaged records.
+// Returns the number of damaged records. Part of a record at the end is one of them.
 fn each_loser(log: io.File, visit: fn(Loser)) -> Int {
   each_record(log.reader(), (_, loser) => visit(loser))
 }
@@ -164,7 +166,7 @@ fn each_record(take reader: io.Reader, visit: fn(Int, Loser)) -> Int {
     reader.skip(record_size)
   }
 
-  damaged
+  if reader.buffered().is_empty() { damaged } else { damaged + 1 }
 }
 
 // Which of the readings that share a value get logged depends on their order of arrival. But the
@@ -192,20 +194,24 @@ pub type Index {
   window: Span,
   piece_size: Int,
   extents: Map<Int, List<Extent>> = Map(),  // by the piece's first tick
-  indexed: Int = 0,                         // how many of the log's bytes
+  indexed: Int = 0,                         // how many of the log's bytes, in whole records
+  is_torn: Bool = false,                    // whether part of a record came after them
 }
 
 pub fn Index.new(window: Span, piece_size: Int) -> Index { Index { window, piece_size } }
 
 // Takes in the records that have been added since the last call, and returns how many are damaged.
 pub fn Index.catch_up(edit self, log: io.File) -> Int {
-  end = log.size() / record_size * record_size
+  size = log.size()
+  end = size / record_size * record_size
   if end < @indexed { fail log.error(:changed) }
-  damaged = each_record(log.reader(@indexed, end - @indexed), (offset, loser) => {
+  if end == @indexed and @is_torn { return 0 }  // That one has been counted.
+  damaged = each_record(log.reader(@indexed, size - @indexed), (offset, loser) => {
     if @window.start <= loser.tick < @window.end { @add(loser.tick, offset) }
   })
 
   @indexed = end
+  @is_torn = size > end
   damaged
 }
 

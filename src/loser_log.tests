@@ -6,6 +6,11 @@ fn loser(tick: Int, value: i32, revision: Int = 0) -> Loser {
   Loser { tick, reading: Reading { value, revision, shift: 0, packet: 0 } }
 }
 
+fn add_to_log(folder: io.Folder, losers: [Loser]) {
+  var trimmed = List<Text>()
+  append(folder.open_appender("log"), losers, edit trimmed)
+}
+
 fn logged(folder: io.Folder) -> List<Loser> {
   var losers = List<Loser>()
   expect each_loser(folder.open("log"), one => losers.push(one)) == 0
@@ -19,9 +24,7 @@ fn reviewed(folder: io.Folder, window: Span) -> List<Loser> {
 }
 
 test "what's appended reads back in order, after a power cut" (first: [Loser], second: [Loser]) {
-  for losers in [first, second] {
-    append(io.Folder.open_or_create("quakes").open_appender("log"), losers)
-  }
+  for losers in [first, second] { add_to_log(io.Folder.open_or_create("quakes"), losers) }
 
   Disk.restart(0)
   expect logged(io.Folder.open_to_read("quakes")) == first + second
@@ -30,22 +33,25 @@ test "what's appended reads back in order, after a power cut" (first: [Loser], s
 test "every loser of a large batch is logged and reviewed" {
   folder = io.Folder.open_or_create("quakes")
   losers = List.filled_by(70_000, i => loser(i / 2 - 100, i32(i)))
-  append(folder.open_appender("log"), losers)
+  add_to_log(folder, losers)
   expect logged(folder) == losers
   expect reviewed(folder, Span { start: -100, end: 35_000 }) == losers
 }
 
-test "a record of zeros, or part of one at the end, isn't damage and hides no loser" {
+test "a record of zeros isn't damage, part of one at the end is, and neither hides a loser" {
   folder = io.Folder.open_or_create("quakes")
   folder.save("log", [u8(0); 32])
-  append(folder.open_appender("log"), [loser(5, 0)])
-  folder.open_to_write("log").add([u8(1); 31])
+  add_to_log(folder, [loser(5, 0)])
   expect logged(folder) == [loser(5, 0)]
+  folder.open_to_write("log").add(List.filled(each(1, 31), each(u8(0), 1)))
+  var losers = List<Loser>()
+  expect each_loser(folder.open("log"), one => losers.push(one)) == 1
+  expect losers == [loser(5, 0)]
 }
 
 test "a damaged record hides no other" {
   folder = io.Folder.open_or_create("quakes")
-  append(folder.open_appender("log"), [loser(5, 1), loser(6, 1), loser(7, 1), loser(8, 1)])
+  add_to_log(folder, [loser(5, 1), loser(6, 1), loser(7, 1), loser(8, 1)])
   for record in [0, 2] { folder.open_to_write("log").write_at(record * 32 + 16, [9]) }
   var losers = List<Loser>()
   expect each_loser(folder.open("log"), one => losers.push(one)) == 2
@@ -57,7 +63,7 @@ test "a value that lost several times is reviewed once, with its best reading" {
   best = loser(5, 1, revision: 2)
   var losers: List<Loser> = [loser(5, 1), loser(6, 1), loser(5, 2), loser(5, 1, revision: 1)]
   losers.insert(each(0..=4), best)
-  append(folder.open_appender("log"), losers)
+  add_to_log(folder, losers)
   expect reviewed(folder, Span { start: 0, end: 10 }) == [best, loser(5, 2), loser(6, 1)]
 }
 
@@ -65,7 +71,7 @@ test "a value that lost several times is reviewed once, with its best reading" {
 test "a loser every two minutes of a day at 10 kHz takes one review" {
   folder = io.Folder.open_or_create("quakes")
   losers = List.filled_by(720, i => loser(i * 1_200_000, 1))
-  append(folder.open_appender("log"), losers)
+  add_to_log(folder, losers)
   expect reviewed(folder, Span { start: 0, end: 864_000_000 }).size == losers.size
 }
 
@@ -78,7 +84,7 @@ test "a log that fits in memory takes one review, wherever its losers are" (
 ) {
   folder = io.Folder.open_or_create("quakes")
   losers = List.filled_by(ticks.size, i => loser(ticks[i], i32(i)))
-  append(folder.open_appender("log"), losers)
+  add_to_log(folder, losers)
   window = Span { start: min(one, other), end: max(one, other) + 1 }
   expect reviewed(folder, window)
     == losers.filter(lost => window.start <= lost.tick < window.end).sorted_by(lost => lost.tick)
@@ -93,7 +99,7 @@ test "a larger log is reviewed in a few parts that fit, and no loser is left out
   folder = io.Folder.open_or_create("quakes")
   crowding = each(1, 200)
   losers = List.filled_by(ticks.size, i => loser(ticks[i] / crowding, i32(i)))
-  append(folder.open_appender("log"), losers)
+  add_to_log(folder, losers)
   var rest = Span { start: 0, end: 864_000_000 }, listed = List<Loser>(), reviews = 0
   while rest.size() > 0 {
     found = review(folder.open("log"), rest, limit, span => Run.empty(span))
@@ -120,12 +126,13 @@ test "an index finds each piece's records, in a log that grows between its turns
   var index = Index.new(Span { start: -7, end: 8 }, piece_size), all = List<Loser>()
   for ticks in turns {
     added = ticks.map(tick => loser(tick, i32(all.size)))
-    append(folder.open_appender("log"), added)
+    add_to_log(folder, added)
     all.extend(added)
 
     // This is a damaged record, and a torn one that the next turn cuts off.
     folder.open_to_write("log").add([u8(1); 40])
-    expect index.catch_up(folder.open("log")) == 1
+    expect index.catch_up(folder.open("log")) == 2
+    expect index.catch_up(folder.open("log")) == 0
     for start in -7..8 by piece_size {
       expect index.read(folder.open("log"), start)
         == all.filter(one => start <= one.tick < min(start + piece_size, 8))
@@ -135,7 +142,7 @@ test "an index finds each piece's records, in a log that grows between its turns
 
 test "a log that's cut or damaged under its index fails, and doesn't pass for a shorter one" {
   folder = io.Folder.open_or_create("quakes")
-  append(folder.open_appender("log"), [loser(0, 1), loser(1, 1)])
+  add_to_log(folder, [loser(0, 1), loser(1, 1)])
   var index = Index.new(Span { start: 0, end: 2 }, 2)
   expect index.catch_up(folder.open("log")) == 0
   folder.open_to_write("log").write_at(16, [9])

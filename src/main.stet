@@ -292,7 +292,7 @@ claim before archive.recover(_, _) inside archive.file_day {
   io.Folder.lock(shared: false) returned _
 }
 
-claim before archive.save(_, _, _, _, _) inside archive.file_day {
+claim before archive.save(_, _, _, _, _, _) inside archive.file_day {
   io.Folder.lock(shared: false) returned _ and archive.recover returned _
 }
 
