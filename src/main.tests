@@ -1448,3 +1448,53 @@ test "a recorder says so just if it drops a torn end, even if it then fails" wit
     }
   })
 }
+
+test "an option that's given two values is refused by name, in every command" with scenarios {
+  asked = window(0, 2)
+  commands = [
+    "extract quakes A@1 {asked} --every 3",
+    "gaps quakes {asked}",
+    "conflicts quakes {asked}",
+    "withdrawals quakes {asked}",
+    "withdraw quakes A@1 {asked} --revision 2 --packet 00000a --reason bad",
+    "simulate A@1 {asked} --seed 2",
+  ]
+
+  with_tool(() => {
+    record(packet(0, "1") + packet(0, "2", revision: 2))
+    for command in commands {
+      words = command.words().list()
+      for i, option in words {
+        if not option.starts_with("--") { continue }
+        other = match option {
+          "--from" | "--to" => at(1)
+          "--packet" => "00000b"
+          else => "1"
+        }
+
+        for again in ["{option} {words[i + 1]}", "{option} {other}", "{option}={other}"] {
+          result = run_command("{command} {again}")
+          expect result.exit_code == 2 and result.stdout == ""
+          expect result.stderr.lines()[0].contains(option)
+        }
+      }
+    }
+
+    expect read_file_bytes(ledger_path) is none
+  })
+}
+
+test "a flag may be repeated, since no value is lost" with scenarios {
+  (command, flag) = each(
+    ("record quakes -", "--once"),
+    ("extract quakes A@1 {window(0, 2)}", "--details"),
+    ("extract quakes A@1 {window(0, 2)}", "--raw"),
+    ("gaps quakes {window(0, 2)}", "--raw"),
+    ("simulate A@1 {window(0, 2)}", "--perfect"),
+  )
+
+  with_tool(() => {
+    record(packet(0, "1"))
+    expect_output("{command} {flag} {flag}", run_command("{command} {flag}").stdout)
+  })
+}
