@@ -34,6 +34,7 @@
 15. **Starting a recorder, even one that then fails to start, never costs a waiting station its
     packet.**
 16. **A log that ends partway through a record is never read as sound.**
+17. **A command never succeeds while ignoring a value that was given to an option.**
 
 ## Other rules
 - A channel's name has 1 to 64 letters, digits, `.`, `_` or `-`, and begins with a letter or a digit.
@@ -63,6 +64,8 @@
   After that the log reads as sound.
 - `withdraw` counts before it saves. If a day in its window can't be read, it exits with 1 and
   changes nothing. If it meets damage, it withdraws, and exits with 3.
+- An option that takes a value is refused with exit code 2 if it's given twice, even with the same
+  value. A flag may be repeated.
 - A reason's characters are Unicode code points, and the control characters are U+0000 to U+001F and
   U+007F to U+009F. A reason that isn't UTF-8 is refused.
 - Withdrawals that are damaged or unreadable fail their channel for any window, and for `withdraw`

@@ -301,6 +301,6 @@ claim before ledger_file.save(_, _) inside Archive.withdraw, Archive.restore {
 }
 
 fn main() -> u8 {
-  command = cli.read<Command>("seismic") catch e { return cli.report(e) }
+  command = cli.read<Command>("seismic", reject_repeats: true) catch e { return cli.report(e) }
   run(command) catch e { io.report(failed, "seismic: {e}") }
 }
