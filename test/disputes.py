@@ -1,5 +1,5 @@
 #!/usr/bin/env python3
-"""Files an hour at 100 Hz in which every sample is corrected, and looks for every value that lost."""
+"""Corrects every sample of an hour at 100 Hz, and of a day, and looks for every value that lost."""
 import os
 import subprocess
 import zlib
@@ -32,3 +32,24 @@ for archive, turns in {"corrected": [wrong, right], "stale": [right + wrong]}.it
     rows = [row.split(",") for row in run("conflicts", archive, *MIDNIGHT).splitlines()[1:]]
     assert [(int(row[2]), int(row[6])) for row in rows] == [(n + 1, -n - 1) for n in range(COUNT)]
     assert rows[COUNT // 2][1] == "2027-01-06T00:00:00.000Z"
+
+
+def bytes_read():
+    """By this process, and by the children that it has waited for."""
+    with open("/proc/self/io") as counts:
+        return int(counts.readline().split()[1])
+
+
+# A whole day has too many losers to hold at once. Its log mustn't be read again for each part.
+for revision, value in (0, 5), (1, 7):
+    times = (f"2027-01-05T{s // 3600:02}:{s // 60 % 60:02}:{s % 60:02}Z" for s in range(86_400))
+    bodies = (f"A@100 {time} {revision}" + f" {value}" * 100 for time in times)
+    run("record", "day", "-", text="".join(f"${body}*{zlib.crc32(body.encode()):08x}\n" for body in bodies))
+
+log, samples = (os.path.getsize(f"day/A@100/2027-01-05.{ending}") for ending in ["losers", "samples"])
+before = bytes_read()
+with open("rows", "w") as rows:
+    subprocess.run([PROGRAM, "conflicts", "day", "--from", "2027-01-05", "--to", "2027-01-06"], stdout=rows, check=True)
+passes = (bytes_read() - before - samples) / log
+assert passes < 2.1, f"the log was read {passes:.1f} times"
+assert subprocess.check_output(["grep", "-c", "Z,7,1,0,......,5,0,0,", "rows"]) == b"8640000\n"
