@@ -339,3 +339,45 @@ test "a disk error never passes for an empty ledger or an empty log" {
 
   expect answers == ([(0, 2), (1, 3)], [0, 1])
 }
+
+// A packet that lost, somewhere in a day at 10 kHz. Some run across a multiple of 2^20 ticks.
+type Place = Int where 1 <= it < 100
+type Extra = Int where 0 <= it <= 100
+data Beaten { place: Place, early: Extra, extra: Extra }
+type Room = Int where 1 <= it <= 1000
+
+fn bytes_read() -> Int {
+  Disk.read_at_yielding.calls.sum(call => if call.result is :ok(count) { count } else { 0 })
+}
+
+test "in whatever order packets lost, conflicts lists them all, and reads its log about twice" (
+  beaten: [Beaten; 12],
+  is_brief: Bool,
+  is_raw: Bool,
+  losers_per_review: Room,
+) {
+  losers = beaten.flat_map(one => List.filled_by(one.extra + if is_brief { 1 } else { 200 }, i => {
+    Loser { tick: (one.place << 20) - one.early + i, reading: packet(0, [1]).reading_at(0) }
+  }))
+
+  archive = Archive.open_or_create("quakes")
+  fast = Channel { name: "F", rate: 10_000 }
+  folder = archive.folder_to_write(fast)
+  folder.save("1970-01-01.samples", "")
+  var trimmed = List<Text>(), ticks = List<Int>(), damaged = 0
+  loser_log.append(folder.open_appender("1970-01-01.losers"), losers, edit trimmed)
+
+  (window, before) = (Span { start: 0, end: 864_000_000 }, bytes_read())
+  archive.each_conflict(
+    fast,
+    window,
+    is_raw,
+    edit damaged,
+    one => ticks.push(one.tick),
+    losers_per_review,
+  )
+  expect damaged == 0 and ticks == Set.of(losers.map(loser => loser.tick)).keys().sorted()
+  if not is_brief {
+    expect 32 * losers.size <= bytes_read() - before <= 3 * 32 * losers.size
+  }
+}
