@@ -16,7 +16,7 @@ import ./channels { Channel }
 import ./grid { Span }
 import ./ledger_file { DamagedLedger, Watch }
 import ./ledgers { Ledger, Reason, Withdrawal }
-import ./loser_log { Conflict, Index, Review }
+import ./loser_log { Conflict, Index, Outline, Review }
 import ./obstacles { DiskFailure, has_disk_failed, is_obstacle }
 import ./packets { Packet }
 import ./pieces { Effect, Piece }
@@ -450,8 +450,9 @@ fn read_in_turn(
 
 type IndexedLog { name: Text, index: Index }
 
-// What a query of part of a day has learned of that day's logs.
-type Logs { part: Span, losers: IndexedLog, agreed: IndexedLog }
+// What a query of part of a day has learned of that day's logs. `outline` is of the losers, for the
+// reviews that have no withdrawal to heed.
+type Logs { part: Span, losers: IndexedLog, agreed: IndexedLog, outline: Outline }
 
 fn Logs.new(day: Day, part: Span) -> Logs {
   index = Index.new(part, ticks_per_read)
@@ -459,6 +460,7 @@ fn Logs.new(day: Day, part: Span) -> Logs {
     part,
     losers: IndexedLog { name: losers_name(day), index },
     agreed: IndexedLog { name: agreed_name(day), index },
+    outline: Outline.new(part),
   }
 }
 
@@ -511,8 +513,8 @@ fn review_in_turn(
   }
 
   log = folder.open(losers_name(day))
-  var review = loser_log.review(log, window, max_losers, span => read_run(file, day, span))
-  if review.rest.size() > 0 { review.damaged_records = 0 }  // The next review finds the same ones.
+  var review = logs.outline.review(log, window.start, max_losers, span => read_run(file, day, span))
+  if review.rest.size() > 0 { review.damaged_records = 0 }  // The next review counts them too.
   review
 }
 

@@ -88,8 +88,8 @@ pub fn append(take log: io.Appender, losers: [Loser], edit trimmed: List<Text>) 
 
 pub data Conflict { tick: Int, kept: Slot, lost: Reading }
 
-// A review reads the whole log, but a day that's all in dispute needn't fit in memory. So it takes
-// as many stretches of this length as have `losers_per_review` between them, and at least one.
+// A day that's all in dispute needn't fit in memory. So a review takes as many stretches of this
+// length as have `losers_per_review` between them, and at least one.
 const ticks_per_stretch = 1 << 20
 pub const losers_per_review = 1 << 20
 
@@ -100,29 +100,109 @@ pub data Review {
   damaged_records: Int = 0,  // in the whole log, since their ticks can't be trusted
 }
 
-// Returns each value that lost in the first part of a window, in the order of time and then of
-// value. `read_samples` reads a part of the window from the day's samples.
-pub fn review(
-  log: io.File,
+// Part of a log, by its offsets, and the first and the last stretch that it has losers for.
+data Section { start: Int, end: Int, first: Int, last: Int }
+
+// A section is only ended once it has this many bytes, so that a log in no order at all has a small
+// outline, and isn't read a record at a time.
+const min_section_size = 64 * record_size
+
+// Roughly where a log has the losers for each stretch of a window, so that a review needn't read
+// the whole log.
+pub type Outline {
   window: Span,
+  counts: List<Int>,  // of the losers in each stretch
+  sections: List<Section> = [],
+  damaged: Int = 0,
+  progress: Progress = Progress {},
+}
+
+pub fn Outline.new(window: Span) -> Outline {
+  Outline { window, counts: List.filled(window.size().ceil_div(ticks_per_stretch), 0) }
+}
+
+// Returns each value that lost in the first part of what's left of the window, in the order of time
+// and then of value. `read_samples` reads a part of the window from the day's samples.
+pub fn Outline.review(
+  edit self,
+  log: io.File,
+  from: Int,
   max_losers: Int,
   read_samples: fn(Span) -> Run fails io.Error,
 ) -> Review {
-  var found = Review { rest: Span { start: window.end, end: window.end } }, count = 0
-  var stretches = List.filled(window.size() / ticks_per_stretch + 1, List<Loser>())
-  found.damaged_records = each_loser(
-    log,
-    loser => if window.start <= loser.tick < found.rest.start {
-      stretches[(loser.tick - window.start) / ticks_per_stretch].push(loser)
-      count += 1
-      while count > max_losers and stretches.size > 1 and stretches.pop() is some(latest) {
-        count -= latest.size
-        found.rest.start = window.start + stretches.size * ticks_per_stretch
-      }
-    },
-  )
+  require @window.start <= from < @window.end
 
-  found.compare(stretches.flatten(), window, read_samples)
+  @catch_up(log)
+  first = @stretch_of(from)
+  var last = first, count = @counts[first]
+  while last + 1 < @counts.size and count + @counts[last + 1] <= max_losers {
+    last += 1
+    count += @counts[last]
+  }
+
+  var losers = @read(log, first, last)
+  if losers.size != count { fail log.error(:changed) }
+  losers.retain(loser => loser.tick >= from)
+
+  rest = Span { start: @span_of(first, last).end, end: @window.end }
+  var found = Review { rest, damaged_records: @damaged }
+  found.compare(losers, Span { start: from, end: rest.start }, read_samples)
+  found
+}
+
+fn Outline.stretch_of(self, tick: Int) -> Int { (tick - @window.start) / ticks_per_stretch }
+
+fn Outline.span_of(self, first: Int, last: Int) -> Span {
+  end = min(@window.start + (last + 1) * ticks_per_stretch, @window.end)
+  Span { start: @window.start + first * ticks_per_stretch, end }
+}
+
+fn Outline.catch_up(edit self, log: io.File) {
+  var progress = @progress
+  damaged = progress.catch_up(log, copy @window, (offset, tick) => @add(@stretch_of(tick), offset))
+  @damaged += damaged
+  @progress = progress
+}
+
+fn Outline.add(edit self, stretch: Int, offset: Int) {
+  @counts[stretch] += 1
+  if edit @sections.last() is some(section)
+      and (offset < section.start + min_section_size
+        or (offset == section.end and section.first == stretch and section.last == stretch)) {
+    section.end = offset + record_size
+    section.first = min(section.first, stretch)
+    section.last = max(section.last, stretch)
+  } else {
+    @sections.push(Section {
+      start: offset,
+      end: offset + record_size,
+      first: stretch,
+      last: stretch,
+    })
+  }
+}
+
+// Returns the losers of these stretches. Sections that are close together are read as one.
+fn Outline.read(self, log: io.File, first: Int, last: Int) -> List<Loser> {
+  var extents = List<Extent>()
+  for section in @sections {
+    if section.last < first or section.first > last { continue }
+    if edit extents.last() is some(extent) and section.start < extent.end + min_section_size {
+      extent.end = section.end
+    } else {
+      extents.push(Extent { start: section.start, end: section.end })
+    }
+  }
+
+  span = @span_of(first, last)
+  var found = List<Loser>()
+  found.reserve(@counts[first..last + 1].sum())
+  for extent in extents {
+    _ = each_record(log.reader(extent.start, extent.end - extent.start), (_, loser) => {
+      if span.start <= loser.tick < span.end { found.push(loser) }
+    })
+  }
+
   found
 }
 
@@ -147,12 +227,8 @@ pub fn Review.compare(
   }
 }
 
-// Returns the number of damaged records. Part of a record at the end is one of them.
-fn each_loser(log: io.File, visit: fn(Loser)) -> Int {
-  each_record(log.reader(), (_, loser) => visit(loser))
-}
-
-// The same, for a part of a log, and with each record's offset.
+// Passes on each record of a part of a log, with its offset, and returns how many are damaged. Part
+// of a record at the end is one of those.
 fn each_record(take reader: io.Reader, visit: fn(Int, Loser)) -> Int {
   var damaged = 0
   while reader.fill(record_size) >= record_size {
@@ -167,6 +243,29 @@ fn each_record(take reader: io.Reader, visit: fn(Int, Loser)) -> Int {
   }
 
   if reader.buffered().is_empty() { damaged } else { damaged + 1 }
+}
+
+// How much of a log a query has been through. Records are only ever added, and a recovery's copy
+// keeps their offsets, so what it has learned stays true from one turn at the lock to the next.
+type Progress {
+  size: Int = 0,          // in bytes, of whole records
+  is_torn: Bool = false,  // whether part of a record came after them
+}
+
+// Passes on the offset and the tick of each new record in a window, and returns how many of all the
+// new records are damaged.
+fn Progress.catch_up(edit self, log: io.File, window: Span, visit: fn(Int, Int)) -> Int {
+  size = log.size()
+  end = size / record_size * record_size
+  if end < @size { fail log.error(:changed) }
+  if end == @size and @is_torn { return 0 }  // That one has been counted.
+  damaged = each_record(log.reader(@size, size - @size), (offset, loser) => {
+    if window.start <= loser.tick < window.end { visit(offset, loser.tick) }
+  })
+
+  @size = end
+  @is_torn = size > end
+  damaged
 }
 
 // Which of the readings that share a value get logged depends on their order of arrival. But the
@@ -187,31 +286,22 @@ fn best_of_each_value(take losers: List<Loser>) -> List<Loser> {
 // Consecutive records, by their offsets in the log.
 data Extent { start: Int, end: Int }
 
-// Where a log has the records for each piece of a window, so that a query needn't read the whole
-// log for every piece. Records are only ever added, and a recovery's copy keeps their offsets, so
-// an index stays true from one turn at the lock to the next.
+// Exactly where a log has the records for each piece of a window, so that a query that heeds
+// withdrawals needn't read the whole log for every piece.
 pub type Index {
   window: Span,
   piece_size: Int,
   extents: Map<Int, List<Extent>> = Map(),  // by the piece's first tick
-  indexed: Int = 0,                         // how many of the log's bytes, in whole records
-  is_torn: Bool = false,                    // whether part of a record came after them
+  progress: Progress = Progress {},
 }
 
 pub fn Index.new(window: Span, piece_size: Int) -> Index { Index { window, piece_size } }
 
 // Takes in the records that have been added since the last call, and returns how many are damaged.
 pub fn Index.catch_up(edit self, log: io.File) -> Int {
-  size = log.size()
-  end = size / record_size * record_size
-  if end < @indexed { fail log.error(:changed) }
-  if end == @indexed and @is_torn { return 0 }  // That one has been counted.
-  damaged = each_record(log.reader(@indexed, size - @indexed), (offset, loser) => {
-    if @window.start <= loser.tick < @window.end { @add(loser.tick, offset) }
-  })
-
-  @indexed = end
-  @is_torn = size > end
+  var progress = @progress
+  damaged = progress.catch_up(log, copy @window, (offset, tick) => @add(tick, offset))
+  @progress = progress
   damaged
 }
 

@@ -11,6 +11,11 @@ fn add_to_log(folder: io.Folder, losers: [Loser]) {
   append(folder.open_appender("log"), losers, edit trimmed)
 }
 
+// Returns the number of damaged records.
+fn each_loser(log: io.File, visit: fn(Loser)) -> Int {
+  each_record(log.reader(), (_, one) => visit(one))
+}
+
 fn logged(folder: io.Folder) -> List<Loser> {
   var losers = List<Loser>()
   expect each_loser(folder.open("log"), one => losers.push(one)) == 0
@@ -19,7 +24,9 @@ fn logged(folder: io.Folder) -> List<Loser> {
 
 // Reviews a day that has no samples, so every loser is a conflict.
 fn reviewed(folder: io.Folder, window: Span) -> List<Loser> {
-  review(folder.open("log"), window, losers_per_review, span => Run.empty(span)).conflicts
+  var outline = Outline.new(window)
+  outline
+    .review(folder.open("log"), window.start, losers_per_review, span => Run.empty(span)).conflicts
     .map(conflict => Loser { tick: conflict.tick, reading: conflict.lost })
 }
 
@@ -67,7 +74,6 @@ test "a value that lost several times is reviewed once, with its best reading" {
   expect reviewed(folder, Span { start: 0, end: 10 }) == [best, loser(5, 2), loser(6, 1)]
 }
 
-// Each review reads the whole log.
 test "a loser every two minutes of a day at 10 kHz takes one review" {
   folder = io.Folder.open_or_create("quakes")
   losers = List.filled_by(720, i => loser(i * 1_200_000, 1))
@@ -101,8 +107,9 @@ test "a larger log is reviewed in a few parts that fit, and no loser is left out
   losers = List.filled_by(ticks.size, i => loser(ticks[i] / crowding, i32(i)))
   add_to_log(folder, losers)
   var rest = Span { start: 0, end: 864_000_000 }, listed = List<Loser>(), reviews = 0
+  var outline = Outline.new(rest)
   while rest.size() > 0 {
-    found = review(folder.open("log"), rest, limit, span => Run.empty(span))
+    found = outline.review(folder.open("log"), rest.start, limit, span => Run.empty(span))
     part = found.conflicts.map(conflict => Loser { tick: conflict.tick, reading: conflict.lost })
     expect part.size <= limit
       or found.rest.start == rest.start + ticks_per_stretch
@@ -137,6 +144,39 @@ test "an index finds each piece's records, in a log that grows between its turns
       expect index.read(folder.open("log"), start)
         == all.filter(one => start <= one.tick < min(start + piece_size, 8))
     }
+  }
+}
+
+test "a review begins where it's told to, and sees what was logged since the last one" (
+  turns: [List<Tick>; 3],
+  starts: [Tick; 3],
+) {
+  folder = io.Folder.open_or_create("quakes")
+  var outline = Outline.new(Span { start: 0, end: 864_000_000 }), all = List<Loser>()
+  for turn, ticks in turns {
+    added = List.filled_by(ticks.size, i => loser(ticks[i] / 200, i32(all.size + i)))
+    add_to_log(folder, added)
+    all.extend(added)
+
+    // This is a damaged record, and a torn one that the next turn cuts off.
+    folder.open_to_write("log").add([u8(1); 40])
+    from = starts[turn] / 200
+    found = outline.review(folder.open("log"), from, losers_per_review, span => Run.empty(span))
+    expect found.damaged_records == 2 * (turn + 1)
+    expect found.conflicts.map(conflict => Loser { tick: conflict.tick, reading: conflict.lost })
+      == all.filter(one => one.tick >= from).sorted_by(one => one.tick)
+  }
+}
+
+test "a log that's damaged under its outline fails, and doesn't pass for a shorter one" {
+  folder = io.Folder.open_or_create("quakes")
+  add_to_log(folder, [loser(0, 1), loser(ticks_per_stretch, 1)])
+  var outline = Outline.new(Span { start: 0, end: 2 * ticks_per_stretch })
+  rest = outline.review(folder.open("log"), 0, 1, span => Run.empty(span)).rest
+  folder.open_to_write("log").write_at(48, [9])
+  expect outline.review(folder.open("log"), rest.start, 1, span => Run.empty(span)) fails io.Error {
+    reason: :changed,
+    ..,
   }
 }
 
