@@ -1,11 +1,7 @@
 # Notes
 
 ## Open questions
-- **What should `extract --every` show for an interval that has only some of its samples?** The
-  ticket doesn't say. The swing of just those would be small for a station that died in a quiet
-  second, and would be passed over as still ground, against rule 1. So the row has `NaN` for `min`,
-  `max` and `swing`, even if only one sample is missing. The cost is that a tremor in the part that
-  was recorded takes a shorter `--every` to see. Showing both would need another column.
+None.
 
 ## Rules that must always hold
 1. **A dead station never looks like still ground.** A zero that was measured reads back as zero,
