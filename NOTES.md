@@ -57,7 +57,7 @@ None.
   damaged record counts as a reading that never came, and makes the exit code 3.
 - A log that ends partway through a record has one damaged record, whatever left it so. The next
   recorder that adds to that log drops the end, and says so, with its usual counts and exit code.
-  After that the log reads as sound.
+  After that the log reads as sound. A kill in the middle of that write can lose the message.
 - `withdraw` counts before it saves. If a day in its window can't be read, it exits with 1 and
   changes nothing. If it meets damage, it withdraws, and exits with 3.
 - An option that takes a value is refused with exit code 2 if it's given twice, even with the same
