@@ -300,7 +300,7 @@ claim before ledger_file.save(_, _) inside Archive.withdraw, Archive.restore {
   io.Folder.lock(shared: false) returned _
 }
 
-fn main() -> u8 {
+pub fn main() -> u8 {
   command = cli.read<Command>("seismic", reject_repeats: true) catch e { return cli.report(e) }
   run(command) catch e { io.report(failed, "seismic: {e}") }
 }

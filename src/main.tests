@@ -1,37 +1,20 @@
-// These tests run the real main on a simulated machine. They use the first seconds of 1970, because
-// every byte of a simulated file takes memory, even in a hole.
-import crc
-import file_details
-import system
+// These tests run the real main on a simulated machine.
 import tasks
 import unix
 import server/scenarios {
-  CommandResult, check_all_or_nothing, check_concurrent, main_host, power_loss, read_file_bytes,
-  remove_file, run_command, set_disk_fault, start_command, wait, write_file,
+  CommandResult, check_all_or_nothing, check_concurrent, power_loss, read_file_bytes, remove_file,
+  run_command, set_disk_fault, start_command, wait, write_file,
 }
-
-fn with_tool(scene: fn()) { scenarios.run(main, autostart: false, scene) }
-
-fn seal(body: Str) -> Text { "${body}*{crc.crc32(0, body).hex(8)}\n" }
-
-fn at(second: Int) -> Text { "1970-01-01T00:00:{second.zero_pad(2)}.000Z" }
-fn window(from: Int, to: Int) -> Text { "--from {at(from)} --to {at(to)}" }
-
-fn packet(second: Int, values: Str, revision: Int = 0) -> Text {
-  seal("A@1 {at(second)} {revision} {values}")
+import ./end_to_end/helpers {
+  Obstacle, all_queries, alps_packet, at, coast_packet, damage, damage_report, disputes,
+  expect_output, fingerprint_of, four_seconds, ledger_path, overview_header, packet, receipt,
+  record, record_and_withdraw, record_past_a_blocked_day, record_two_days, samples_file, seal,
+  torn_report, values, window, with_tool, withdrawal,
 }
-
-fn record(input: Str) {
-  expect run_command("record quakes -", input: input).exit_code == 0
+import ./end_to_end/model {
+  Ban, FewRevisions, History, Sent, answers, model_answers, model_overview, model_receipt,
+  model_time, said_about,
 }
-
-// Returns just the value column.
-fn values(from: Int, to: Int) -> Text {
-  rows = run_command("extract quakes A@1 {window(from, to)}").stdout.lines()
-  rows[1..].map(row => copy (row.cut(',').1 else "")).join(" ")
-}
-
-const samples_file = "quakes/A@1/1970-01-01.samples"
 
 test "zeros and missing samples stay distinct within one block" with scenarios {
   with_tool(() => {
@@ -99,14 +82,6 @@ test "a damaged slot counts as missing until its packet comes again" with scenar
     expect values(0, 2) == "1 2"
   })
 }
-
-fn damage(file: Str, offset: Int) {
-  var bytes = read_file_bytes(file) else panic("it was just recorded")
-  bytes[offset] ^= 4
-  write_file(file, bytes)
-}
-
-fn damage_report(count: Int) -> Text { "seismic: damaged slots, which count as missing: {count}\n" }
 
 test "gaps lists a damaged slot as missing, and reports it" with scenarios {
   with_tool(() => {
@@ -212,8 +187,6 @@ test "a channel that has never reported is one long gap" with scenarios {
   })
 }
 
-fn fingerprint_of(line: Str) -> Text { copy line.trim().last_bytes(6) }
-
 test "a correction wins in either order, and the loser is kept once" with scenarios {
   (first, correction) = (packet(1, "0 9 9"), packet(2, "0 9 4", revision: 1))
   lines = if each(true, false) { [first, correction, first] } else { [correction, first, first] }
@@ -235,101 +208,6 @@ test "a damaged record of a loser is reported" with scenarios {
     result = run_command("conflicts quakes {window(0, 1)}")
     expect result.exit_code == 3 and result.stdout == conflicts.header
   })
-}
-
-// The model keeps every packet, and works out each instant from README.md's rules. The packets are
-// few and close, on both sides of a midnight, so that they often overlap.
-type Value = Int where -1 <= it <= 1
-type Values = List<Value> where 1 <= it.size <= 4
-type Tenths = Int where 0 <= it < 60
-type FewRevisions = Int where 0 <= it <= 1
-data Sent { tenths: Tenths, revision: FewRevisions, values: Values, ends_run: Bool }
-type History = List<Sent> where it.size <= 8
-data Said { value: Int, revision: Int, shift: Int, packet: Text }
-
-fn model_time(second: Int, fraction: Str = "000") -> Text {
-  whole = if second < 3 {
-    "1969-12-31T23:59:{57 + second}"
-  } else {
-    "1970-01-01T00:00:0{second - 3}"
-  }
-
-  "{whole}.{fraction}Z"
-}
-
-fn Sent.line(self) -> Text {
-  time = model_time(@tenths / 10, "{@tenths % 10}")
-  seal("A@1 {time} {@revision} {@values.map(value => "{value}").join(" ")}")
-}
-
-fn Said.text(self) -> Text { "{@value},{@revision},{@shift},{@packet}" }
-
-// A withdrawal, as the model keeps it.
-data Ban { from: Int, to: Int, revision: Int?, packet: Text?, is_active: Bool = true }
-
-fn Ban.hides(self, second: Int, said: Said) -> Bool {
-  @is_active
-    and @from <= second < @to
-    and (@revision else said.revision) == said.revision
-    and (@packet else said.packet) == said.packet
-}
-
-// The best comes first.
-fn said_about(second: Int, history: [Sent], bans: [Ban] = []) -> List<Said> {
-  history
-    .filter_map(sent => {
-      nearest = (sent.tenths + 5) / 10
-      Said {
-        value: try sent.values.get(second - nearest),
-        revision: sent.revision,
-        shift: (sent.tenths - nearest * 10) * 100_000_000,
-        packet: fingerprint_of(sent.line()),
-      }
-    })
-    .filter(said => not bans.any(ban => ban.hides(second, said)))
-    .sorted_by(said => (said.revision, -said.shift.abs(), said.shift, said.packet[..]))
-    .reversed()
-}
-
-// Returns what extract, gaps and conflicts should print for a window.
-fn model_answers(history: [Sent], from: Int, to: Int, bans: [Ban] = []) -> List<Text> {
-  var samples = "time,value,revision,shift_ns,packet\n"
-  var missing: Text = gaps.header, lost: Text = conflicts.header
-  for second in from..to {
-    said = said_about(second, history, bans)
-    samples.add("{model_time(second)},{said.first()?.text() else "NaN,,,"}\n")
-    if said.is_empty()
-        and (second == from or not said_about(second - 1, history, bans).is_empty()) {
-      var end = second
-      while end < to and said_about(end, history, bans).is_empty() { end += 1 }
-      missing.add("A@1,{model_time(second)},{model_time(end)},{end - second}\n")
-    }
-
-    for value in -1..=1 {
-      if said.first_where(one => one.value == value) is some(loser) and value != said[0].value {
-        lost.add("A@1,{model_time(second)},{said[0].text()},{loser.text()}\n")
-      }
-    }
-  }
-
-  [samples, missing, lost]
-}
-
-// Returns what extract should print with `--every`.
-fn model_overview(history: [Sent], from: Int, to: Int, seconds: Int, bans: [Ban] = []) -> Text {
-  var rows: Text = overview_header
-  for interval in List.filled_by(to - from, i => from + i).chunks(seconds) {
-    shown = interval.filter_map(second => said_about(second, history, bans).first()?.value).sorted()
-    rows.add("{model_time(interval[0])},")
-    if shown.size < interval.size {
-      rows.add("NaN,NaN,NaN\n")
-    } else {
-      (lowest, highest) = (shown[0], shown[shown.size - 1])
-      rows.add("{lowest},{highest},{highest - lowest}\n")
-    }
-  }
-
-  rows
 }
 
 type Second = Int where 0 <= it <= 12
@@ -459,17 +337,6 @@ test "a review sees the losers and the samples of one moment" with scenarios {
   })
 }
 
-// Returns each conflict as SECOND:KEPT>LOST.
-fn disputes() -> Text {
-  rows = run_command("conflicts quakes {window(0, 10)}").stdout.lines()
-  rows[1..]
-    .map(row => {
-      cells = row.split(',').list()
-      "{cells[1][18..19]}:{cells[2]}>{cells[6]}"
-    })
-    .join(" ")
-}
-
 test "three recorders at once leave every sample and every loser" with scenarios {
   with_tool(() => {
     simulate(
@@ -521,10 +388,6 @@ test "the simulator's packets can be recorded, at either end of time" with scena
   })
 }
 
-const four_seconds = "--from 2027-01-05T10:00:00Z --to 2027-01-05T10:00:04Z"
-const alps_packet = "$ALPS@1 2027-01-05T10:00:00Z 0 1 0*327615f1\n"
-const coast_packet = "$COAST@1 2027-01-05T10:00:00Z 0 7 0 9*fcd3b493\n"
-
 test "a file in place of a channel's folder costs the other channels nothing" with scenarios {
   with_tool(() => {
     write_file("q/BAD@1", "in the way\n")
@@ -549,21 +412,6 @@ test "a file in place of a channel's folder costs the other channels nothing" wi
   })
 }
 
-// BAD@1 has folders in place of its files for the 5th. The fifth packet is damaged.
-fn record_past_a_blocked_day() -> CommandResult {
-  for ending in ["samples", "losers"] {
-    write_file("q/BAD@1/2027-01-05.{ending}/x", "in the way\n")
-  }
-
-  input = alps_packet
-    + "$BAD@1 2027-01-05T23:59:58Z 0 1 2 3 4*dcdc7601\n"
-    + "$BAD@1 2027-01-06T00:00:03Z 0 0*d3bca5e6\n"
-    + coast_packet
-    + "$ALPS@1 2027-01-05T10:00:00Z 0 1 9*327615f1\n"
-    + "$COAST@1 2027-01-05T10:00:00Z 1 8*7c07714a\n"
-  run_command("record q -", input: input)
-}
-
 test "a packet that's partly in a blocked day is refused, and its other part is filed"
     with scenarios {
   with_tool(() => {
@@ -585,38 +433,6 @@ test "a packet that's partly in a blocked day is refused, and its other part is 
           """,
       }
   })
-}
-
-type Obstacle = link | wrong_kind | denial
-
-// Puts an obstacle where a file or a channel's folder belongs.
-fn Obstacle.put(self, name: Str) {
-  path = system.any_path(name)
-  main_host().run_function(() => {
-    io.make_folders(system.any_path(name.cut_last('/').0))
-    match self {
-      :link => file_details.make_symlink("elsewhere", path)
-      :wrong_kind => if name.ends_with("@1") {
-        io.save(path, "")
-      } else {
-        io.make_folders("{path}/x")
-      }
-      :denial => main_host().edit_disk(disk => disk.denied.push(name))
-    }
-  })
-}
-
-fn Obstacle.clear(self, name: Str) {
-  if self is :denial {
-    main_host().edit_disk(disk => disk.denied.retain(path => path != name))
-  } else {
-    main_host().run_function(() => io.remove_tree(system.any_path(name)))
-  }
-}
-
-fn answers(from: Int, to: Int, options: Str = "") -> List<Text> {
-  asked = "quakes A@1 {options} --from {model_time(from)} --to {model_time(to)}"
-  ["extract --details", "gaps", "conflicts"].map(query => run_command("{query} {asked}").stdout)
 }
 
 // Each packet is sent for A@1, which has one blocked day, and for B@1, which is all blocked.
@@ -730,17 +546,6 @@ test "gaps and conflicts go on past a channel that they can't read" with scenari
   })
 }
 
-// On each day, each channel gets gaps and a loser, whose winner may be damaged.
-fn record_two_days(channels: [Str], is_damaged: Bool) {
-  for channel in channels {
-    for date in ["1970-01-01", "1970-01-02"] {
-      start = "{channel} {date}T00:00:01Z"
-      record(seal("{start} 0 1 1 1") + seal("{start} 1 1 2 1"))
-      if is_damaged { damage("quakes/{channel}/{date}.samples", 2 * 16) }
-    }
-  }
-}
-
 test "whichever channel can't be read, and why, the others are listed as they were" with scenarios {
   channels = ["A@1", "B@1", "C@1"][..]
   (query, bad) = (each("gaps", "conflicts"), channels[each(0..3)])
@@ -809,18 +614,6 @@ test "with no channel named, a listing succeeds just if the folder has one" with
         CommandResult { exit_code: 1, stderr: "seismic: no channel has reported\n" }
       }
   })
-}
-
-const ledger_path = "quakes/A@1/withdrawals"
-
-fn withdrawal(from: Int, to: Int, options: Str = "") -> Text {
-  "withdraw quakes A@1 {window(from, to)} --reason bad {options}"
-}
-
-fn receipt(number: Int, replaced: Int, missing: Int) -> CommandResult {
-  CommandResult {
-    stdout: "withdrawal {number}: samples replaced: {replaced}, now missing: {missing}\n",
-  }
 }
 
 test "an unplugged sensor's zeros are withdrawn, however late they come" with scenarios {
@@ -908,10 +701,6 @@ test "a withdrawal that covers nothing changes nothing, even at a damaged slot" 
       == CommandResult { ..receipt(1, 0, 0), exit_code: 3, stderr: damage_report(1) }
     expect values(0, 1) == "NaN" and disputes() == "0:NaN>1"
   })
-}
-
-fn expect_output(command: Str, stdout: Str, input: Str = "") {
-  expect run_command(command, input: input) == CommandResult { stdout }
 }
 
 test "a wrong clock and a faulty correction are withdrawn, and one is restored" with scenarios {
@@ -1076,18 +865,6 @@ type Step =
 
 type Steps = List<Step> where it.size <= 8
 
-fn model_receipt(history: [Sent], bans: [Ban]) -> CommandResult {
-  var replaced = 0, missing = 0
-  for second in 0..12 {
-    was = said_about(second, history, bans[..bans.size - 1])
-    now = said_about(second, history, bans)
-    if was.first() == now.first() { continue }
-    if now.is_empty() { missing += 1 } else { replaced += 1 }
-  }
-
-  receipt(bans.size, replaced, missing)
-}
-
 test "packets, withdrawals and restores agree with the model, in any order" (
   history: [Sent; 8],
   sent_first: Pick,
@@ -1132,17 +909,6 @@ test "packets, withdrawals and restores agree with the model, in any order" (
 
     expect answers(0, 12) == model_answers(arrived, 0, 12)
   })
-}
-
-fn all_queries() -> List<Text> {
-  ["extract --details", "conflicts", "withdrawals"].map(
-    query => "{query} quakes A@1 {window(0, 5)}"
-  )
-}
-
-fn record_and_withdraw() {
-  record(packet(0, "1 1 1") + packet(0, "2 1 2", revision: 1))
-  expect run_command(withdrawal(0, 2, "--revision 1")) == receipt(1, replaced: 2, missing: 0)
 }
 
 test "a withdraw or a restore, and any other command, act as if one ran after the other"
@@ -1215,8 +981,6 @@ test "whatever fails, a correction that's withdrawn gives way to what it replace
     expect values(0, 3) == "1 1 NaN"
   })
 }
-
-const overview_header = "time,min,max,swing\n"
 
 test "an overview's intervals begin at the first sample time, and run across midnight"
     with scenarios {
@@ -1384,10 +1148,6 @@ test "a torn log is reported until a recorder drops its end, and says so" with s
       "withdrawal 1: samples replaced: 1, now missing: 0\n",
     )
   })
-}
-
-fn torn_report(log: Str) -> Text {
-  "seismic: \"{log}\": dropped a damaged record, which had been cut short\n"
 }
 
 type Cut = Int where 1 <= it < 32
