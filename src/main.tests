@@ -8,22 +8,23 @@ import server/scenarios {
 import ./end_to_end/helpers {
   Obstacle, all_queries, alps_packet, at, coast_packet, damage, damage_report, disputes,
   expect_output, fingerprint_of, four_seconds, ledger_path, overview_header, packet, receipt,
-  record, record_and_withdraw, record_past_a_blocked_day, record_two_days, samples_file, seal,
-  torn_report, values, window, with_tool, withdrawal,
+  record, record_and_withdraw, record_past_a_blocked_day, record_two_days, recorded_bytes,
+  samples_file, seal, torn_report, values, window, with_tool, withdrawal,
 }
 import ./end_to_end/model {
   Ban, FewRevisions, History, Sent, answers, model_answers, model_overview, model_receipt,
-  model_time, said_about,
+  model_time, model_window, said_about,
 }
 
 test "zeros and missing samples stay distinct within one block" with scenarios {
   with_tool(() => {
     write_file("late", packet(4, "0 -3") + packet(1, "0 0") + packet(4, "0 -3"))
-    expect run_command("record quakes late")
-      == CommandResult { stdout: "packets filed: 3, refused: 0, new samples: 4, conflicts: 0\n" }
+    expect_output(
+      "record quakes late",
+      "packets filed: 3, refused: 0, new samples: 4, conflicts: 0\n",
+    )
     expect values(0, 7) == "NaN 0 0 NaN 0 -3 NaN"
-    expect run_command("extract quakes A@1 {window(2, 4)}")
-      == CommandResult { stdout: "time,value\n{at(2)},0\n{at(3)},NaN\n" }
+    expect_output("extract quakes A@1 {window(2, 4)}", "time,value\n{at(2)},0\n{at(3)},NaN\n")
   })
 }
 
@@ -32,24 +33,26 @@ test "the details keep a timestamp that fell between samples" with scenarios {
     line = seal("B@4 1970-01-01T00:00:00.7Z 2 8 9")
     record(line)
     fingerprint = fingerprint_of(line)
-    expect run_command(
-      "extract quakes B@4 --details --from 1970-01-01T00:00:00.3Z --to 1970-01-01T00:00:01.1Z"
-    ).stdout == """
-      time,value,revision,shift_ns,packet
-      1970-01-01T00:00:00.500Z,NaN,,,
-      1970-01-01T00:00:00.750Z,8,2,-50000000,{fingerprint}
-      1970-01-01T00:00:01.000Z,9,2,-50000000,{fingerprint}
-
+    expect_output(
+      "extract quakes B@4 --details --from 1970-01-01T00:00:00.3Z --to 1970-01-01T00:00:01.1Z",
       """
+        time,value,revision,shift_ns,packet
+        1970-01-01T00:00:00.500Z,NaN,,,
+        1970-01-01T00:00:00.750Z,8,2,-50000000,{fingerprint}
+        1970-01-01T00:00:01.000Z,9,2,-50000000,{fingerprint}
+
+        """,
+    )
   })
 }
 
 test "a window that starts within a second before 1970 has the right times" with scenarios {
   with_tool(() => {
     record(seal("B@2 {at(0)} 0 7"))
-    expect run_command(
-      "extract quakes B@2 --from 1969-12-31T23:59:59.5Z --to 1970-01-01T00:00:00.5Z"
-    ).stdout == "time,value\n1969-12-31T23:59:59.500Z,NaN\n{at(0)},7\n"
+    expect_output(
+      "extract quakes B@2 --from 1969-12-31T23:59:59.5Z --to 1970-01-01T00:00:00.5Z",
+      "time,value\n1969-12-31T23:59:59.500Z,NaN\n{at(0)},7\n",
+    )
   })
 }
 
@@ -68,18 +71,16 @@ test "a refused packet is reported, and the others are filed" with scenarios {
 
 test "a damaged slot counts as missing until its packet comes again" with scenarios {
   with_tool(() => {
-    record(packet(0, "1 2"))
-    var bytes = read_file_bytes(samples_file) else panic("it was just recorded")
-    bytes[0] = 0
-    write_file(samples_file, bytes)
+    record(packet(0, "4 2"))
+    damage(samples_file, 0)  // The value's bytes are now those of a zero.
     expect run_command("extract quakes A@1 {window(0, 2)}") == CommandResult {
       exit_code: 3,
       stdout: "time,value\n{at(0)},NaN\n{at(1)},2\n",
-      stderr: "seismic: damaged slots, which count as missing: 1\n",
+      stderr: damage_report(1),
     }
 
-    record(packet(0, "1 2"))
-    expect values(0, 2) == "1 2"
+    record(packet(0, "4 2"))
+    expect values(0, 2) == "4 2"
   })
 }
 
@@ -100,7 +101,7 @@ test "gaps lists a damaged slot as missing, and reports it" with scenarios {
       stderr: damage_report(2),
     }
 
-    expect run_command("gaps quakes A@1 {window(2, 3)}") == CommandResult { stdout: gaps.header }
+    expect_output("gaps quakes A@1 {window(2, 3)}", gaps.header)
   })
 }
 
@@ -122,7 +123,7 @@ test "conflicts lists the losers of a damaged winner, and reports its slot once"
 test "a file that's cut off within a slot has lost that sample, and no other" with scenarios {
   with_tool(() => {
     record(packet(0, "1 2"))
-    bytes = read_file_bytes(samples_file) else panic("it was just recorded")
+    bytes = recorded_bytes(samples_file)
     write_file(samples_file, bytes[..each(17..32)])
     expect values(0, 3) == "1 NaN NaN"
     expect run_command("gaps quakes {window(0, 3)}").stderr == damage_report(1)
@@ -148,8 +149,9 @@ test "gaps lists each missing stretch of each channel" with scenarios {
   with_tool(() => {
     record(packet(5, "0") + packet(1, "0 0") + seal("B@2 {at(0)} 0 1 2 3"))
     for name in ["notes.txt", "C@1"] { write_file("quakes/{name}", "not a channel") }
-    expect run_command("gaps quakes {window(0, 8)}") == CommandResult {
-      stdout: """
+    expect_output(
+      "gaps quakes {window(0, 8)}",
+      """
         channel,from,to,samples
         A@1,{at(0)},{at(1)},1
         A@1,{at(3)},{at(5)},2
@@ -157,23 +159,26 @@ test "gaps lists each missing stretch of each channel" with scenarios {
         B@2,1970-01-01T00:00:01.500Z,{at(8)},13
 
         """,
-    }
+    )
 
-    expect run_command("gaps quakes A@1 {window(1, 3)}").stdout == gaps.header
-    expect run_command("gaps quakes {window(4, 4)}").stdout == gaps.header
+    expect_output("gaps quakes A@1 {window(1, 3)}", gaps.header)
+    expect_output("gaps quakes {window(4, 4)}", gaps.header)
   })
 }
 
 test "a gap is one row, however many days and files it crosses" with scenarios {
   with_tool(() => {
     record(packet(0, "1") + seal("A@1 1970-01-04T00:00:01Z 0 1"))
-    expect run_command("gaps quakes --from 0000-01-01 --to 9999-12-31").stdout == """
-      channel,from,to,samples
-      A@1,0000-01-01T00:00:00.000Z,{at(0)},62167219200
-      A@1,{at(1)},1970-01-04T00:00:01.000Z,259200
-      A@1,1970-01-04T00:00:02.000Z,9999-12-31T00:00:00.000Z,253401955198
-
+    expect_output(
+      "gaps quakes --from 0000-01-01 --to 9999-12-31",
       """
+        channel,from,to,samples
+        A@1,0000-01-01T00:00:00.000Z,{at(0)},62167219200
+        A@1,{at(1)},1970-01-04T00:00:01.000Z,259200
+        A@1,1970-01-04T00:00:02.000Z,9999-12-31T00:00:00.000Z,253401955198
+
+        """,
+    )
   })
 }
 
@@ -194,10 +199,9 @@ test "a correction wins in either order, and the loser is kept once" with scenar
     for line in lines { record(line) }
     expect values(0, 6) == "NaN 0 0 9 4 NaN"
     row = "A@1,{at(2)},0,1,0,{fingerprint_of(correction)},9,0,0,{fingerprint_of(first)}\n"
-    expect run_command("conflicts quakes {window(0, 6)}")
-      == CommandResult { stdout: conflicts.header + row }
-    expect run_command("conflicts quakes {window(0, 2)}").stdout == conflicts.header
-    expect run_command("conflicts quakes {window(3, 6)}").stdout == conflicts.header
+    expect_output("conflicts quakes {window(0, 6)}", conflicts.header + row)
+    expect_output("conflicts quakes {window(0, 2)}", conflicts.header)
+    expect_output("conflicts quakes {window(3, 6)}", conflicts.header)
   })
 }
 
@@ -225,16 +229,13 @@ test "every query agrees with a model that ignores the order of arrival" (
     }
 
     record(input)
+    stderr = if history.is_empty() { "seismic: \"A@1\" has never reported\n" } else { "" }
 
     // These are all of it, just the second day, and any part.
     for (from, to) in [(0, 12), (3, 12), (min(a, b), max(a, b))] {
-      asked = "quakes A@1 --from {model_time(from)} --to {model_time(to)}"
-      results =
-        ["extract --details", "gaps", "conflicts"].map(query => run_command("{query} {asked}"))
-      expect results.all(result => result.exit_code == 0)
-      expect results.map(result => result.stdout) == model_answers(history, from, to)
-      expect run_command("extract {asked} --every 2")
-        == CommandResult { ..results[0], stdout: model_overview(history, from, to, 2) }
+      expect answers(from, to) == model_answers(history, from, to)
+      expect run_command("extract quakes A@1 {model_window(from, to)} --every 2")
+        == CommandResult { stdout: model_overview(history, from, to, 2), stderr }
     }
   })
 }
@@ -384,7 +385,7 @@ test "the simulator's packets can be recorded, at either end of time" with scena
   )
   with_tool(() => {
     record(run_command("simulate {asked} --perfect").stdout)
-    expect run_command("gaps quakes {asked}").stdout == gaps.header
+    expect_output("gaps quakes {asked}", gaps.header)
   })
 }
 
@@ -399,8 +400,9 @@ test "a file in place of a channel's folder costs the other channels nothing" wi
         + "\"q/BAD@1\": it isn't a folder\n",
     }
 
-    expect run_command("extract q COAST@1 {four_seconds}") == CommandResult {
-      stdout: """
+    expect_output(
+      "extract q COAST@1 {four_seconds}",
+      """
         time,value
         2027-01-05T10:00:00.000Z,7
         2027-01-05T10:00:01.000Z,0
@@ -408,7 +410,7 @@ test "a file in place of a channel's folder costs the other channels nothing" wi
         2027-01-05T10:00:03.000Z,NaN
 
         """,
-    }
+    )
   })
 }
 
@@ -421,17 +423,17 @@ test "a packet that's partly in a blocked day is refused, and its other part is 
     expect result.stderr.contains(
       "BAD@1 at 2027-01-05T23:59:58Z: \"q/BAD@1/2027-01-05.samples\": it's a folder\n"
     )
-    expect run_command("extract q BAD@1 --from 2027-01-06 --to 2027-01-06T00:00:04Z")
-      == CommandResult {
-        stdout: """
-          time,value
-          2027-01-06T00:00:00.000Z,3
-          2027-01-06T00:00:01.000Z,4
-          2027-01-06T00:00:02.000Z,NaN
-          2027-01-06T00:00:03.000Z,0
+    expect_output(
+      "extract q BAD@1 --from 2027-01-06 --to 2027-01-06T00:00:04Z",
+      """
+        time,value
+        2027-01-06T00:00:00.000Z,3
+        2027-01-06T00:00:01.000Z,4
+        2027-01-06T00:00:02.000Z,NaN
+        2027-01-06T00:00:03.000Z,0
 
-          """,
-      }
+        """,
+    )
   })
 }
 
@@ -555,8 +557,7 @@ test "whichever channel can't be read, and why, the others are listed as they we
     record_two_days(channels, is_damaged)
     asked = "{query} quakes --from 1970-01-01 --to 1970-01-03"
     before = run_command(asked).stdout.lines().map(row => copy row)
-    if obstacle is not :denial { Obstacle.link.clear("quakes/{bad}{place}") }
-    obstacle.put("quakes/{bad}{place}")
+    obstacle.put_over("quakes/{bad}{place}")
 
     // The rows that it had come to are printed, and a gap that was still open isn't.
     is_late = place.contains("01-02")
@@ -623,11 +624,9 @@ test "an unplugged sensor's zeros are withdrawn, however late they come" with sc
     expect run_command(withdrawal(1, 5)) == receipt(2, replaced: 0, missing: 0)
     record(packet(2, "0 0 0 6", revision: 9))
     expect values(0, 6) == "5 NaN NaN NaN NaN 6"
-    expect run_command("gaps quakes {window(0, 6)}").stdout
-      == "{gaps.header}A@1,{at(1)},{at(5)},4\n"
-    expect run_command("gaps quakes {window(0, 6)} --raw").stdout == gaps.header
-    expect run_command("extract quakes A@1 {window(1, 2)} --raw").stdout
-      == "time,value\n{at(1)},0\n"
+    expect_output("gaps quakes {window(0, 6)}", "{gaps.header}A@1,{at(1)},{at(5)},4\n")
+    expect_output("gaps quakes {window(0, 6)} --raw", gaps.header)
+    expect_output("extract quakes A@1 {window(1, 2)} --raw", "time,value\n{at(1)},0\n")
   })
 }
 
@@ -657,7 +656,7 @@ test "a withdrawal that's refused changes nothing" with scenarios {
     }
 
     expect run_command("gaps nowhere A@1 {window(0, 1)}").exit_code == 1
-    expect run_command("gaps quakes {window(0, 1)}") == CommandResult { stdout: gaps.header }
+    expect_output("gaps quakes {window(0, 1)}", gaps.header)
     expect read_file_bytes(ledger_path) is none
   })
 }
@@ -687,7 +686,7 @@ test "a loser that's withdrawn gives way to one that agreed with it, in any orde
     before = run_command("conflicts quakes {window(0, 1)}")
     expect run_command(withdrawal(0, 1, "--revision 1")) == receipt(1, replaced: 0, missing: 0)
     row = "A@1,{at(0)},2,2,0,{fingerprint_of(lines[2])},1,0,0,{fingerprint_of(lines[0])}\n"
-    expect run_command("conflicts quakes {window(0, 1)}").stdout == conflicts.header + row
+    expect_output("conflicts quakes {window(0, 1)}", conflicts.header + row)
     expect run_command(withdrawal(0, 1, "--revision 2")) == receipt(2, replaced: 1, missing: 0)
     expect disputes() == "" and run_command("conflicts quakes {window(0, 1)} --raw") == before
   })
@@ -827,12 +826,7 @@ test "withdrawals that can't be read fail their channel, except for recording an
     record(packet(0, "1") + seal("B@1 {at(0)} 0 1") + seal("B@1 {at(0)} 1 2"))
     expect run_command(withdrawal(0, 2)).exit_code == 0
     expect run_command("withdraw quakes B@1 {window(1, 2)} --reason bad").exit_code == 0
-    if obstacle is some(kind) {
-      if kind is not :denial { remove_file(ledger_path) }
-      kind.put(ledger_path)
-    } else {
-      damage(ledger_path, 9)
-    }
+    if obstacle is some(kind) { kind.put_over(ledger_path) } else { damage(ledger_path, 9) }
 
     for query in ["gaps", "conflicts", "withdrawals"][..] {
       result = run_command("{query} quakes {window(0, 3)}")
@@ -883,7 +877,7 @@ test "packets, withdrawals and restores agree with the model, in any order" (
         :withdraw(from, extra, revision, pick) => {
           fingerprint = pick.map(chosen => fingerprint_of(history[chosen].line()))
           bans.push(Ban { from, to: from + extra + 1, revision, packet: fingerprint })
-          var asked = "--from {model_time(from)} --to {model_time(from + extra + 1)} --reason bad"
+          var asked = "{model_window(from, from + extra + 1)} --reason bad"
           if revision is some(given) { asked.add(" --revision {given}") }
           if fingerprint is some(given) { asked.add(" --packet {given}") }
           expect run_command("withdraw quakes A@1 {asked}") == model_receipt(arrived, bans)
@@ -897,7 +891,7 @@ test "packets, withdrawals and restores agree with the model, in any order" (
 
     for (from, to) in [(0, 12), (2, 5)] {
       expect answers(from, to) == model_answers(arrived, from, to, bans)
-      asked = "extract quakes A@1 --from {model_time(from)} --to {model_time(to)} --every {seconds}"
+      asked = "extract quakes A@1 {model_window(from, to)} --every {seconds}"
       expect_output(asked, model_overview(arrived, from, to, seconds, bans))
       expect_output("{asked} --raw", model_overview(arrived, from, to, seconds))
     }
@@ -1091,8 +1085,7 @@ test "an overview that fails prints no row for the interval that it was reading"
   obstacle = each(Obstacle.all)
   with_tool(() => {
     record(seal("A@1 {model_time(0)} 0 1 2 3 4"))
-    if obstacle is not :denial { remove_file(samples_file) }
-    obstacle.put(samples_file)
+    obstacle.put_over(samples_file)
     result = run_command("extract quakes A@1 --from {model_time(0)} --to {at(1)} --every 2")
     expect result.exit_code == 1 and result.stderr.contains(samples_file)
     expect result.stdout == "{overview_header}{model_time(0)},1,2,1\n"
@@ -1104,7 +1097,7 @@ test "a log that has lost its last byte doesn't give a false zero without a warn
   log = "quakes/A@1/1970-01-01.losers"
   with_tool(() => {
     record(packet(0, "0") + packet(0, "500", revision: 1) + packet(0, "9", revision: 2))
-    bytes = read_file_bytes(log) else panic("it was just recorded")
+    bytes = recorded_bytes(log)
     write_file(log, bytes[..bytes.size - 1])
     expect run_command("conflicts quakes {window(0, 1)}").exit_code == 3 and disputes() == "0:9>0"
     expect run_command(withdrawal(0, 1, "--revision 2"))
@@ -1172,7 +1165,7 @@ test "a log that ends within a record is read just as if that record were damage
     }
 
     log = "A@1/1970-01-01.{name.name}"
-    var bytes = read_file_bytes("torn/{log}") else panic("it was just recorded")
+    var bytes = recorded_bytes("torn/{log}")
     if is_zeroed { bytes[32..].fill(0) }
     write_file("torn/{log}", bytes[..64 - cut])
     damage("damaged/{log}", 48)

@@ -10,6 +10,7 @@ import /src/main
 
 pub fn with_tool(scene: fn()) { scenarios.run(main.main, autostart: false, scene) }
 
+// Expects a command to succeed, and to print this and no message.
 pub fn expect_output(command: Str, stdout: Str, input: Str = "") {
   expect run_command(command, input: input) == CommandResult { stdout }
 }
@@ -85,10 +86,19 @@ pub fn torn_report(log: Str) -> Text {
 
 // Damage and obstacles
 
+pub fn recorded_bytes(file: Str) -> List<u8> {
+  read_file_bytes(file) else panic("it was just recorded")
+}
+
+// Flips the bit that's worth 4.
 pub fn damage(file: Str, offset: Int) {
-  var bytes = read_file_bytes(file) else panic("it was just recorded")
+  var bytes = recorded_bytes(file)
   bytes[offset] ^= 4
   write_file(file, bytes)
+}
+
+pub fn remove_tree(name: Str) {
+  main_host().run_function(() => io.remove_tree(system.any_path(name)))
 }
 
 pub type Obstacle = link | wrong_kind | denial
@@ -110,11 +120,17 @@ pub fn Obstacle.put(self, name: Str) {
   })
 }
 
+// Puts an obstacle where there's a file or a folder already.
+pub fn Obstacle.put_over(self, name: Str) {
+  if self is not :denial { remove_tree(name) }
+  @put(name)
+}
+
 pub fn Obstacle.clear(self, name: Str) {
   if self is :denial {
     main_host().edit_disk(disk => disk.denied.retain(path => path != name))
   } else {
-    main_host().run_function(() => io.remove_tree(system.any_path(name)))
+    remove_tree(name)
   }
 }
 

@@ -23,6 +23,10 @@ pub fn model_time(second: Int, fraction: Str = "000") -> Text {
   "{whole}.{fraction}Z"
 }
 
+pub fn model_window(from: Int, to: Int) -> Text {
+  "--from {model_time(from)} --to {model_time(to)}"
+}
+
 pub fn Sent.line(self) -> Text {
   time = model_time(@tenths / 10, "{@tenths % 10}")
   seal("A@1 {time} {@revision} {@values.map(value => "{value}").join(" ")}")
@@ -112,6 +116,9 @@ pub fn model_receipt(history: [Sent], bans: [Ban]) -> CommandResult {
 
 // Returns what the program prints, to compare with `model_answers`.
 pub fn answers(from: Int, to: Int, options: Str = "") -> List<Text> {
-  asked = "quakes A@1 {options} --from {model_time(from)} --to {model_time(to)}"
-  ["extract --details", "gaps", "conflicts"].map(query => run_command("{query} {asked}").stdout)
+  ["extract --details", "gaps", "conflicts"].map(query => {
+    result = run_command("{query} quakes A@1 {options} {model_window(from, to)}")
+    expect result.exit_code == 0
+    result.stdout
+  })
 }
