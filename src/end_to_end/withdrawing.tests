@@ -4,8 +4,8 @@ import /src/conflicts
 import /src/gaps
 import /src/withdrawals
 import ./helpers {
-  at, disputes, expect_output, fingerprint_of, ledger_path, packet, receipt, record, seal, values,
-  window, with_tool, withdrawal,
+  at, disputes, expect_output, fingerprint_of, ledger_path, overview_header, packet, receipt,
+  record, seal, values, window, with_tool, withdrawal,
 }
 
 test "an unplugged sensor's zeros are withdrawn, however late they come" with scenarios {
@@ -180,5 +180,75 @@ test "withdrawals chooses and orders its channels as gaps does" with scenarios {
       stdout: withdrawals.header + rows.join(""),
       stderr: "seismic: \"C@1\" has never reported\n",
     }
+  })
+}
+
+// The second and third packets are as far from the grid, on either side. The fourth is torn, and
+// the last agrees with the faulty correction at midnight.
+test "a faulty correction is withdrawn from among late, torn and off-grid packets" with scenarios {
+  (eve, day) = ("2027-01-05T23:59", "2027-01-06T00:00")
+  asked = "--from {eve}:57.000Z --to {day}:01.000Z"
+  with_tool(() => {
+    write_file(
+      "late",
+      "$ALPS@2 {eve}:57.250000000Z 0 0 0 4 6*1e7ad1b1\n"
+        + "$ALPS@2 {eve}:58.600000000Z 0 5 6*784c7072\n"
+        + "$ALPS@2 {eve}:58.400000000Z 0 3*d0ea3af2\n"
+        + "$ALPS@2 {day}:01.000000000Z 0 123"
+        + "$ALPS@2 {eve}:59.000000000Z 1 900 0 -2*359717ee\n"
+        + "$ALPS@2 {day}:00.000000000Z 0 -2 1*391a8760\n",
+    )
+    expect run_command("record q late") == CommandResult {
+      exit_code: 3,
+      stdout: "packets filed: 5, refused: 1, new samples: 7, conflicts: 3\n",
+      stderr: "seismic: late: refused the packet at byte 164: "
+        + "it doesn't end with * and a checksum of 8 hex digits\n",
+    }
+
+    expect_output(
+      "extract q ALPS@2 --from {eve}:57.000Z --to {day}:01.500Z --details",
+      """
+        time,value,revision,shift_ns,packet
+        {eve}:57.000Z,NaN,,,
+        {eve}:57.500Z,0,0,-250000000,7ad1b1
+        {eve}:58.000Z,0,0,-250000000,7ad1b1
+        {eve}:58.500Z,5,0,100000000,4c7072
+        {eve}:59.000Z,900,1,0,9717ee
+        {eve}:59.500Z,0,1,0,9717ee
+        {day}:00.000Z,-2,1,0,9717ee
+        {day}:00.500Z,1,0,0,1a8760
+        {day}:01.000Z,NaN,,,
+
+        """,
+    )
+    expect run_command("withdraw q ALPS@2 {asked} --revision 1 --reason faulty")
+      == receipt(1, replaced: 2, missing: 1)
+
+    remaining = conflicts.header
+      + "ALPS@2,{eve}:58.500Z,5,0,100000000,4c7072,3,0,-100000000,ea3af2\n"
+      + "ALPS@2,{eve}:58.500Z,5,0,100000000,4c7072,4,0,-250000000,7ad1b1\n"
+    expect_output("conflicts q {asked}", remaining)
+    expect_output(
+      "conflicts q {asked} --raw",
+      "{remaining}ALPS@2,{eve}:59.000Z,900,1,0,9717ee,6,0,100000000,4c7072\n",
+    )
+
+    overview = "extract q ALPS@2 --from {eve}:57.500Z --to {day}:01.000Z --every 1"
+    (first, last) = ("{overview_header}{eve}:57.500Z,0,0,0\n", "{day}:00.500Z,1,1,0\n")
+    expect_output(overview, "{first}{eve}:58.500Z,5,6,1\n{eve}:59.500Z,NaN,NaN,NaN\n{last}")
+    expect_output(
+      "{overview} --raw",
+      "{first}{eve}:58.500Z,5,900,895\n{eve}:59.500Z,-2,0,2\n{last}",
+    )
+    expect_output(
+      "gaps q --from 2027-01-04 --to 2027-01-08",
+      """
+        channel,from,to,samples
+        ALPS@2,2027-01-04T00:00:00.000Z,{eve}:57.500Z,345595
+        ALPS@2,{eve}:59.500Z,{day}:00.000Z,1
+        ALPS@2,{day}:01.000Z,2027-01-08T00:00:00.000Z,345598
+
+        """,
+    )
   })
 }
