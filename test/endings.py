@@ -7,15 +7,8 @@ import itertools
 import os
 import subprocess
 import time
-import zlib
 
-PROGRAM = os.environ["PROGRAM"]
-DAY = ["--from", "2027-01-05", "--to", "2027-01-06"]
-
-
-def packet(second):
-    body = f"A@1 2027-01-05T00:{second // 60:02}:{second % 60:02}Z 0 {second}"
-    return f"${body}*{zlib.crc32(body.encode()):08x}".encode()
+from helpers import PROGRAM, packet, shown
 
 
 def check(ending, backlog):
@@ -32,7 +25,7 @@ def check(ending, backlog):
         # A packet with no newline is only passed on at the next one, or at the ending.
         with open(pipe, "wb", buffering=0) as writer:
             for second in range(backlog):
-                writer.write(packet(second))
+                writer.write(packet(second).rstrip())
                 time.sleep(0.02)
             time.sleep(1)
             if ending == "signal":
@@ -43,7 +36,7 @@ def check(ending, backlog):
         sent = backlog
         with contextlib.suppress(OSError):  # With no reader, the station knows to send it later.
             writer = os.open(pipe, os.O_WRONLY | os.O_NONBLOCK)
-            os.write(writer, packet(sent))
+            os.write(writer, packet(sent).rstrip())
             os.close(writer)
             sent += 1
     finally:
@@ -51,9 +44,8 @@ def check(ending, backlog):
         code = recorder.wait()
 
     assert code in ([0] if ending == "once" else [-15, 143]), (ending, backlog, code)
-    rows = subprocess.check_output([PROGRAM, "extract", archive, "A@1", *DAY], text=True).splitlines()
-    filed = [row.split(",")[1] for row in rows[1 : sent + 2]]
-    assert filed == [*map(str, range(sent)), "NaN"], (ending, backlog, filed[-3:])
+    values = shown(archive)[: sent + 1]
+    assert values == [*map(str, range(sent)), "NaN"], (ending, backlog, values[-3:])
 
 
 cases = [*itertools.product(["once", "signal"], [1, 64, 65, 66, 100])]

@@ -7,17 +7,11 @@ import shutil
 import subprocess
 import time
 
-PROGRAM = os.environ["PROGRAM"]
+from helpers import DAY, HOUR, PROGRAM, rows, run, shown
+
 CHANNEL = "ALPS.HHZ@100"
-DAY = ["--from", "2027-01-05", "--to", "2027-01-06"]
-MORNING = ["--from", "2027-01-05", "--to", "2027-01-05T01:00:00Z"]
 SAMPLES = f"{CHANNEL}/2027-01-05.samples"
 rng = random.Random(1)
-
-
-def run(*arguments):
-    """Fails unless the exit code is 0, so a query fails if it meets a damaged slot."""
-    return subprocess.run([PROGRAM, *arguments], check=True, stdout=subprocess.PIPE).stdout
 
 
 def start(archive, source):
@@ -26,12 +20,7 @@ def start(archive, source):
 
 
 def missing(archive):
-    rows = run("gaps", archive, CHANNEL, *DAY).splitlines()[1:]
-    return sum(int(row.split(b",")[3]) for row in rows)
-
-
-def morning(archive):
-    return [row.split(b",")[1] for row in run("extract", archive, CHANNEL, *MORNING).splitlines()[1:]]
+    return sum(int(row[3]) for row in rows("gaps", archive, CHANNEL, *DAY))
 
 
 # One recorder files the day in peace. The station's torn lines make it exit with 3.
@@ -42,10 +31,10 @@ assert start("calm", "day").wait() == 3
 
 # It has the ground's true motion wherever it has anything, and holes elsewhere.
 with open("perfect", "wb") as out:
-    out.write(run("simulate", CHANNEL, *MORNING, "--perfect"))
+    out.write(run("simulate", CHANNEL, *HOUR, "--perfect"))
 run("record", "truth", "perfect")
-truth = morning("truth")
-assert all(value in (true, b"NaN") for value, true in zip(morning("calm"), truth))
+truth = shown("truth", HOUR, CHANNEL)
+assert all(value in (true, "NaN") for value, true in zip(shown("calm", HOUR, CHANNEL), truth))
 assert 0 < missing("calm") < 1_000_000
 status = os.stat(f"calm/{SAMPLES}")
 assert status.st_blocks * 512 < status.st_size - missing("calm") * 8
@@ -83,8 +72,8 @@ for turn in range(8):
             recorder.wait()
 
     # Each sample is one that the station sent, with or without its spike, and none has gone.
-    for value, true in zip(morning("rough"), truth):
-        assert value in (true, b"NaN") or int(value) == int(true) + 30_000
+    for value, true in zip(shown("rough", HOUR, CHANNEL), truth):
+        assert value in (true, "NaN") or int(value) == int(true) + 30_000
     was_missing, still_missing = still_missing, missing("rough")
     assert still_missing <= was_missing
 

@@ -3,18 +3,16 @@
 import fcntl
 import os
 import subprocess
-import zlib
 
-PROGRAM = os.environ["PROGRAM"]
-DAY = ["--from", "2027-01-05", "--to", "2027-01-06"]
+from helpers import DAY, PROGRAM, packet
+
 QUERIES = [[query, "quakes", "A@1", *DAY] for query in ["extract", "gaps", "conflicts"]]
 
 
 def recorder(channel, revision):
     """Returns a command that files 20,000 samples, each with the value `revision`."""
-    body = f"{channel} 2027-01-05T00:00:00Z {revision}" + f" {revision}" * 20_000
-    with open(f"{channel}-{revision}", "w") as out:
-        out.write(f"${body}*{zlib.crc32(body.encode()):08x}\n")
+    with open(f"{channel}-{revision}", "wb") as out:
+        out.write(packet(0, " ".join([str(revision)] * 20_000), revision, channel))
     return ["record", "quakes", out.name]
 
 

@@ -14,22 +14,11 @@ import subprocess
 import sys
 import tempfile
 import time
-import zlib
 
-PROGRAM = os.environ["PROGRAM"]
-MINUTE = ["--from", "2027-01-05", "--to", "2027-01-05T00:01:00Z"]
+from helpers import PROGRAM, filed, packet
+
 QUIET = {"stdout": subprocess.DEVNULL, "stderr": subprocess.DEVNULL}
 TOP = os.getcwd()
-
-
-def packet(second):
-    body = f"A@1 2027-01-05T00:00:{second:02}Z 0 {second}"
-    return f"${body}*{zlib.crc32(body.encode()):08x}\n".encode()
-
-
-def filed():
-    done = subprocess.run([PROGRAM, "extract", "q", "A@1", *MINUTE], capture_output=True, text=True)
-    return [int(value) for row in done.stdout.splitlines()[1:] if (value := row.split(",")[1]) != "NaN"]
 
 
 def try_send(second):
@@ -94,9 +83,9 @@ def wait_until(is_done, recorder):
 
 
 def expect_still_listening(recorder, sent):
-    wait_until(lambda: filed() == sent, recorder)
+    wait_until(lambda: filed("q") == sent, recorder)
     wait_until(lambda: try_send(2), recorder)
-    wait_until(lambda: filed() == [*sent, 2], recorder)
+    wait_until(lambda: filed("q") == [*sent, 2], recorder)
 
 
 def replace(moment):
@@ -141,7 +130,7 @@ def stop(moment):
         with contextlib.suppress(OSError):  # The signal may have ended it already.
             ptrace(DETACH, recorder.pid)
         assert recorder.wait(timeout=30) == -signal.SIGTERM
-        assert filed() == sent, "a packet was lost"
+        assert filed("q") == sent, "a packet was lost"
 
 
 def race(_):

@@ -5,15 +5,8 @@ import itertools
 import os
 import subprocess
 import time
-import zlib
 
-PROGRAM = os.environ["PROGRAM"]
-MINUTE = ["--from", "2027-01-05", "--to", "2027-01-05T00:01:00Z"]
-
-
-def packet(second):
-    body = f"A@1 2027-01-05T00:00:{second:02}Z 0 {second}"
-    return f"${body}*{zlib.crc32(body.encode()):08x}\n".encode()
+from helpers import PROGRAM, filed, packet
 
 
 def wait_until(is_done, what):
@@ -36,11 +29,6 @@ def try_send(pipe, text):
 def start(*arguments):
     command = ["timeout", "-s", "KILL", "100", PROGRAM, "record", *arguments]
     return subprocess.Popen(command, stdout=subprocess.PIPE, stderr=subprocess.PIPE, text=True)
-
-
-def filed(archive):
-    rows = subprocess.check_output([PROGRAM, "extract", archive, "A@1", *MINUTE], text=True).splitlines()
-    return [int(value) for row in rows[1:] if (value := row.split(",")[1]) != "NaN"]
 
 
 def check(old_writer, meanwhile):

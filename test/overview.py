@@ -1,12 +1,10 @@
 #!/usr/bin/env python3
 """Checks each row of a whole day's overview at 100 Hz, whose intervals cross the pieces read."""
-import os
-import subprocess
-import zlib
 from array import array
 from datetime import datetime, timedelta
 
-PROGRAM = os.environ["PROGRAM"]
+from helpers import run, seal
+
 MINUTE, DAY, PIECE = 6000, 8_640_000, 65_536
 
 # The values grow and change sign, so an interval's extremes are its last two samples. In the second
@@ -19,15 +17,8 @@ def time(tick):
     return moment.isoformat(timespec="milliseconds") + "Z"
 
 
-def packet(start):
-    body = f"A@100 {time(start)} 0 {' '.join(map(str, VALUES[start:start + MINUTE]))}"
-    return f"${body}*{zlib.crc32(body.encode()):08x}\n"
-
-
-def run(*arguments, data=""):
-    done = subprocess.run([PROGRAM, *arguments], input=data, capture_output=True, text=True, timeout=60)
-    assert done.returncode == 0, (arguments, done.stderr)
-    return done.stdout
+def minute_from(start):
+    return seal(f"A@100 {time(start)} 0 {' '.join(map(str, VALUES[start:start + MINUTE]))}")
 
 
 def window(start, end):
@@ -35,19 +26,19 @@ def window(start, end):
 
 
 def check(start, end, seconds, withdrawn=()):
-    rows = ["time,min,max,swing"]
+    expected = ["time,min,max,swing"]
     for first in range(start, end, 100 * seconds):
         stop = min(first + 100 * seconds, end)
         if first < 0 or stop > len(VALUES) or any(first <= tick < stop for tick in withdrawn):
-            rows.append(f"{time(first)},NaN,NaN,NaN")
+            expected.append(f"{time(first)},NaN,NaN,NaN")
         else:
             low, high = min(VALUES[first:stop]), max(VALUES[first:stop])
-            rows.append(f"{time(first)},{low},{high},{high - low}")
+            expected.append(f"{time(first)},{low},{high},{high - low}")
     printed = run("extract", *window(start, end), "--every", str(seconds))
-    assert printed.splitlines() == rows, (start, end, seconds)
+    assert printed.decode().splitlines() == expected, (start, end, seconds)
 
 
-run("record", "day", "-", data="".join(map(packet, range(0, len(VALUES), MINUTE))))
+run("record", "day", "-", data=b"".join(map(minute_from, range(0, len(VALUES), MINUTE))))
 check(0, DAY, 60)
 check(37, DAY + 2 * MINUTE, 1)
 check(-365 * DAY, 365 * DAY, 86_400)

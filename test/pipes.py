@@ -4,26 +4,19 @@ import os
 import signal
 import subprocess
 import time
-import zlib
 
-PROGRAM = os.environ["PROGRAM"]
+from helpers import PROGRAM, packet, shown
+
 signal.alarm(120)  # Opening a pipe would wait forever for a recorder that has died.
 
 
-def packet(second, value):
-    body = f"A@1 2027-01-05T00:{second // 60:02}:{second % 60:02}Z 0 {value}"
-    return f"${body}*{zlib.crc32(body.encode()):08x}\n"
-
-
-def send(pipe, text):
-    with open(pipe, "w") as writer:
-        writer.write(text)
+def send(pipe, data):
+    with open(pipe, "wb") as writer:
+        writer.write(data)
 
 
 def values(count):
-    window = ["--from", "2027-01-05", "--to", "2027-01-05T01:00:00Z"]
-    done = subprocess.run([PROGRAM, "extract", "quakes", "A@1", *window], capture_output=True)
-    return [row.split(",")[1] for row in done.stdout.decode().splitlines()[1 : count + 1]]
+    return shown("quakes")[:count]
 
 
 def wait_for(expected):
@@ -102,7 +95,7 @@ wait_for([*values(2001), "1"])
 time.sleep(0.5)
 station = subprocess.Popen(["timeout", "60", "sh", "-c", 'printf %s "$0" > north', packet(2002, 2)])
 time.sleep(0.5)
-send("south", "")
+send("south", b"")
 assert recorder.wait() == 0
 recorder = start("north")
 try:

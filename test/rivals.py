@@ -5,9 +5,9 @@ import itertools
 import os
 import subprocess
 import time
-import zlib
 
-PROGRAM = os.environ["PROGRAM"]
+from helpers import PROGRAM, packet
+
 WAYS = {
     "name": "pipe",
     "link": "link",
@@ -16,11 +16,6 @@ WAYS = {
     "dev-stdin": "/dev/stdin < pipe",
     "descriptor": "/dev/fd/3 3< pipe",
 }
-
-
-def packet(channel):
-    body = f"{channel}@1 2027-01-05T00:00:00Z 0 7"
-    return f"${body}*{zlib.crc32(body.encode()):08x}\n".encode()
 
 
 def start(folder, way):
@@ -37,7 +32,7 @@ def check(first, second):
     writer = os.open(f"{folder}/pipe", os.O_RDWR)
     recorders = [start(folder, first)]
     try:
-        os.write(writer, packet("A"))
+        os.write(writer, packet(0, 7, channel="A@1"))
         deadline = time.monotonic() + 30
         while not os.path.exists(f"{folder}/quakes/A@1"):
             assert time.monotonic() < deadline, "the first recorder filed nothing"
@@ -45,7 +40,7 @@ def check(first, second):
 
         recorders.append(start(folder, second))
         assert recorders[1].wait(timeout=20) == 1 and "another recorder" in recorders[1].stderr.read()
-        os.write(writer, packet("B"))
+        os.write(writer, packet(0, 7, channel="B@1"))
     finally:
         for recorder in recorders:
             recorder.terminate()

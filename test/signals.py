@@ -5,16 +5,15 @@ import os
 import signal
 import subprocess
 import time
-import zlib
 
-PROGRAM = os.environ["PROGRAM"]
-DAY = ["--from", "2027-01-05", "--to", "2027-01-06"]
+from helpers import DAY, PROGRAM, packet, shown
+
 signal.alarm(120)
 
 
-def packet(second):
-    body = f"A@1 2027-01-05T{second // 3600:02}:{second // 60 % 60:02}:{second % 60:02}Z 0 {second}"
-    return f"${body}*{zlib.crc32(body.encode()):08x}".ljust(2000).encode() + b"\n"
+def padded(second):
+    """A pipe is soon full of these."""
+    return packet(second).rstrip().ljust(2000) + b"\n"
 
 
 def fill(pipe, sent, reopens):
@@ -23,7 +22,7 @@ def fill(pipe, sent, reopens):
     fcntl.fcntl(writer, fcntl.F_SETPIPE_SZ, 1 << 20)  # This is the most that Linux allows by default.
     while time.monotonic() < last_sent + 0.5:
         try:
-            os.write(writer, packet(sent))
+            os.write(writer, padded(sent))
         except BlockingIOError:
             time.sleep(0.01)
             continue
@@ -51,7 +50,7 @@ for number in [signal.SIGHUP, signal.SIGINT, signal.SIGTERM]:
         try:
             # Once this has been filed, the recorder is listening for signals.
             with open(pipe, "wb") as writer:
-                writer.write(packet(0))
+                writer.write(padded(0))
             while not os.path.exists(f"{archive}/A@1/2027-01-05.samples"):
                 time.sleep(0.01)
 
@@ -67,8 +66,7 @@ for number in [signal.SIGHUP, signal.SIGINT, signal.SIGTERM]:
 
         assert recorder.returncode == -number, (number, recorder.returncode)
         assert summary == f"packets filed: {sent}, refused: 0, new samples: {sent}, conflicts: 0\n", (sent, summary)
-        rows = subprocess.check_output([PROGRAM, "extract", archive, "A@1", *DAY], text=True).splitlines()
-        assert [row.split(",")[1] for row in rows[1 : sent + 2]] == [*map(str, range(sent)), "NaN"]
+        assert shown(archive, DAY)[: sent + 1] == [*map(str, range(sent)), "NaN"]
 
 # On an overloaded machine the recorder only runs in short spells, and still empties its pipe.
 os.mkfifo("slow")
@@ -76,13 +74,13 @@ recorder = subprocess.Popen([PROGRAM, "record", "starved", "slow"], stdout=subpr
 try:
     writer = os.open("slow", os.O_WRONLY)
     fcntl.fcntl(writer, fcntl.F_SETPIPE_SZ, 1 << 20)
-    os.write(writer, packet(0))
+    os.write(writer, padded(0))
     while not os.path.exists("starved/A@1/2027-01-05.samples"):
         time.sleep(0.01)
 
     recorder.send_signal(signal.SIGSTOP)
     for second in range(1, 500):
-        os.write(writer, packet(second))
+        os.write(writer, padded(second))
     recorder.terminate()
     for _ in range(15):
         recorder.send_signal(signal.SIGCONT)
@@ -121,18 +119,12 @@ def stop_in_a_file(archive, text, operand):
     return int(summary.split()[2].rstrip(",")), log.splitlines()
 
 
-def long_packet(second, count):
-    body = f"A@1 2027-01-05T{second // 3600:02}:{second // 60 % 60:02}:{second % 60:02}Z 0" + " -123456789" * count
-    return f"${body}*{zlib.crc32(body.encode()):08x}\n".encode()
-
-
 # Wherever a stop falls in a file, only damaged packets are refused, and the rest are filed whole or not at all.
 for count in [1, 100, 20_000]:
-    once = b"".join(long_packet(second, count) for second in range(0, 80_000, count))
+    once = b"".join(packet(second, " ".join(["-123456789"] * count)) for second in range(0, 80_000, count))
     for operand in ["packets", "-"]:
         archive = f"from-file-{count}{operand}"
-        filed, log = stop_in_a_file(archive, b"$torn\n" + once * (20_000_000 // len(once)), operand)
+        packets, log = stop_in_a_file(archive, b"$torn\n" + once * (20_000_000 // len(once)), operand)
         assert len(log) == 1 and "at byte 0:" in log[0], (count, operand, log)
-        rows = subprocess.check_output([PROGRAM, "extract", archive, "A@1", *DAY], text=True).splitlines()
-        size = min(filed * count, 80_000)
-        assert [row.split(",")[1] for row in rows[1:]] == ["-123456789"] * size + ["NaN"] * (86_400 - size)
+        size = min(packets * count, 80_000)
+        assert shown(archive, DAY) == ["-123456789"] * size + ["NaN"] * (86_400 - size)

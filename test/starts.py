@@ -9,15 +9,8 @@ import socket
 import subprocess
 import tempfile
 import time
-import zlib
 
-PROGRAM = os.environ["PROGRAM"]
-MINUTE = ["--from", "2027-01-05", "--to", "2027-01-05T00:01:00Z"]
-
-
-def packet(second, values, revision=0):
-    body = f"A@1 2027-01-05T00:00:{second:02}Z {revision} {values}"
-    return f"${body}*{zlib.crc32(body.encode()):08x}\n"
+from helpers import PROGRAM, filed, packet, run
 
 
 def start(folder, script, *arguments):
@@ -39,19 +32,14 @@ def station(folder, pipe, text, pause=0):
     return process
 
 
-def filed(folder):
-    done = subprocess.run([PROGRAM, "extract", "q", "A@1", *MINUTE], cwd=folder, capture_output=True, text=True)
-    return [int(value) for row in done.stdout.splitlines()[1:] if (value := row.split(",")[1]) != "NaN"]
-
-
 def expect_next_recorder_has(folder, stations, values):
-    recorder = record(folder, "alps coast")
+    recorder, archive = record(folder, "alps coast"), f"{folder}/q"
     try:
         codes = [process.wait(timeout=30) for process in stations]
         assert not any(codes), f"the stations ended with {codes}"
         deadline = time.monotonic() + 20
-        while filed(folder) != values:
-            assert time.monotonic() < deadline, f"a packet was lost: {filed(folder)}"
+        while filed(archive) != values:
+            assert time.monotonic() < deadline, f"a packet was lost: {filed(archive)}"
             time.sleep(0.05)
     finally:
         recorder.kill()
@@ -110,7 +98,7 @@ def check_limit(max_open):
     """Filing these takes the most files that it can: a recovery, and then both logs."""
     folder = folder_with_pipes()
     earlier = packet(0, "1 1") + packet(0, "1 2", revision=1)
-    subprocess.run([PROGRAM, "record", "q", "-"], cwd=folder, input=earlier, text=True, capture_output=True, check=True)
+    run("record", f"{folder}/q", "-", data=earlier)
     open(f"{folder}/q/A@1/2027-01-05.unsynced", "w").close()
     stations = [station(folder, "alps", packet(0, "1 3", revision=2)), station(folder, "coast", packet(3, 5))]
     recorder = record(folder, "alps empty coast --once", max_open)

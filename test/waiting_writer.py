@@ -7,15 +7,8 @@ import struct
 import subprocess
 import termios
 import time
-import zlib
 
-PROGRAM = os.environ["PROGRAM"]
-HOUR = ["--from", "2027-01-05", "--to", "2027-01-05T01:00:00Z"]
-
-
-def packet(second):
-    body = f"A@1 2027-01-05T00:{second // 60:02}:{second % 60:02}Z 0 {second}"
-    return f"${body}*{zlib.crc32(body.encode()):08x}\n".encode()
+from helpers import PROGRAM, filed, packet
 
 
 def holds_within(seconds, is_done):
@@ -29,11 +22,6 @@ def holds_within(seconds, is_done):
 
 def is_drained(writer):
     return struct.unpack("i", fcntl.ioctl(writer, termios.FIONREAD, bytes(4))) == (0,)
-
-
-def filed(archive):
-    rows = subprocess.check_output([PROGRAM, "extract", archive, "A@1", *HOUR], text=True).splitlines()
-    return [int(value) for row in rows[1:] if (value := row.split(",")[1]) != "NaN"]
 
 
 def check(backlog, pause):

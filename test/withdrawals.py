@@ -6,22 +6,15 @@ import shutil
 import subprocess
 import zlib
 
-PROGRAM = os.environ["PROGRAM"]
-DAY = ["--from", "2027-01-05", "--to", "2027-01-06"]
+from helpers import DAY, PROGRAM, packet, run
+
 SECOND = ["--from", "2027-01-05", "--to", "2027-01-05T00:00:01Z"]
 HIGHER = ["--revision", "1", "--reason", "faulty"]
 COUNT = 8_640_000
 
 
-def packet(minute, revision, values):
-    body = f"A@100 2027-01-05T{minute // 60:02}:{minute % 60:02}:00Z {revision}{values}"
-    return f"${body}*{zlib.crc32(body.encode()):08x}\n".encode()
-
-
-def run(*arguments, data=b"", code=0):
-    done = subprocess.run([PROGRAM, *arguments], input=data, capture_output=True, timeout=60)
-    assert done.returncode == code, (arguments, done.stderr)
-    return done.stdout
+def minute_packet(minute, revision, values):
+    return packet(60 * minute, values.lstrip(), revision, "A@100")
 
 
 def start(*arguments):
@@ -30,9 +23,9 @@ def start(*arguments):
 
 
 # The correction agrees with every other sample, so both logs are needed. It comes out of order.
-run("record", "day", "-", data=b"".join(packet(n, 0, f" 0 {n}" * 3000) for n in range(1440)))
+run("record", "day", "-", data=b"".join(minute_packet(n, 0, f" 0 {n}" * 3000) for n in range(1440)))
 sound = zlib.crc32(run("extract", "day", "A@100", *DAY, "--details"))
-run("record", "day", "-", data=b"".join(packet(n * 77 % 1440, 1, " 0 -1" * 3000) for n in range(1440)))
+run("record", "day", "-", data=b"".join(minute_packet(n * 77 % 1440, 1, " 0 -1" * 3000) for n in range(1440)))
 receipt = run("withdraw", "day", "A@100", *DAY, *HIGHER)
 assert receipt == b"withdrawal 1: samples replaced: %d, now missing: 0\n" % COUNT, receipt
 assert zlib.crc32(run("extract", "day", "A@100", *DAY, "--details")) == sound
@@ -43,10 +36,10 @@ assert run("extract", "day", "A@100", *DAY).count(b",-1\n") == COUNT // 2
 shutil.rmtree("day")
 
 # An old archive has no log of what agreed, so such a reading counts once it's sent again.
-run("record", "old", "-", data=packet(0, 0, " 7") + packet(0, 1, " 7"))
+run("record", "old", "-", data=minute_packet(0, 0, " 7") + minute_packet(0, 1, " 7"))
 os.remove("old/A@100/2027-01-05.agreed")
 assert run("withdraw", "old", "A@100", *SECOND, *HIGHER).endswith(b"replaced: 0, now missing: 1\n")
-run("record", "old", "-", data=packet(0, 0, " 7"))
+run("record", "old", "-", data=minute_packet(0, 0, " 7"))
 assert b"Z,7,0,0," in run("extract", "old", "A@100", *SECOND, "--details")
 
 # A copy carries its withdrawals, and a pipe in their place doesn't make a query hang.
@@ -61,7 +54,7 @@ run("gaps", "copy", *SECOND, code=1)
 recorder = start("record", "old", "-")
 rivals = []
 for minute in range(1, 13):
-    recorder.stdin.write(packet(minute, 0, " 1" * 6000))
+    recorder.stdin.write(minute_packet(minute, 0, " 1" * 6000))
     recorder.stdin.flush()
     rivals.append(start("withdraw", "old", "A@100", *SECOND, "--reason", "unplugged"))
 receipts = sorted([int(n) for n in re.findall(rb"\d+", rival.communicate()[0])] for rival in rivals)
