@@ -1,14 +1,12 @@
 #!/usr/bin/env python3
 """However a recorder comes to be done with a pipe, a packet that the pipe then takes is filed."""
-import concurrent.futures
 import contextlib
-import fcntl
 import itertools
 import os
 import subprocess
 import time
 
-from helpers import PROGRAM, packet, shown
+from helpers import check_all, hold_lock, packet, shown, start_recorder
 
 
 def check(ending, backlog):
@@ -16,11 +14,8 @@ def check(ending, backlog):
     os.mkfifo(pipe)
 
     # This lock keeps the recorder from finishing. Its queue is full after about 65 reads.
-    os.makedirs(f"{archive}/A@1")
-    folder = os.open(f"{archive}/A@1", os.O_RDONLY)
-    fcntl.flock(folder, fcntl.LOCK_SH)
-    command = [PROGRAM, "record", archive, pipe, *(["--once"] if ending == "once" else [])]
-    recorder = subprocess.Popen(["timeout", "-s", "KILL", "120", *command], stdout=subprocess.DEVNULL)
+    folder = hold_lock(archive)
+    recorder = start_recorder(archive, pipe, *(["--once"] if ending == "once" else []), output=subprocess.DEVNULL)
     try:
         # A packet with no newline is only passed on at the next one, or at the ending.
         with open(pipe, "wb", buffering=0) as writer:
@@ -48,8 +43,4 @@ def check(ending, backlog):
     assert values == [*map(str, range(sent)), "NaN"], (ending, backlog, values[-3:])
 
 
-cases = [*itertools.product(["once", "signal"], [1, 64, 65, 66, 100])]
-with concurrent.futures.ThreadPoolExecutor(len(cases)) as pool:
-    outcomes = [pool.submit(check, *case) for case in cases]
-failures = [outcome.exception() for outcome in outcomes if outcome.exception()]
-assert not failures, failures
+check_all([*itertools.product([check], ["once", "signal"], [1, 64, 65, 66, 100])])

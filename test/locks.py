@@ -4,7 +4,7 @@ import fcntl
 import os
 import subprocess
 
-from helpers import DAY, PROGRAM, packet
+from helpers import DAY, PROGRAM, hold_lock, packet
 
 QUERIES = [[query, "quakes", "A@1", *DAY] for query in ["extract", "gaps", "conflicts"]]
 
@@ -21,8 +21,7 @@ def start(arguments, stdout=subprocess.DEVNULL):
 
 
 def check(mode, waiting, free):
-    folder = os.open("quakes/A@1", os.O_RDONLY)
-    fcntl.flock(folder, mode)
+    folder = hold_lock("quakes", mode)
     blocked = [start(arguments) for arguments in waiting]
     for arguments in free:
         assert start(arguments).wait() == 0, arguments

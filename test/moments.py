@@ -6,6 +6,7 @@ The recorder is traced, and held at each system call. So a station can send the 
 import concurrent.futures
 import contextlib
 import ctypes
+import functools
 import itertools
 import multiprocessing
 import os
@@ -15,20 +16,10 @@ import sys
 import tempfile
 import time
 
-from helpers import PROGRAM, filed, packet
+from helpers import PROGRAM, check_all, filed, packet, try_send, wait_until
 
 QUIET = {"stdout": subprocess.DEVNULL, "stderr": subprocess.DEVNULL}
 TOP = os.getcwd()
-
-
-def try_send(second):
-    try:
-        writer = os.open("p", os.O_WRONLY | os.O_NONBLOCK)
-    except OSError:
-        return False
-    os.write(writer, packet(second))
-    os.close(writer)
-    return True
 
 
 def ptrace(request, pid=0):
@@ -62,7 +53,7 @@ def held_at(moment):
             if has_started():
                 break
             step(recorder)
-            if not sent and try_send(0):
+            if not sent and try_send("p", packet(0)):
                 sent.append(0)
         yield recorder, sent
     finally:
@@ -74,18 +65,16 @@ def has_started():
     return os.path.exists("q/A@1/2027-01-05.samples")
 
 
-def wait_until(is_done, recorder):
-    deadline = time.monotonic() + 30
-    while not is_done():
-        assert recorder.poll() is None, "the recorder exited"
-        assert time.monotonic() < deadline, "a packet was lost"
-        time.sleep(0.05)
+def while_running(recorder, is_done):
+    """Waits until something holds, and gives up at once if the recorder exits."""
+    wait_until(lambda: is_done() or recorder.poll() is not None, "a packet was lost")
+    assert recorder.poll() is None, "the recorder exited"
 
 
 def expect_still_listening(recorder, sent):
-    wait_until(lambda: filed("q") == sent, recorder)
-    wait_until(lambda: try_send(2), recorder)
-    wait_until(lambda: filed("q") == [*sent, 2], recorder)
+    while_running(recorder, lambda: filed("q") == sent)
+    while_running(recorder, lambda: try_send("p", packet(2)))
+    while_running(recorder, lambda: filed("q") == [*sent, 2])
 
 
 def replace(moment):
@@ -93,7 +82,7 @@ def replace(moment):
         os.mkfifo("new")
         os.rename("new", "p")
         deadline = time.monotonic() + 30
-        while not try_send(1):
+        while not try_send("p", packet(1)):
             assert time.monotonic() < deadline, "nobody reads the new pipe"
             step(recorder)
         ptrace(DETACH, recorder.pid)
@@ -108,7 +97,7 @@ def remove(moment):
         ptrace(DETACH, recorder.pid)
         time.sleep(0.05)
         os.mkfifo("p")
-        wait_until(lambda: try_send(1), recorder)
+        while_running(recorder, lambda: try_send("p", packet(1)))
         expect_still_listening(recorder, [*sent, 1])
 
 
@@ -120,7 +109,7 @@ def renew_both(moment):
         for name in ["p", "other"] if moment % 2 else ["other", "p"]:
             os.mkfifo(name)
         ptrace(DETACH, recorder.pid)
-        wait_until(lambda: try_send(1), recorder)
+        while_running(recorder, lambda: try_send("p", packet(1)))
         expect_still_listening(recorder, [*sent, 1])
 
 
@@ -152,17 +141,12 @@ def race(_):
         recorder.wait()
 
 
-def run_all(cases, at_once):
-    with concurrent.futures.ProcessPoolExecutor(at_once, multiprocessing.get_context("fork")) as pool:
-        outcomes = {(event.__name__, number): pool.submit(event, number) for event, number in cases}
-    return {case: outcome.exception() for case, outcome in outcomes.items() if outcome.exception()}
-
-
-failures = run_all([(race, number) for number in range(10)], 1)
+# A case changes its working folder, and traces its recorder, so it needs a process of its own.
+processes = functools.partial(concurrent.futures.ProcessPoolExecutor, mp_context=multiprocessing.get_context("fork"))
+check_all([(race, number) for number in range(10)], 1, processes)
 try:
     subprocess.run(["true"], preexec_fn=lambda: (ptrace(TRACEME), os._exit(0)))
 except subprocess.SubprocessError:
-    assert not failures, failures
     with open(os.environ["SKIP_FILE"], "w") as reason:
         reason.write("this machine doesn't let a process trace its child")
     sys.exit()
@@ -171,9 +155,8 @@ with held_at(0) as (recorder, _):
     is_sent = False
     for count in itertools.count(1):
         step(recorder)
-        is_sent = is_sent or try_send(0)
+        is_sent = is_sent or try_send("p", packet(0))
         if has_started():
             break
 
-failures |= run_all(itertools.product([replace, remove, renew_both, stop], range(count)), 12)
-assert not failures, f"{len(failures)} failed, in {count} moments: {failures}"
+check_all([*itertools.product([replace, remove, renew_both, stop], range(count))], 12, processes)

@@ -1,13 +1,12 @@
 #!/usr/bin/env python3
 """Puts each kind of obstacle in each place on a real disk, and takes it away, under one recorder."""
-import concurrent.futures
 import itertools
 import os
 import shutil
 import socket
 import subprocess
 
-from helpers import HOUR, PROGRAM, filed, packet, rows, run
+from helpers import HOUR, PROGRAM, check_all, filed, packet, rows, run
 
 BAD_DAY = "BAD@1/2027-01-05"
 
@@ -66,7 +65,4 @@ cases = [
     *itertools.product([f"{BAD_DAY}.samples", f"{BAD_DAY}.losers"], [*odd, "folder"]),
     *itertools.product([f"{BAD_DAY}.unsynced", f"{BAD_DAY}.samples.copy", f"{BAD_DAY}.losers.copy"], ["folder"]),
 ]
-with concurrent.futures.ThreadPoolExecutor(4) as pool:
-    outcomes = {case: pool.submit(check, number, *case) for number, case in enumerate(cases)}
-failures = {case: outcome.exception() for case, outcome in outcomes.items() if outcome.exception()}
-assert not failures, failures
+check_all([(check, number, *case) for number, case in enumerate(cases)], at_once=4)

@@ -5,7 +5,7 @@ import signal
 import subprocess
 import time
 
-from helpers import PROGRAM, packet, shown
+from helpers import PROGRAM, holds_within, packet, shown, start_recorder
 
 signal.alarm(120)  # Opening a pipe would wait forever for a recorder that has died.
 
@@ -20,21 +20,13 @@ def values(count):
 
 
 def wait_for(expected):
-    deadline = time.monotonic() + 30
-    while values(len(expected)) != expected:
-        assert time.monotonic() < deadline, values(len(expected))
-        time.sleep(0.02)
-
-
-def start(*arguments):
-    command = ["timeout", "-s", "KILL", "120", PROGRAM, "record", "quakes", *arguments]
-    return subprocess.Popen(command, stdout=subprocess.PIPE, stderr=subprocess.PIPE, text=True)
+    assert holds_within(30, lambda: values(len(expected)) == expected), values(len(expected))
 
 
 for name in ["north", "south", "silent"]:
     os.mkfifo(name)
 
-recorder = start("silent", "north", "south")
+recorder = start_recorder("quakes", "silent", "north", "south")
 try:
     # A pipe that nobody writes to doesn't hold up the others.
     send("north", packet(2, 0))
@@ -46,7 +38,7 @@ try:
     send("north", packet(3, 7))
     wait_for(["5", "NaN", "0", "7"])
 
-    rival = start("north")
+    rival = start_recorder("quakes", "north")
     assert rival.wait() == 1 and "another recorder" in rival.stderr.read()
 
     # So is one that has the pipe as its standard input.
@@ -67,7 +59,7 @@ assert summary == "packets filed: 1999, refused: 1, new samples: 1999, conflicts
 assert values(2000)[4:] == [str(second) for second in range(4, 2000)]
 
 # With --once, the recorder ends when its writer leaves.
-recorder = start("--once", "south")
+recorder = start_recorder("quakes", "--once", "south")
 send("south", packet(1, 6))
 assert recorder.wait() == 0 and values(2) == ["5", "6"]
 
@@ -77,7 +69,7 @@ station = subprocess.Popen(["timeout", "60", "sh", "-c", "echo; : > south"], std
 station.stdout.readline()
 time.sleep(0.2)
 open("empty", "w").close()
-recorder = start("--once", "south", *["empty"] * 300)
+recorder = start_recorder("quakes", "--once", "south", *["empty"] * 300)
 try:
     assert station.wait() == 0 and recorder.wait(timeout=20) == 0
 finally:
@@ -89,7 +81,7 @@ subprocess.run(["bash", "-c", script, PROGRAM, packet(2000, 9)], check=True)
 assert values(2001)[-1] == "9"
 
 # A station that calls again on a finished pipe waits for the next recorder, and loses nothing.
-recorder = start("--once", "north", "south")
+recorder = start_recorder("quakes", "--once", "north", "south")
 send("north", packet(2001, 1))
 wait_for([*values(2001), "1"])
 time.sleep(0.5)
@@ -97,7 +89,7 @@ station = subprocess.Popen(["timeout", "60", "sh", "-c", 'printf %s "$0" > north
 time.sleep(0.5)
 send("south", b"")
 assert recorder.wait() == 0
-recorder = start("north")
+recorder = start_recorder("quakes", "north")
 try:
     assert station.wait() == 0
     wait_for([*values(2002), "2"])
@@ -115,7 +107,7 @@ assert values(1) == ["5"]
 # One that meets a blocked day says so, and goes on listening.
 os.remove("quakes/A@1/2027-01-05.losers")
 os.mkdir("quakes/A@1/2027-01-05.losers")
-recorder = start("--once", "north", "south")
+recorder = start_recorder("quakes", "--once", "north", "south")
 send("south", packet(0, 99))
 assert "2027-01-05.losers" in recorder.stderr.readline() and values(1) == ["5"]
 os.rmdir("quakes/A@1/2027-01-05.losers")

@@ -1,12 +1,10 @@
 #!/usr/bin/env python3
 """Gives two recorders the same named pipe, in each pair of ways. The second must be refused."""
-import concurrent.futures
 import itertools
 import os
 import subprocess
-import time
 
-from helpers import PROGRAM, packet
+from helpers import PROGRAM, check_all, packet, wait_until
 
 WAYS = {
     "name": "pipe",
@@ -33,11 +31,7 @@ def check(first, second):
     recorders = [start(folder, first)]
     try:
         os.write(writer, packet(0, 7, channel="A@1"))
-        deadline = time.monotonic() + 30
-        while not os.path.exists(f"{folder}/quakes/A@1"):
-            assert time.monotonic() < deadline, "the first recorder filed nothing"
-            time.sleep(0.02)
-
+        wait_until(lambda: os.path.exists(f"{folder}/quakes/A@1"), "the first recorder filed nothing")
         recorders.append(start(folder, second))
         assert recorders[1].wait(timeout=20) == 1 and "another recorder" in recorders[1].stderr.read()
         os.write(writer, packet(0, 7, channel="B@1"))
@@ -50,7 +44,4 @@ def check(first, second):
     assert summaries == ["packets filed: 2, refused: 0, new samples: 2, conflicts: 0\n", ""], summaries
 
 
-with concurrent.futures.ThreadPoolExecutor(12) as pool:
-    outcomes = {case: pool.submit(check, *case) for case in itertools.product(WAYS, WAYS)}
-failures = {case: outcome.exception() for case, outcome in outcomes.items() if outcome.exception()}
-assert not failures, failures
+check_all([*itertools.product([check], WAYS, WAYS)], at_once=12)

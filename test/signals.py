@@ -6,7 +6,7 @@ import signal
 import subprocess
 import time
 
-from helpers import DAY, PROGRAM, packet, shown
+from helpers import DAY, PROGRAM, hold_lock, packet, shown, wait_until
 
 signal.alarm(120)
 
@@ -35,6 +35,10 @@ def fill(pipe, sent, reopens):
     return sent
 
 
+def wait_for_first_sample(archive):
+    wait_until(lambda: os.path.exists(f"{archive}/A@1/2027-01-05.samples"), "the recorder filed nothing")
+
+
 def as_from_a_terminal():
     """Under nohup, or in the background, the recorder would be born ignoring some signals."""
     for number in [signal.SIGHUP, signal.SIGINT]:
@@ -51,11 +55,9 @@ for number in [signal.SIGHUP, signal.SIGINT, signal.SIGTERM]:
             # Once this has been filed, the recorder is listening for signals.
             with open(pipe, "wb") as writer:
                 writer.write(padded(0))
-            while not os.path.exists(f"{archive}/A@1/2027-01-05.samples"):
-                time.sleep(0.01)
+            wait_for_first_sample(archive)
 
-            folder = os.open(f"{archive}/A@1", os.O_RDONLY)
-            fcntl.flock(folder, fcntl.LOCK_SH)
+            folder = hold_lock(archive)
             sent = fill(pipe, 1, reopens)
             recorder.send_signal(number)
             time.sleep(0.2)
@@ -75,8 +77,7 @@ try:
     writer = os.open("slow", os.O_WRONLY)
     fcntl.fcntl(writer, fcntl.F_SETPIPE_SZ, 1 << 20)
     os.write(writer, padded(0))
-    while not os.path.exists("starved/A@1/2027-01-05.samples"):
-        time.sleep(0.01)
+    wait_for_first_sample("starved")
 
     recorder.send_signal(signal.SIGSTOP)
     for second in range(1, 500):
@@ -99,9 +100,7 @@ def stop_in_a_file(archive, text, operand):
     """Stops a recorder partway through a file, and returns how many packets it filed, and its log."""
     with open("packets", "wb") as file:
         file.write(text)
-    os.makedirs(f"{archive}/A@1")
-    folder = os.open(f"{archive}/A@1", os.O_RDONLY)
-    fcntl.flock(folder, fcntl.LOCK_SH)
+    folder = hold_lock(archive)
     with open("packets") as file:
         command = [PROGRAM, "record", archive, operand]
         recorder = subprocess.Popen(command, stdin=file, stdout=subprocess.PIPE, stderr=subprocess.PIPE, text=True)

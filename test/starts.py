@@ -1,7 +1,6 @@
 #!/usr/bin/env python3
 """However a recorder fails to start, what a waiting station sends is filed, by it or by the next."""
 import atexit
-import concurrent.futures
 import ctypes
 import itertools
 import os
@@ -10,7 +9,7 @@ import subprocess
 import tempfile
 import time
 
-from helpers import PROGRAM, filed, packet, run
+from helpers import PROGRAM, check_all, filed, holds_within, packet, run
 
 
 def start(folder, script, *arguments):
@@ -37,10 +36,7 @@ def expect_next_recorder_has(folder, stations, values):
     try:
         codes = [process.wait(timeout=30) for process in stations]
         assert not any(codes), f"the stations ended with {codes}"
-        deadline = time.monotonic() + 20
-        while filed(archive) != values:
-            assert time.monotonic() < deadline, f"a packet was lost: {filed(archive)}"
-            time.sleep(0.05)
+        assert holds_within(20, lambda: filed(archive) == values), f"a packet was lost: {filed(archive)}"
     finally:
         recorder.kill()
         recorder.communicate()
@@ -117,7 +113,4 @@ for capability in [1, 2]:
 ORDERS = ["alps coast {}", "alps {} coast", "{} - coast < alps", "/dev/stdin /dev/fd/3 {} < alps 3< coast"]
 cases = [(check_fault, *case) for case in itertools.product(FAULTS, ORDERS, [0, 0.2])]
 cases += [(check_limit, max_open) for max_open in range(10, 32)]
-with concurrent.futures.ThreadPoolExecutor(16) as pool:
-    outcomes = {case[1:]: pool.submit(*case) for case in cases}
-failures = {case: outcome.exception() for case, outcome in outcomes.items() if outcome.exception()}
-assert not failures, f"{len(failures)} of {len(cases)} failed: {failures}"
+check_all(cases, at_once=16)

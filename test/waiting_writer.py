@@ -1,6 +1,5 @@
 #!/usr/bin/env python3
 """A station that's already waiting on a pipe that was made anew loses nothing when the old one ends."""
-import concurrent.futures
 import fcntl
 import os
 import struct
@@ -8,16 +7,7 @@ import subprocess
 import termios
 import time
 
-from helpers import PROGRAM, filed, packet
-
-
-def holds_within(seconds, is_done):
-    deadline = time.monotonic() + seconds
-    while not is_done():
-        if time.monotonic() > deadline:
-            return False
-        time.sleep(0.01)
-    return True
+from helpers import check_all, filed, hold_lock, holds_within, packet, start_recorder
 
 
 def is_drained(writer):
@@ -30,16 +20,13 @@ def check(backlog, pause):
 
     # A recorder that lets the station in and then closes the pipe is soon back, and may be in time.
     # With a backlog, this lock fills its queue, after about 65 reads, and so keeps it away.
-    os.makedirs(f"{archive}/A@1")
-    folder = os.open(f"{archive}/A@1", os.O_RDONLY)
-    fcntl.flock(folder, fcntl.LOCK_SH)
-    command = ["timeout", "-s", "KILL", "100", PROGRAM, "record", archive, pipe]
-    recorder = subprocess.Popen(command, stdout=subprocess.DEVNULL, stderr=subprocess.DEVNULL)
+    folder = hold_lock(archive)
+    recorder = start_recorder(archive, pipe, output=subprocess.DEVNULL)
     try:
         with open(pipe, "wb", buffering=0) as old_writer:
             for second in range(backlog):
                 old_writer.write(packet(second))
-                holds_within(2, lambda: is_drained(old_writer))
+                holds_within(2, lambda: is_drained(old_writer), pause=0.01)
             os.remove(pipe)
             os.mkfifo(pipe)
             sending = f'exec > "$0"; {pause}; printf %s "$1"'
@@ -56,8 +43,4 @@ def check(backlog, pause):
         recorder.wait()
 
 
-cases = [(backlog, ":") for backlog in range(6)] + [(backlog, "sleep 0.1") for backlog in [64, 65, 66]]
-with concurrent.futures.ThreadPoolExecutor(len(cases)) as pool:
-    outcomes = {case: pool.submit(check, *case) for case in cases}
-failures = {case: outcome.exception() for case, outcome in outcomes.items() if outcome.exception()}
-assert not failures, failures
+check_all([(check, backlog, ":") for backlog in range(6)] + [(check, backlog, "sleep 0.1") for backlog in [64, 65, 66]])
