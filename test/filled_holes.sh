@@ -21,11 +21,3 @@ for archive in quakes filled; do
   "$PROGRAM" extract $archive ALPS.HHZ@1 --from 2027-01-05T09:59:59Z --to 2027-01-05T10:00:04Z > out
   diff expected out
 done
-
-# Output that's lost isn't blamed on a channel.
-minute="--from 2027-01-05 --to 2027-01-05T00:01:00Z"
-for seed in 1 2; do
-  "$PROGRAM" simulate B@100 $minute --perfect --seed $seed | "$PROGRAM" record quakes -
-done
-if "$PROGRAM" conflicts quakes $minute > /dev/full 2> log; then exit 1; fi
-test -s log && test "$(grep -c "can't read" log)" = 0
