@@ -1,20 +1,22 @@
 #!/usr/bin/env python3
 """A station that's already waiting on a pipe that was made anew loses nothing when the old one ends."""
 import fcntl
+import itertools
 import os
+import shutil
 import struct
 import subprocess
 import termios
 import time
 
-from helpers import check_all, filed, hold_lock, holds_within, packet, start_recorder
+from helpers import check_all, filed, hold_lock, holds_within, packet, start_recorder, wait_until
 
 
 def is_drained(writer):
     return struct.unpack("i", fcntl.ioctl(writer, termios.FIONREAD, bytes(4))) == (0,)
 
 
-def check(backlog, pause):
+def check_backlog(backlog, pause):
     archive, pipe = f"quakes-{backlog}", f"pipe-{backlog}"
     os.mkfifo(pipe)
 
@@ -43,4 +45,48 @@ def check(backlog, pause):
         recorder.wait()
 
 
-check_all([(check, backlog, ":") for backlog in range(6)] + [(check, backlog, "sleep 0.1") for backlog in [64, 65, 66]])
+def check_unreservable(obstacle, old_writer):
+    """The recorder fails if it can't reserve the new pipe, so it mustn't have let the station in."""
+    archive, pipe = f"quakes-{obstacle}-{old_writer}", f"pipe-{obstacle}-{old_writer}"
+    os.mkfifo(pipe)
+    os.mkfifo(f"{pipe}.new")
+    new = os.stat(f"{pipe}.new")
+    reservation = f"{archive}/.pipes/{new.st_dev}-{new.st_ino}"
+    os.makedirs(reservation if obstacle == "folder" else f"{archive}/.pipes")
+    rival = os.open(reservation, os.O_RDONLY if obstacle == "folder" else os.O_CREAT)
+    fcntl.flock(rival, fcntl.LOCK_EX)
+
+    # The station is waiting before its pipe gets the name, so the recorder can't be there first.
+    sending = ["timeout", "60", "sh", "-c", 'echo; printf %s "$1" > "$0"', f"{pipe}.new", packet(1)]
+    station = subprocess.Popen(sending, stdout=subprocess.PIPE)
+    station.stdout.readline()
+    time.sleep(0.5)
+    recorder = start_recorder(archive, pipe)
+    try:
+        with open(pipe, "wb", buffering=0) as writer:
+            writer.write(packet(0))
+            wait_until(lambda: filed(archive) == [0], "the old pipe wasn't read")
+            os.link(f"{pipe}.new", f"{pipe}.link")  # A station that's slow to start needs the first name.
+            os.rename(f"{pipe}.link", pipe)
+            if old_writer == "leaves":
+                writer.close()
+            counts, log = recorder.communicate(timeout=30)
+
+        message = ".pipes" if obstacle == "folder" else "another recorder"
+        assert (recorder.returncode, counts) == (1, "") and message in log.splitlines()[-1], log
+        os.close(rival)
+        shutil.rmtree(f"{archive}/.pipes")
+        recorder = start_recorder(archive, pipe)
+        assert station.wait() == 0, f"the station ended with {station.returncode}"
+        wait_until(lambda: filed(archive) == [0, 1], "a packet was lost")
+    finally:
+        for process in [recorder, station]:
+            process.terminate()
+            process.wait()
+
+
+check_all([
+    *itertools.product([check_backlog], range(6), [":"]),
+    *itertools.product([check_backlog], [64, 65, 66], ["sleep 0.1"]),
+    *itertools.product([check_unreservable], ["folder", "rival"], ["leaves", "stays"]),
+])
