@@ -90,8 +90,13 @@ spec fn has_member(clusters: [Cluster], member: Int) -> Bool {
 }
 
 // `blocked` has the packets with a sample in a blocked day, by their positions in the batch, and
-// what was in the way. `changes` are those of the other days.
-pub data Filing { changes: Changes = Changes {}, blocked: Map<Int, io.Error> = Map() }
+// what was in the way. The counts are of the `Changes` to the other days.
+pub data Filing {
+  added: Int = 0,
+  repaired: Int = 0,
+  losers: Int = 0,
+  blocked: Map<Int, io.Error> = Map(),
+}
 
 spec fn Filing.reports(self, clusters: [Cluster]) -> Bool {
   every cluster in clusters {
@@ -158,10 +163,9 @@ pub fn Archive.file(self, batch: [Packet]) -> Filing {
       continue
     }
 
-    filing.changes.added += changes.added
-    filing.changes.repaired += changes.repaired
-    filing.changes.losers.extend(changes.losers)
-    filing.changes.agreed.extend(changes.agreed)
+    filing.added += changes.added
+    filing.repaired += changes.repaired
+    filing.losers += changes.losers.size
   }
 
   filing

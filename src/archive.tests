@@ -35,7 +35,7 @@ test "a late packet goes at the offset that its time dictates" {
 
 test "a packet that crosses midnight goes in two files" {
   archive = Archive.open_or_create("quakes")
-  expect archive.file([packet(86_399, [1, 2])]).changes.added == 2
+  expect archive.file([packet(86_399, [1, 2])]).added == 2
   expect io.list_names("quakes/A@1") == ["1970-01-01.samples", "1970-01-02.samples"]
   expect archive.held(-100_000, 200_000) == [(86_399, 1), (86_400, 2)]
 }
@@ -48,7 +48,7 @@ test "a loser is logged, after what's left of a torn record is cut off" {
   archive = Archive.open_or_create("quakes")
   _ = archive.file([packet(5, [1])])
   io.save("{first_day}.losers", "torn")
-  expect archive.file([packet(5, [2], revision: 1)]).changes.losers.size == 1
+  expect archive.file([packet(5, [2], revision: 1)]).losers == 1
   log = io.read("{first_day}.losers")
   expect log.size == 32 and log.le64(0) == 5 and log.le32(16) == 1
   expect archive.held(0, 10) == [(5, 2)]
@@ -222,7 +222,7 @@ test "a sample isn't replaced while its day's log is blocked" {
   io.make_folders("{first_day}.losers")
   filing = archive.file([packet(86_399, [2, 2, 2], revision: 1)])
   expect filing.blocked.keys() == [0]
-  expect filing.changes.added == 1 and filing.changes.losers.map(loser => loser.tick) == [86_400]
+  expect filing.added == 1 and filing.losers == 1 and archive.lost(86_400, 100_000) == [86_400]
   expect archive.held(0, 100_000) == [(86_399, 1), (86_400, 2), (86_401, 2)]
 }
 
@@ -232,7 +232,8 @@ test "a channel's folder that may not be written in is blocked, and what's in it
   file_details.chmod("quakes/A@1", each(0x000, 0x100, 0x140))
   other = Packet { ..packet(0, [5]), channel: Channel { name: "B", rate: 1 } }
   filing = archive.file([packet(1, [2]), other, packet(86_400, [3])])
-  expect filing.blocked.keys() == [0, 2] and filing.changes == Changes { added: 1 }
+  expect filing.blocked.keys() == [0, 2] and filing == Filing { added: 1, blocked: filing.blocked }
+  expect io.list_names("quakes/B@1") == ["1970-01-01.samples"]
   file_details.chmod("quakes/A@1", 0x1c0)
   expect archive.held(0, 100_000) == [(0, 1)]
 }
@@ -262,7 +263,8 @@ test "a blocked log doesn't block the packets that don't need it" {
   _ = archive.file([packet(0, [1])])
   io.make_folders("{first_day}.losers")
   expect archive.file([packet(0, [2])]).blocked.keys() == [0]
-  expect archive.file([packet(1, [3])]) == Filing { changes: Changes { added: 1 } }
+  expect archive.file([packet(1, [3])]) == Filing { added: 1 }
+  expect not io.exists("{first_day}.agreed")
 }
 
 test "a reading that only agrees has a log of its own, and a repeat of the winner needs none" {

@@ -100,10 +100,10 @@ fn Tally.count(edit self, batch: [Packet], filing: Filing) {
     }
   }
 
-  @added += filing.changes.added
-  @losers += filing.changes.losers.size
-  if filing.changes.repaired > 0 {
-    slots = filing.changes.repaired.with_noun("damaged slot", "damaged slots")
+  @added += filing.added
+  @losers += filing.losers
+  if filing.repaired > 0 {
+    slots = filing.repaired.with_noun("damaged slot", "damaged slots")
     Log.line("seismic: wrote over {system.unquoted_line(slots)}")
   }
 }
