@@ -73,16 +73,14 @@ pub proof fn offset_is_in_its_day(tick: Int, day: Day) {
 }
 
 spec fn is_filed(day: Day, clusters: [Cluster], batch: [Packet]) -> Bool {
-  file_day(_, day, clusters, batch, _) returned _
+  file_day(_, day, clusters, batch) returned _
 }
 
 spec fn is_blocked(day: Day) -> Bool {
   (any Archive.folder_to_write(_, channel) failed cause {
     channel == day.channel and is_obstacle(cause)
   })
-    or (any file_day(_, tried, _, _, _) failed io.Error(cause) {
-      tried == day and is_obstacle(cause)
-    })
+    or (any file_day(_, tried, _, _) failed io.Error(cause) { tried == day and is_obstacle(cause) })
 }
 
 spec fn has_member(clusters: [Cluster], member: Int) -> Bool {
@@ -152,12 +150,7 @@ pub fn Archive.file(self, batch: [Packet]) -> Filing {
       _rest.has(done) or is_filed(done, its, batch) or filing.reports(its)
     }
 
-    changes = file_and_warn(
-      @folder_to_write(day.channel),
-      day,
-      clusters,
-      batch,
-    ) catch io.Error(cause) {
+    changes = file_day(@folder_to_write(day.channel), day, clusters, batch) catch io.Error(cause) {
       if not is_obstacle(cause) { fail cause }
       filing.block(clusters, cause)
       continue
@@ -176,31 +169,7 @@ fn Archive.folder_to_write(self, channel: Channel) -> io.Folder {
   @top.subfolder("{channel}")
 }
 
-// Says which logs lost a torn end. That waits until the lock is free, since a warning can block.
-fn file_and_warn(folder: io.Folder, day: Day, clusters: [Cluster], batch: [Packet]) -> Changes {
-  var trimmed = List<Text>()
-  changes = file_day(folder, day, clusters, batch, edit trimmed) catch e {
-    warn_of_trimmed(trimmed)
-    fail e
-  }
-
-  warn_of_trimmed(trimmed)
-  changes
-}
-
-fn warn_of_trimmed(logs: [Text]) {
-  for log in logs {
-    Log.line("seismic: {log}: dropped a damaged record, which had been cut short")
-  }
-}
-
-fn file_day(
-  folder: io.Folder,
-  day: Day,
-  clusters: [Cluster],
-  batch: [Packet],
-  edit trimmed: List<Text>,
-) -> Changes {
+fn file_day(folder: io.Folder, day: Day, clusters: [Cluster], batch: [Packet]) -> Changes {
   // Each cluster is merged whole into what the file has for its span.
   claim before read_run(source, _, _) { source.name == folder.name_of(samples_name(day)) }
   claim before batches.merge_all(run, _, _, _) { last read_run returned run }
@@ -235,7 +204,7 @@ fn file_day(
 
   claim fails DiskFailure or not has_disk_failed()
 
-  _lock = folder.lock()
+  lock = folder.lock()
   recover(folder, day)
   file = folder.open_to_write(samples_name(day))
   var changes = Changes {}, changed_runs = List<Run>()
@@ -244,14 +213,27 @@ fn file_day(
     if batches.merge_all(edit run, cluster.members, batch, edit changes) { changed_runs.push(run) }
   }
 
-  save(folder, file, day, changed_runs, changes, edit trimmed)
+  var torn_logs = List<Text>()
+  save(folder, file, day, changed_runs, changes, edit torn_logs) catch e {
+    unlock_and_warn(lock, torn_logs)
+    fail e
+  }
+
+  unlock_and_warn(lock, torn_logs)
   changes
 }
 
-spec fn is_in_log(name: Str, losers: [Loser]) -> Bool {
-  losers.is_empty() or any loser_log.append(log, logged, _) returned _ {
-    log.file.name == name and logged == losers
+// A warning can block, so it waits until the lock is free.
+fn unlock_and_warn(take lock: io.Lock, torn_logs: [Text]) {
+  _ = take lock
+  for log in torn_logs {
+    Log.line("seismic: {log}: dropped a damaged record, which had been cut short")
   }
+}
+
+spec fn is_in_log(name: Str, losers: [Loser]) -> Bool {
+  losers.is_empty()
+    or any loser_log.append(log, logged) returned _ { log.file.name == name and logged == losers }
 }
 
 spec fn is_logged(folder: io.Folder, day: Day, changes: Changes) -> Bool {
@@ -263,13 +245,14 @@ spec fn is_marked(day: Day) -> Bool {
   io.Folder.open_to_write(path: marker_name(day)) returned _ and not io.Folder.remove called
 }
 
+// Adds each log whose torn end it drops to `torn_logs`, even if it goes on to fail.
 fn save(
   folder: io.Folder,
   file: io.File,
   day: Day,
   changed: [Run],
   changes: Changes,
-  edit trimmed: List<Text>,
+  edit torn_logs: List<Text>,
 ) {
   claim fails DiskFailure or not has_disk_failed()
 
@@ -303,7 +286,7 @@ fn save(
 
   // The marker is there from before the first write to any file until all are synced.
   claim before io.Folder.open_appender(_, _, _, _, _, _) { is_marked(day) }
-  claim before loser_log.append(_, _, _) { is_marked(day) }
+  claim before loser_log.append(_, _) { is_marked(day) }
   claim before io.File.write_at(_, _, _) { is_marked(day) }
   claim before io.Folder.remove(_, _, _) {
     is_logged(folder, day, changes) and (changed.is_empty() or io.File.sync returned _)
@@ -320,8 +303,16 @@ fn save(
   // Both logs are opened first, so that an obstacle at one leaves the other as it was.
   losers_log = loser_log.open_for(changes.losers, folder, losers_name(day))
   agreed_log = loser_log.open_for(changes.agreed, folder, agreed_name(day))
-  if take losers_log is some(log) { loser_log.append(log, changes.losers, edit trimmed) }
-  if take agreed_log is some(log) { loser_log.append(log, changes.agreed, edit trimmed) }
+  if take losers_log is some(log) {
+    if loser_log.is_torn(log) { torn_logs.push(log.file.name) }
+    loser_log.append(log, changes.losers)
+  }
+
+  if take agreed_log is some(log) {
+    if loser_log.is_torn(log) { torn_logs.push(log.file.name) }
+    loser_log.append(log, changes.agreed)
+  }
+
   {
     for run in changed { file.write_at(offset_of(run.start, day.channel), run.bytes) }
     if not changed.is_empty() { file.sync() }

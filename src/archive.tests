@@ -366,8 +366,8 @@ test "in whatever order packets lost, conflicts lists them all, and reads its lo
   fast = Channel { name: "F", rate: 10_000 }
   folder = archive.folder_to_write(fast)
   folder.save("1970-01-01.samples", "")
-  var trimmed = List<Text>(), ticks = List<Int>(), damaged = 0
-  loser_log.append(folder.open_appender("1970-01-01.losers"), losers, edit trimmed)
+  var ticks = List<Int>(), damaged = 0
+  loser_log.append(folder.open_appender("1970-01-01.losers"), losers)
 
   (window, before) = (Span { start: 0, end: 864_000_000 }, bytes_read())
   archive.each_conflict(

@@ -57,9 +57,11 @@ pub fn open_for(losers: [Loser], folder: io.Folder, name: Str) -> io.Appender? {
   if losers.is_empty() { none } else { folder.open_appender(name) }
 }
 
-// Returns once the losers are durable. If the log ends partway through a record, that part is
-// dropped, and the log's name is added to `trimmed`, even if this goes on to fail.
-pub fn append(take log: io.Appender, losers: [Loser], edit trimmed: List<Text>) {
+// Whether a log ends partway through a record.
+pub fn is_torn(log: io.Appender) -> Bool { log.size % record_size != 0 }
+
+// Drops a log's torn end, if it has one, and returns once the losers are durable.
+pub fn append(take log: io.Appender, losers: [Loser]) {
   proved require log.added.is_empty()
 
   claim if succeeds { io.Appender.sync returned _ }
@@ -77,7 +79,6 @@ pub fn append(take log: io.Appender, losers: [Loser], edit trimmed: List<Text>) 
 
   records = records_of(losers)
   {
-    if log.size % record_size != 0 { trimmed.push(log.file.name) }
     log.cut_to(log.size - log.size % record_size)
     log.add(records)
     log.sync()

@@ -6,10 +6,7 @@ fn loser(tick: Int, value: i32, revision: Int = 0) -> Loser {
   Loser { tick, reading: Reading { value, revision, shift: 0, packet: 0 } }
 }
 
-fn add_to_log(folder: io.Folder, losers: [Loser]) {
-  var trimmed = List<Text>()
-  append(folder.open_appender("log"), losers, edit trimmed)
-}
+fn add_to_log(folder: io.Folder, losers: [Loser]) { append(folder.open_appender("log"), losers) }
 
 // Returns the number of damaged records.
 fn each_loser(log: io.File, visit: fn(Loser)) -> Int {

@@ -4,7 +4,7 @@ import fcntl
 import os
 import subprocess
 
-from helpers import DAY, PROGRAM, hold_lock, packet
+from helpers import DAY, PROGRAM, hold_lock, packet, wait_until
 
 QUERIES = [[query, "quakes", "A@1", *DAY] for query in ["extract", "gaps", "conflicts"]]
 
@@ -16,8 +16,8 @@ def recorder(channel, revision):
     return ["record", "quakes", out.name]
 
 
-def start(arguments, stdout=subprocess.DEVNULL):
-    return subprocess.Popen(["timeout", "60", PROGRAM, *arguments], stdout=stdout)
+def start(arguments, stdout=subprocess.DEVNULL, stderr=None):
+    return subprocess.Popen(["timeout", "60", PROGRAM, *arguments], stdout=stdout, stderr=stderr)
 
 
 def check(mode, waiting, free):
@@ -47,3 +47,15 @@ for revision, query in [(4, QUERIES[0]), (5, QUERIES[2])]:
     assert start(recorder("A@1", revision)).wait() == 0 and stuck.poll() is None
     stuck.communicate()
     assert stuck.returncode == 0
+
+# Nor does a recorder that's stuck on its warning of a torn log.
+with open("quakes/A@1/2027-01-05.losers", "ab") as log:
+    log.write(b"torn")
+unread, full = os.pipe()
+os.write(full, bytes(fcntl.fcntl(full, fcntl.F_GETPIPE_SZ)))
+stuck = start(recorder("A@1", 6), stderr=full)
+os.close(full)
+wait_until(lambda: os.path.getsize(log.name) % 32 == 0, "the torn end wasn't dropped")
+assert start(recorder("A@1", 7)).wait() == 0 and stuck.poll() is None
+with open(unread, "rb") as messages:
+    assert b"dropped a damaged record" in messages.read() and stuck.wait() == 0
