@@ -570,14 +570,17 @@ pub fn Archive.withdraw(self, channel: Channel, scope: Scope, reason: Reason) ->
   }
 }
 
+// The pieces are read as if the new withdrawal had been made, so that they have the logs that it
+// needs. Those serve for the `earlier` ones alone too, since they withdraw no more.
 fn effect_of(scope: Scope, earlier: [Scope], folder: io.Folder, channel: Channel) -> Effect {
+  withdrawn = [scope] + earlier
   var effect = Effect {}
   read_pieces(
     folder,
     channel,
     scope.span,
-    span => [scope] + scopes.touching(earlier, span),
-    piece => effect.count(piece, earlier: piece.withdrawn[1..]),
+    span => scopes.touching(withdrawn, span),
+    piece => effect.count(piece, earlier: scopes.touching(earlier, piece.samples.span())),
   )
 
   effect

@@ -15,6 +15,8 @@ pub fn Run.empty(span: Span) -> Run {
 
 pub fn Run.end(self) -> Int { @start + @bytes.size / slot_size }
 
+pub fn Run.span(self) -> Span { Span { start: @start, end: @end() } }
+
 pub fn Run.slot_at(self, tick: Int) -> Slot {
   require @start <= tick < @end()
 
