@@ -7,11 +7,14 @@ import tasks
 import ./archive { Archive }
 import ./channels { Channel }
 import ./conflicts
+import ./day_files
 import ./extract
+import ./filing
 import ./gaps
 import ./ledger_file { DamagedLedger }
 import ./overview { IntervalSeconds }
 import ./recorder
+import ./recovery
 import ./sources
 import ./sparse_copy
 import ./stations
@@ -258,7 +261,7 @@ fn run(command: Command) -> u8 {
 }
 
 // In the whole program, samples are only written by `save` and by the copy that follows a kill.
-claim never uses io.File.write_at except [archive.save, sparse_copy.renew, ledger_file.save]
+claim never uses io.File.write_at except [filing.save, sparse_copy.renew, ledger_file.save]
 
 claim never uses files except [
   files.read,
@@ -269,31 +272,31 @@ claim never uses files except [
   io.Folder.lock,
   io.Folder.sync,
   Archive.reserve_pipe,
-  archive.save,
-  archive.recover,
+  filing.save,
+  recovery.recover,
   ledger_file.save,
 ]
 
 // A day's files are only read once the lock has been taken, and only changed once it has been
 // taken alone. That it's the channel's lock, and is still held, is left to the tests.
-claim before io.Folder.open(_, _) inside archive.file_day,
+claim before io.Folder.open(_, _) inside filing.file_day,
     archive.read_in_turn,
     archive.review_in_turn {
   io.Folder.lock returned _
 }
 
-claim before archive.read_run(_, _, _) inside archive.file_day,
+claim before day_files.read_run(_, _, _) inside filing.file_day,
     archive.read_in_turn,
     archive.review_in_turn {
   io.Folder.lock returned _
 }
 
-claim before archive.recover(_, _) inside archive.file_day {
+claim before recovery.recover(_, _) inside filing.file_day {
   io.Folder.lock(shared: false) returned _
 }
 
-claim before archive.save(_, _, _, _, _, _) inside archive.file_day {
-  io.Folder.lock(shared: false) returned _ and archive.recover returned _
+claim before filing.save(_, _, _, _, _, _) inside filing.file_day {
+  io.Folder.lock(shared: false) returned _ and recovery.recover returned _
 }
 
 claim before ledger_file.save(_, _) inside Archive.withdraw, Archive.restore {

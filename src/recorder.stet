@@ -3,7 +3,8 @@
 import queue
 import system
 import tasks
-import ./archive { Archive, Filing }
+import ./archive { Archive }
+import ./filing { Filing, file_batch }
 import ./packets { Arrival, Packet }
 import ./sources { Source }
 
@@ -63,19 +64,19 @@ fn file_deliveries(
   deliveries: concurrent fn(take queue.Request<Delivery>) -> queue.Response<Delivery>,
 ) -> Tally {
   // A batch is handed to the archive whole.
-  claim before Archive.file(_, filed) {
+  claim before file_batch(_, filed) {
     last accepted_packets returned accepted and accepted == filed
   }
 
   // It's counted by what the archive says became of it.
   claim before Tally.count(_, counted, filing) {
-    last Archive.file(_, filed) returned outcome and filed == counted and identical(outcome, filing)
+    last file_batch(_, filed) returned outcome and filed == counted and identical(outcome, filing)
   }
 
   var tally = Tally {}
   while queue.pop_many(deliveries, max_waiting) is :ok(waiting) {
     batch = accepted_packets(waiting, edit tally)
-    tally.count(batch, archive.file(batch))
+    tally.count(batch, file_batch(archive, batch))
   }
 
   tally
