@@ -4,19 +4,12 @@
 // A writer holds the channel's folder locked, and a reader shares that lock. Nobody holds two
 // channels' locks, or waits for a pipe or a terminal while holding one.
 import io
-import ./batches { Day, Loser }
 import ./channels { Channel }
-import ./day_files { agreed_name, days_with, losers_name, offset_of, read_run, samples_name }
-import ./grid { Span }
-import ./ledger_file { DamagedLedger, Watch }
+import ./ledger_file
 import ./ledgers { Ledger, Reason, Withdrawal }
-import ./loser_log { Conflict, Index, Outline, Review }
-import ./pieces { Effect, Piece }
-import ./runs { Run }
+import ./piece_reader
+import ./pieces { Effect }
 import ./scopes { Scope }
-
-// A reader takes the lock for this many ticks at a time, which is 1 MiB.
-const ticks_per_read = 65_536
 
 pub type Archive { top: io.Folder }
 
@@ -58,149 +51,6 @@ pub fn Archive.channels(self) -> List<Channel> {
   })
 }
 
-// Passes on the parts of a window that the channel has files for, in order. The rest is missing.
-pub fn Archive.each_piece<E>(
-  self,
-  channel: Channel,
-  window: Span,
-  is_raw: Bool,
-  visit: fn(Piece) fails E,
-) {
-  folder = @folder_of(channel) else return
-  var watch = Watch.start(folder, is_raw)
-  read_pieces(folder, channel, window, span => watch.active_in(folder, span), visit)
-}
-
-fn read_pieces<E>(
-  folder: io.Folder,
-  channel: Channel,
-  window: Span,
-  withdrawn_in: fn(Span) -> List<Scope> fails io.Error | DamagedLedger,
-  visit: fn(Piece) fails E,
-) {
-  for day in days_with(folder, channel, ".samples") {
-    part = day.span().overlap(window) else continue
-    var logs = Logs.new(day, part)
-    for start in part.start..part.end by ticks_per_read {
-      span = Span { start, end: min(start + ticks_per_read, part.end) }
-      visit(read_in_turn(folder, day, span, edit logs, withdrawn_in) else break)
-    }
-  }
-}
-
-// Returns none if the file ends before the span begins.
-fn read_in_turn(
-  folder: io.Folder,
-  day: Day,
-  span: Span,
-  edit logs: Logs,
-  withdrawn_in: fn(Span) -> List<Scope> fails io.Error | DamagedLedger,
-) -> Piece? {
-  _lock = folder.lock(shared: true)
-  file = folder.open(samples_name(day))
-  if file.size() <= offset_of(span.start, day.channel) { return none }
-  var piece = Piece { samples: read_run(file, day, span), withdrawn: withdrawn_in(span) }
-  if piece.has_withdrawn_sample() {
-    piece.losers = logs.losers.read(folder, span, edit piece.damaged_records)
-    piece.agreed = logs.agreed.read(folder, span, edit piece.damaged_records)
-  }
-
-  piece
-}
-
-type IndexedLog { name: Text, index: Index }
-
-// What a query of part of a day has learned of that day's logs. `outline` is of the losers, for the
-// reviews that have no withdrawal to heed.
-type Logs { part: Span, losers: IndexedLog, agreed: IndexedLog, outline: Outline }
-
-fn Logs.new(day: Day, part: Span) -> Logs {
-  index = Index.new(part, ticks_per_read)
-  Logs {
-    part,
-    losers: IndexedLog { name: losers_name(day), index },
-    agreed: IndexedLog { name: agreed_name(day), index },
-    outline: Outline.new(part),
-  }
-}
-
-// Returns a piece's records. The log is opened afresh, since a recovery may have replaced it.
-fn IndexedLog.read(edit self, folder: io.Folder, piece: Span, edit damaged: Int) -> List<Loser> {
-  log = folder.open(@name) catch io.Error { reason: :missing, .. } { return [] }
-  damaged += @index.catch_up(log)
-  @index.read(log, piece.start)
-}
-
-// Passes on the conflicts within a window, in order. Adds the damaged slots that it meets to
-// `damaged`, even if it goes on to fail.
-pub fn Archive.each_conflict<E>(
-  self,
-  channel: Channel,
-  window: Span,
-  is_raw: Bool,
-  edit damaged: Int,
-  visit: fn(Conflict) fails E,
-  losers_per_review: Int = loser_log.losers_per_review,
-) {
-  folder = @folder_of(channel) else return
-  var watch = Watch.start(folder, is_raw)
-  for day in days_with(folder, channel, ".losers") {
-    var rest = day.span().overlap(window) else continue
-    var logs = Logs.new(day, rest)
-    while rest.size() > 0 {
-      review = review_in_turn(folder, day, rest, losers_per_review, edit logs, edit watch)
-      for conflict in review.conflicts { visit(conflict) }
-      rest = review.rest
-      damaged += review.damaged_samples + review.damaged_records
-    }
-  }
-}
-
-// Reviews the first part of what's left of a day. That's a whole number of pieces, or all of it.
-fn review_in_turn(
-  folder: io.Folder,
-  day: Day,
-  window: Span,
-  max_losers: Int,
-  edit logs: Logs,
-  edit watch: Watch,
-) -> Review {
-  _lock = folder.lock(shared: true)
-  file = folder.open(samples_name(day))
-  withdrawn = watch.active_in(folder, logs.part)
-  if not withdrawn.is_empty() {
-    return logs.review_piece(folder, window, withdrawn, span => read_run(file, day, span))
-  }
-
-  log = folder.open(losers_name(day))
-  var review = logs.outline.review(log, window.start, max_losers, span => read_run(file, day, span))
-  if review.rest.size() > 0 { review.damaged_records = 0 }  // The next review counts them too.
-  review
-}
-
-fn Logs.review_piece(
-  edit self,
-  folder: io.Folder,
-  window: Span,
-  withdrawn: [Scope],
-  read_samples: fn(Span) -> Run fails io.Error,
-) -> Review {
-  span = Span { start: window.start, end: min(window.start + ticks_per_read, window.end) }
-  var review = Review { rest: Span { start: span.end, end: window.end } }
-  losers = @losers.read(folder, span, edit review.damaged_records)
-  if losers.is_empty() { return review }
-  agreed = @agreed.read(folder, span, edit review.damaged_records)
-  piece = Piece {
-    samples: read_samples(span),
-    withdrawn: scopes.touching(withdrawn, span),
-    losers,
-    agreed,
-  }
-
-  review.compare(piece.contenders(), span, _ => piece.shown())
-  review
-}
-
 // Adds a withdrawal, and returns its number and its effect once it's durable.
 pub fn Archive.withdraw(self, channel: Channel, scope: Scope, reason: Reason) -> (Int, Effect) {
   // Withdrawing destroys nothing.
@@ -240,7 +90,7 @@ pub fn Archive.withdraw(self, channel: Channel, scope: Scope, reason: Reason) ->
 fn effect_of(scope: Scope, earlier: [Scope], folder: io.Folder, channel: Channel) -> Effect {
   withdrawn = [scope] + earlier
   var effect = Effect {}
-  read_pieces(
+  piece_reader.read_pieces(
     folder,
     channel,
     scope.span,
@@ -295,6 +145,6 @@ fn Archive.folder_for_ledger(self, channel: Channel) -> io.Folder {
 }
 
 // Returns none for a channel that has never reported.
-fn Archive.folder_of(self, channel: Channel) -> io.Folder? {
+pub fn Archive.folder_of(self, channel: Channel) -> io.Folder? {
   @top.subfolder("{channel}") catch io.Error { reason: :missing, .. } { return none }
 }

@@ -4,6 +4,7 @@ import ./channels { Channel }
 import ./extract { details_text, value_text }
 import ./grid { Span }
 import ./loser_log { Conflict }
+import ./reviews
 
 pub const header = "channel,time,kept,kept_revision,kept_shift_ns,kept_packet,"
   + "lost,lost_revision,lost_shift_ns,lost_packet\n"
@@ -23,7 +24,8 @@ pub fn print<E>(
   edit damaged: Int,
   add: fn([u8]) fails E,
 ) {
-  archive.each_conflict(
+  reviews.each_conflict(
+    archive,
     channel,
     window,
     is_raw,

@@ -3,6 +3,7 @@ import io
 import ./archive { Archive }
 import ./channels { Channel }
 import ./grid { Rate, Span }
+import ./piece_reader
 import ./slots { Slot }
 
 // Returns what a slot's value is printed as. A missing one isn't left blank, since spreadsheets and
@@ -57,7 +58,7 @@ pub fn print(
   add(if has_details { "time,value,revision,shift_ns,packet\n" } else { "time,value\n" })
   second_text = grid.second_text(window.start.floor_div(channel.rate))
   var rows = Rows { rate: channel.rate, has_details, next_tick: window.start, second_text }
-  archive.each_piece(channel, window, is_raw, piece => {
+  piece_reader.each_piece(archive, channel, window, is_raw, piece => {
     run = piece.shown()
     while rows.next_tick < run.start { rows.push(:missing, add) }
     for tick in run.start..run.end() { rows.push(run.slot_at(tick), add) }

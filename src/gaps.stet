@@ -2,6 +2,7 @@
 import ./archive { Archive }
 import ./channels { Channel }
 import ./grid { Span }
+import ./piece_reader
 import ./runs { Run }
 
 spec fn has_sample(run: Run, tick: Int) -> Bool {
@@ -74,7 +75,7 @@ pub fn print<E>(
   add: fn([u8]) fails E,
 ) {
   var open_from = window.start
-  archive.each_piece(channel, window, is_raw, piece => {
+  piece_reader.each_piece(archive, channel, window, is_raw, piece => {
     found = find(piece.shown(), open_from)
     for gap in found.closed { add(row(channel, gap)) }
     open_from = found.open_from

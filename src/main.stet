@@ -13,8 +13,10 @@ import ./filing
 import ./gaps
 import ./ledger_file { DamagedLedger }
 import ./overview { IntervalSeconds }
+import ./piece_reader
 import ./recorder
 import ./recovery
+import ./reviews
 import ./sources
 import ./sparse_copy
 import ./stations
@@ -280,14 +282,14 @@ claim never uses files except [
 // A day's files are only read once the lock has been taken, and only changed once it has been
 // taken alone. That it's the channel's lock, and is still held, is left to the tests.
 claim before io.Folder.open(_, _) inside filing.file_day,
-    archive.read_in_turn,
-    archive.review_in_turn {
+    piece_reader.read_in_turn,
+    reviews.review_in_turn {
   io.Folder.lock returned _
 }
 
 claim before day_files.read_run(_, _, _) inside filing.file_day,
-    archive.read_in_turn,
-    archive.review_in_turn {
+    piece_reader.read_in_turn,
+    reviews.review_in_turn {
   io.Folder.lock returned _
 }
 

@@ -4,6 +4,7 @@ import ./archive { Archive }
 import ./channels { Channel }
 import ./extremes { Extremes }
 import ./grid { Rate, Span }
+import ./piece_reader
 
 pub type IntervalSeconds = Int where 1 <= it <= 86_400
 
@@ -68,7 +69,7 @@ pub fn print(
   ticks_per_row = seconds * channel.rate
   var rows = Rows { window, rate: channel.rate, ticks_per_row, next_tick: window.start }
   var damaged = 0
-  archive.each_piece(channel, window, is_raw, piece => {
+  piece_reader.each_piece(archive, channel, window, is_raw, piece => {
     run = piece.shown()
     rows.advance(run.start, _ => none, add)
     rows.advance(run.end(), part => extremes.find(run, part, edit damaged), add)
