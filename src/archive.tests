@@ -5,6 +5,8 @@ import ./grid { Span }
 import ./packets { Packet }
 import ./piece_reader { each_piece }
 import ./reviews { each_conflict }
+import ./scopes { Scope }
+import ./withdrawing { withdraw }
 
 with Fs, Disk, FileInfo, FileControl = FakeDisk.new()
 
@@ -71,7 +73,7 @@ test "a disk error fails a query, and never passes for an outage or for agreemen
 test "a disk error never passes for an empty ledger or an empty log" {
   archive = Archive.open_or_create("quakes")
   _ = file_batch(archive, [packet(0, [1, 1]), packet(0, [2, 3], 1), packet(0, [3, 3], 2)])
-  _ = archive.withdraw(channel, Scope { span: Span { start: 0, end: 2 }, revision: 2 }, "bad")
+  _ = withdraw(archive, channel, Scope { span: Span { start: 0, end: 2 }, revision: 2 }, "bad")
   calls = each(0..=150)
   Disk.failing_calls = [calls]
   answers = (held(archive, 0, 2), lost(archive, 0, 2)) catch _ {

@@ -16,12 +16,14 @@ import ./overview { IntervalSeconds }
 import ./piece_reader
 import ./recorder
 import ./recovery
+import ./reservations
 import ./reviews
 import ./sources
 import ./sparse_copy
 import ./stations
 import ./windows { Instant, Window }
 import ./withdrawals { Withdraw }
+import ./withdrawing
 
 // Files seismic samples by time, however late they come, and tells missing ones from zeros.
 type Command =
@@ -200,12 +202,12 @@ fn write_row(row: [u8], add: fn([u8]) fails io.Error) {
 }
 
 fn run_withdraw(path: Path, channel: Channel, options: Withdraw) -> u8 {
-  claim before Console.print(_) { Archive.withdraw returned _ }
+  claim before Console.print(_) { withdrawing.withdraw returned _ }
 
   scope = options.scope(channel.rate) else return refuse("the window has no sample time")
   reason = options.checked_reason()
     else return refuse("--reason must have 1 to 200 characters, and no control character")
-  (number, effect) = Archive.open_to_edit(path).withdraw(channel, scope, reason)
+  (number, effect) = withdrawing.withdraw(Archive.open_to_edit(path), channel, scope, reason)
   Console.print(
     "withdrawal {number}: samples replaced: {effect.replaced}, now missing: {effect.now_missing}"
   )
@@ -213,9 +215,9 @@ fn run_withdraw(path: Path, channel: Channel, options: Withdraw) -> u8 {
 }
 
 fn run_restore(path: Path, channel: Channel, number: Int) -> u8 {
-  claim before Console.print(_) { Archive.restore(_, channel, number) returned _ }
+  claim before Console.print(_) { withdrawing.restore(_, channel, number) returned _ }
 
-  Archive.open_to_edit(path).restore(channel, number)
+  withdrawing.restore(Archive.open_to_edit(path), channel, number)
   Console.print("withdrawal {number}: restored")
   0
 }
@@ -273,7 +275,7 @@ claim never uses files except [
   io.Folder.open_to_write,
   io.Folder.lock,
   io.Folder.sync,
-  Archive.reserve_pipe,
+  reservations.reserve,
   filing.save,
   recovery.recover,
   ledger_file.save,
@@ -301,7 +303,7 @@ claim before filing.save(_, _, _, _, _, _) inside filing.file_day {
   io.Folder.lock(shared: false) returned _ and recovery.recover returned _
 }
 
-claim before ledger_file.save(_, _) inside Archive.withdraw, Archive.restore {
+claim before ledger_file.save(_, _) inside withdrawing.withdraw, withdrawing.restore {
   io.Folder.lock(shared: false) returned _
 }
 

@@ -3,6 +3,7 @@ import ./archive { Archive, channel, first_day, held, lost, packet }
 import ./filing { file_batch }
 import ./grid { Span }
 import ./scopes { Scope }
+import ./withdrawing { withdraw }
 
 with Fs, Disk, FileInfo, FileControl = FakeDisk.new()
 
@@ -84,7 +85,7 @@ test "whichever two changes fail, what's filed in the end survives a power cut" 
 test "whichever two changes fail, the readings that agreed survive a power cut" {
   archive = Archive.open_or_create("quakes")
   _ = file_batch(archive, [packet(0, [1; 200])])
-  _ = archive.withdraw(channel, Scope { span: Span { start: 0, end: 200 }, revision: 1 }, "bad")
+  _ = withdraw(archive, channel, Scope { span: Span { start: 0, end: 200 }, revision: 1 }, "bad")
   correction = [packet(0, [1; 200], revision: 1)]
   Disk.failing_changes = [each(0..14), each(0..32)]
   for _ in 0..2 {

@@ -3,6 +3,7 @@ import ./archive { archive_with_disputes, channel, first_day, packet }
 import ./batches { Loser }
 import ./filing { file_batch }
 import ./packets { Packet }
+import ./withdrawing { withdraw }
 
 with Fs, Disk, FileInfo, FileControl = FakeDisk.new()
 
@@ -56,7 +57,7 @@ test "a review heeds a withdrawal that's made between two of its turns" {
   var found = List<(i32?, i32)>(), damaged = 0
   each_conflict(archive, fast, window, is_raw: false, edit damaged, conflict => {
     if found.is_empty() {
-      _ = archive.withdraw(fast, Scope { span: window, revision: 2 }, "bad")
+      _ = withdraw(archive, fast, Scope { span: window, revision: 2 }, "bad")
     }
 
     found.push((conflict.kept.reading()?.value, conflict.lost.value))

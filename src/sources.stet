@@ -5,6 +5,7 @@ import tasks
 import unix { FileInfo }
 import ./archive { Archive }
 import ./packets { Arrival, Splitter }
+import ./reservations { PipeTaken, Reservation }
 
 pub type Source {
   pub readonly name: Text,
@@ -12,16 +13,6 @@ pub type Source {
   // Opening a named pipe lets in a writer that's waiting, and only that handle sees it leave.
   pipe: io.File? = none,
   reservation: Reservation? = none,
-}
-
-// A pipe is reserved by its inode. If it's removed before it's opened, a new pipe can get that
-// inode, and seems to be taken until the old one's source has noticed and let go.
-type Reservation { pipe: io.Stat, lock: io.File }
-
-pub data PipeTaken { name: Text }
-
-pub PipeTaken is Shown {
-  fn text(self) -> LogLine { "{@name}: another recorder is reading this pipe" }
 }
 
 // Filing a batch has five files open at most, and looking up a pipe meanwhile takes a few more.
@@ -43,7 +34,7 @@ pub fn prepare(operands: [cli.FileOrDash], archive: Archive) -> List<Source> {
       }
     }
 
-    archive.check_can_open(prepared.size + working_files)
+    reservations.check_can_open(archive, prepared.size + working_files)
   }
 
   prepared
@@ -83,12 +74,10 @@ fn Source.prepare(operand: cli.FileOrDash, archive: Archive) -> Source {
   source
 }
 
-// Fails if another recorder has the pipe, since each of them would get scraps of the packets.
 fn Source.reserve(edit self, pipe: io.Stat, archive: Archive, wait: Duration = 0s) {
-  if @reservation is some(held) and held.pipe.is_same_file(pipe) { return }
+  if @reservation is some(held) and held.is_for(pipe) { return }
   @reservation = none
-  lock = archive.reserve_pipe(pipe, wait) else fail PipeTaken { name: @name }
-  @reservation = Reservation { pipe, lock }
+  @reservation = reservations.reserve(archive, @name, pipe, wait)
 }
 
 // A shell's <(command) is a pipe too, but it has no name by which another writer could come.

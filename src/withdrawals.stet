@@ -4,6 +4,7 @@ import system
 import ./archive { Archive }
 import ./channels { Channel }
 import ./grid { Rate, Span }
+import ./ledger_file
 import ./ledgers { Reason, Withdrawal }
 import ./readings { Fingerprint, Revision }
 import ./scopes { Scope }
@@ -66,7 +67,8 @@ fn row(channel: Channel, number: Int, withdrawal: Withdrawal) -> Text {
 
 // Lists the withdrawals that share a tick with a window.
 pub fn print<E>(archive: Archive, channel: Channel, window: Span, add: fn([u8]) fails E) {
-  for at, withdrawal in archive.ledger(channel).withdrawals {
+  folder = archive.folder_of(channel) else return
+  for at, withdrawal in ledger_file.load(folder).withdrawals {
     if withdrawal.scope.span.overlap(window) is not none { add(row(channel, at + 1, withdrawal)) }
   }
 }
