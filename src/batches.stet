@@ -116,8 +116,8 @@ fn add_member(edit clusters: List<Cluster>, span: Span, member: Int) {
   }
 }
 
-// A reading that another has outranked.
-pub data Loser { tick: Int, reading: Reading }
+// A reading that another has outranked, whether it lost or only agreed.
+pub data Outranked { tick: Int, reading: Reading }
 
 // What merging has done. `added` counts the ticks that had no sample, and `repaired` those of them
 // whose slots were damaged. `agreed` has the readings that were outranked by one of the same value,
@@ -125,8 +125,8 @@ pub data Loser { tick: Int, reading: Reading }
 pub data Changes {
   added: Int = 0,
   repaired: Int = 0,
-  losers: List<Loser> = [],
-  agreed: List<Loser> = [],
+  losers: List<Outranked> = [],
+  agreed: List<Outranked> = [],
 }
 
 // How a packet's contest for a tick would end, or none if it has no value for that tick of the run.
@@ -152,7 +152,7 @@ pub fn merge(edit run: Run, packet: Packet, edit changes: Changes) -> Bool {
   claim (old changes.losers).is_prefix_of(changes.losers)
   claim every tick in run.start..run.end() {
     if outcome_at(old run, packet, tick)?.loser is some(reading) {
-      changes.losers.has(Loser { tick, reading })
+      changes.losers.has(Outranked { tick, reading })
     }
   }
 
@@ -164,7 +164,7 @@ pub fn merge(edit run: Run, packet: Packet, edit changes: Changes) -> Bool {
   claim (old changes.agreed).is_prefix_of(changes.agreed)
   claim every tick in run.start..run.end() {
     if outcome_at(old run, packet, tick)?.agreed is some(reading) {
-      changes.agreed.has(Loser { tick, reading })
+      changes.agreed.has(Outranked { tick, reading })
     }
   }
 
@@ -187,7 +187,7 @@ pub fn merge(edit run: Run, packet: Packet, edit changes: Changes) -> Bool {
     invariant (old changes.losers).is_prefix_of(changes.losers)
     invariant every done in run.start..tick {
       if outcome_at(old run, packet, done)?.loser is some(reading) {
-        changes.losers.has(Loser { tick: done, reading })
+        changes.losers.has(Outranked { tick: done, reading })
       }
     }
 
@@ -198,7 +198,7 @@ pub fn merge(edit run: Run, packet: Packet, edit changes: Changes) -> Bool {
     invariant (old changes.agreed).is_prefix_of(changes.agreed)
     invariant every done in run.start..tick {
       if outcome_at(old run, packet, done)?.agreed is some(reading) {
-        changes.agreed.has(Loser { tick: done, reading })
+        changes.agreed.has(Outranked { tick: done, reading })
       }
     }
 
@@ -213,8 +213,8 @@ pub fn merge(edit run: Run, packet: Packet, edit changes: Changes) -> Bool {
     if before != :held(outcome.winner) { is_changed = true }
     if before is not :held(_) { changes.added += 1 }
     if before is :damaged { changes.repaired += 1 }
-    if outcome.loser is some(reading) { changes.losers.push(Loser { tick, reading }) }
-    if outcome.agreed is some(reading) { changes.agreed.push(Loser { tick, reading }) }
+    if outcome.loser is some(reading) { changes.losers.push(Outranked { tick, reading }) }
+    if outcome.agreed is some(reading) { changes.agreed.push(Outranked { tick, reading }) }
   }
 
   is_changed
@@ -232,7 +232,7 @@ spec fn said_of(tick: Int, members: [Int], batch: [Packet]) -> [Reading] {
 }
 
 // Whether a value is its tick's sample, or else is among the losers.
-spec fn is_kept(value: i32, tick: Int, run: Run, losers: [Loser]) -> Bool {
+spec fn is_kept(value: i32, tick: Int, run: Run, losers: [Outranked]) -> Bool {
   run.start <= tick < run.end()
     and run.slot_at(tick) is :held(winner)
     and (winner.value == value
@@ -242,8 +242,8 @@ spec fn is_kept(value: i32, tick: Int, run: Run, losers: [Loser]) -> Bool {
 // Whether a whole reading, with its details, is its tick's sample or is on one of the lists.
 spec fn is_on_record(reading: Reading, tick: Int, run: Run, changes: Changes) -> Bool {
   (run.start <= tick < run.end() and run.slot_at(tick) == :held(reading))
-    or changes.losers.has(Loser { tick, reading })
-    or changes.agreed.has(Loser { tick, reading })
+    or changes.losers.has(Outranked { tick, reading })
+    or changes.agreed.has(Outranked { tick, reading })
 }
 
 // Merges these packets of a batch into a run. Returns whether that changed the run.

@@ -39,7 +39,7 @@ test "a merge adds samples, keeps losers, and ignores a repeat" {
   expect merge(edit run, packet("A", 11, [6, 7], revision: 1), edit changes)
   expect [10, 11, 12, 13].map(tick => run.slot_at(tick).reading()?.value) == [0, 6, 7, none]
   expect changes
-    == Changes { added: 3, losers: [Loser { tick: 11, reading: first.reading_at(11) }] }
+    == Changes { added: 3, losers: [Outranked { tick: 11, reading: first.reading_at(11) }] }
 }
 
 test "a damaged slot is repaired by the next reading" {

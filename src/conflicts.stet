@@ -3,7 +3,7 @@ import ./archive { Archive }
 import ./channels { Channel }
 import ./extract { details_text, value_text }
 import ./grid { Span }
-import ./loser_log { Conflict }
+import ./outranked_log { Conflict }
 import ./reviews
 
 pub const header = "channel,time,kept,kept_revision,kept_shift_ns,kept_packet,"

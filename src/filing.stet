@@ -1,9 +1,9 @@
 // Files a batch of packets in the archive, a day at a time.
 import io
 import ./archive { Archive }
-import ./batches { Changes, Cluster, Day, Loser }
+import ./batches { Changes, Cluster, Day, Outranked }
 import ./day_files { agreed_name, losers_name, marker_name, offset_of, read_run, samples_name }
-import ./loser_log
+import ./outranked_log
 import ./obstacles { DiskFailure, has_disk_failed, is_obstacle }
 import ./packets { Packet }
 import ./recovery
@@ -168,9 +168,10 @@ fn unlock_and_warn(take lock: io.Lock, torn_logs: [Text]) {
   }
 }
 
-spec fn is_in_log(name: Str, losers: [Loser]) -> Bool {
-  losers.is_empty()
-    or any loser_log.append(log, logged) returned _ { log.file.name == name and logged == losers }
+spec fn is_in_log(name: Str, outranked: [Outranked]) -> Bool {
+  outranked.is_empty() or any outranked_log.append(log, logged) returned _ {
+    log.file.name == name and logged == outranked
+  }
 }
 
 spec fn is_logged(folder: io.Folder, day: Day, changes: Changes) -> Bool {
@@ -223,7 +224,7 @@ fn save(
 
   // The marker is there from before the first write to any file until all are synced.
   claim before io.Folder.open_appender(_, _, _, _, _, _) { is_marked(day) }
-  claim before loser_log.append(_, _) { is_marked(day) }
+  claim before outranked_log.append(_, _) { is_marked(day) }
   claim before io.File.write_at(_, _, _) { is_marked(day) }
   claim before io.Folder.remove(_, _, _) {
     is_logged(folder, day, changes) and (changed.is_empty() or io.File.sync returned _)
@@ -232,22 +233,22 @@ fn save(
   if changed.is_empty() and changes.losers.is_empty() and changes.agreed.is_empty() { return }
 
   // A blocked log would leave the marker behind, and the next batch would need a recovery.
-  if not changes.losers.is_empty() { loser_log.check_access(folder, losers_name(day)) }
-  if not changes.agreed.is_empty() { loser_log.check_access(folder, agreed_name(day)) }
+  if not changes.losers.is_empty() { outranked_log.check_access(folder, losers_name(day)) }
+  if not changes.agreed.is_empty() { outranked_log.check_access(folder, agreed_name(day)) }
 
   _ = folder.open_to_write(marker_name(day), durable: false)
 
   // Both logs are opened first, so that an obstacle at one leaves the other as it was.
-  losers_log = loser_log.open_for(changes.losers, folder, losers_name(day))
-  agreed_log = loser_log.open_for(changes.agreed, folder, agreed_name(day))
+  losers_log = outranked_log.open_for(changes.losers, folder, losers_name(day))
+  agreed_log = outranked_log.open_for(changes.agreed, folder, agreed_name(day))
   if take losers_log is some(log) {
-    if loser_log.is_torn(log) { torn_logs.push(log.file.name) }
-    loser_log.append(log, changes.losers)
+    if outranked_log.is_torn(log) { torn_logs.push(log.file.name) }
+    outranked_log.append(log, changes.losers)
   }
 
   if take agreed_log is some(log) {
-    if loser_log.is_torn(log) { torn_logs.push(log.file.name) }
-    loser_log.append(log, changes.agreed)
+    if outranked_log.is_torn(log) { torn_logs.push(log.file.name) }
+    outranked_log.append(log, changes.agreed)
   }
 
   {

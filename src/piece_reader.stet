@@ -1,12 +1,12 @@
 // Reads a window of a channel in pieces, and lets the recorders in between one and the next.
 import io
 import ./archive { Archive }
-import ./batches { Day, Loser }
+import ./batches { Day, Outranked }
 import ./channels { Channel }
 import ./day_files { agreed_name, days_with, losers_name, offset_of, read_run, samples_name }
 import ./grid { Span }
 import ./ledger_file { DamagedLedger, Watch }
-import ./loser_log { Index }
+import ./outranked_log { Index }
 import ./pieces { Piece }
 import ./scopes { Scope }
 
@@ -82,7 +82,7 @@ pub fn IndexedLog.read(
   folder: io.Folder,
   piece: Span,
   edit damaged: Int,
-) -> List<Loser> {
+) -> List<Outranked> {
   log = folder.open(@name) catch io.Error { reason: :missing, .. } { return [] }
   damaged += @index.catch_up(log)
   @index.read(log, piece.start)

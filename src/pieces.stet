@@ -1,5 +1,5 @@
 // What a piece of a day shows once some of its readings are withdrawn.
-import ./batches { Loser }
+import ./batches { Outranked }
 import ./readings { Reading, held_after }
 import ./runs { Run }
 import ./scopes { Scope, is_withdrawn }
@@ -8,8 +8,8 @@ import ./scopes { Scope, is_withdrawn }
 pub data Piece {
   samples: Run,
   withdrawn: List<Scope>,
-  losers: List<Loser> = [],
-  agreed: List<Loser> = [],
+  losers: List<Outranked> = [],
+  agreed: List<Outranked> = [],
   damaged_records: Int = 0,  // in the logs, apart from those that an earlier piece met
 }
 
@@ -39,10 +39,10 @@ pub fn Piece.has_withdrawn_sample(self) -> Bool {
 }
 
 // The logged readings of a tick that aren't withdrawn.
-spec fn remaining_at(tick: Int, logged: [Loser], withdrawn: [Scope]) -> [Reading] {
+spec fn remaining_at(tick: Int, logged: [Outranked], withdrawn: [Scope]) -> [Reading] {
   claim every reading: Reading {
     result.has(reading)
-      == (logged.has(Loser { tick, reading }) and not is_withdrawn(tick, reading, withdrawn))
+      == (logged.has(Outranked { tick, reading }) and not is_withdrawn(tick, reading, withdrawn))
   }
 
   last = logged.last() else return []
@@ -56,7 +56,7 @@ spec fn remaining_at(tick: Int, logged: [Loser], withdrawn: [Scope]) -> [Reading
 
 // In place of a withdrawn sample is what its tick would hold if only the readings that remain had
 // arrived. No other slot is touched.
-spec fn is_screened(shown: Run, samples: Run, logged: [Loser], withdrawn: [Scope]) -> Bool {
+spec fn is_screened(shown: Run, samples: Run, logged: [Outranked], withdrawn: [Scope]) -> Bool {
   shown.start == samples.start
     and shown.bytes.size == samples.bytes.size
     and every tick in shown.start..shown.end() {
@@ -79,7 +79,7 @@ pub fn Piece.shown(self) -> Run {
   screen(@samples, @losers + @agreed, @withdrawn)
 }
 
-fn screen(samples: Run, logged: [Loser], withdrawn: [Scope]) -> Run {
+fn screen(samples: Run, logged: [Outranked], withdrawn: [Scope]) -> Run {
   claim is_screened(result, samples, logged, withdrawn)
   claim if withdrawn.is_empty() { result == samples }
 
@@ -115,7 +115,7 @@ fn screen(samples: Run, logged: [Loser], withdrawn: [Scope]) -> Run {
 pub proof fn as_if_never_arrived(
   shown: Run,
   samples: Run,
-  logged: [Loser],
+  logged: [Outranked],
   withdrawn: [Scope],
   tick: Int,
   arrivals: [Reading],
@@ -125,7 +125,7 @@ pub proof fn as_if_never_arrived(
   require samples.slot_at(tick).reading() == held_after(arrivals)
   require every reading: Reading {
     arrivals.has(reading)
-      == (held_after(arrivals) == reading or logged.has(Loser { tick, reading }))
+      == (held_after(arrivals) == reading or logged.has(Outranked { tick, reading }))
   }
 
   require every reading: Reading {
@@ -137,14 +137,14 @@ pub proof fn as_if_never_arrived(
 
 // Returns the logged readings that remain and may be in conflict with what's shown. One that only
 // agreed is spoken for by a better one of its value, unless its tick has lost a sample or a loser.
-pub fn Piece.contenders(self) -> List<Loser> {
+pub fn Piece.contenders(self) -> List<Outranked> {
   // No withdrawn reading is listed, and no other loser is left out.
   claim every one in result { not is_withdrawn(one.tick, one.reading, @withdrawn) }
   claim every loser in @losers {
     is_withdrawn(loser.tick, loser.reading, @withdrawn) or result.has(loser)
   }
 
-  var found = List<Loser>(), disturbed = Set<Int>()
+  var found = List<Outranked>(), disturbed = Set<Int>()
   for loser in @losers {
     if is_withdrawn(loser.tick, loser.reading, @withdrawn) {
       disturbed.add(loser.tick)

@@ -7,7 +7,7 @@ import ./channels { Channel }
 import ./day_files { days_with, losers_name, read_run, samples_name }
 import ./grid { Span }
 import ./ledger_file { Watch }
-import ./loser_log { Conflict, Outline, Review }
+import ./outranked_log { Conflict, Outline, Review }
 import ./piece_reader { Logs, ticks_per_read }
 import ./pieces { Piece }
 import ./runs { Run }
@@ -26,7 +26,7 @@ pub fn each_conflict<E>(
   is_raw: Bool,
   edit damaged: Int,
   visit: fn(Conflict) fails E,
-  losers_per_review: Int = loser_log.losers_per_review,
+  losers_per_review: Int = outranked_log.losers_per_review,
 ) {
   folder = archive.folder_of(channel) else return
   var watch = Watch.start(folder, is_raw)

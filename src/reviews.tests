@@ -1,6 +1,6 @@
 import system { FakeDisk }
 import ./archive { archive_with_disputes, channel, first_day, packet }
-import ./batches { Loser }
+import ./batches { Outranked }
 import ./filing { file_batch }
 import ./packets { Packet }
 import ./withdrawing { withdraw }
@@ -84,7 +84,7 @@ test "in whatever order packets lost, conflicts lists them all, and reads its lo
   losers_per_review: Room,
 ) {
   losers = beaten.flat_map(one => List.filled_by(one.extra + if is_brief { 1 } else { 200 }, i => {
-    Loser { tick: (one.place << 20) - one.early + i, reading: packet(0, [1]).reading_at(0) }
+    Outranked { tick: (one.place << 20) - one.early + i, reading: packet(0, [1]).reading_at(0) }
   }))
 
   archive = Archive.open_or_create("quakes")
@@ -92,7 +92,7 @@ test "in whatever order packets lost, conflicts lists them all, and reads its lo
   folder = archive.folder_to_write(fast)
   folder.save("1970-01-01.samples", "")
   var ticks = List<Int>(), damaged = 0
-  loser_log.append(folder.open_appender("1970-01-01.losers"), losers)
+  outranked_log.append(folder.open_appender("1970-01-01.losers"), losers)
 
   (window, before) = (Span { start: 0, end: 864_000_000 }, bytes_read())
   each_conflict(

@@ -1,13 +1,14 @@
-// The readings that lost a contest, in a file beside the day's samples. A record has 32 bytes, so
-// that it never straddles a sector: the tick, 8 zeros, and the loser's slot.
+// A log of readings that were outranked, in a file beside the day's samples. A record has 32 bytes,
+// so that it never straddles a sector: the tick, 8 zeros, and the reading's slot.
 //
-// A loser is logged each time it loses, and just before it's replaced. So a reader has to drop
-// repeats, and any record that a kill left still in agreement with the sample.
+// A day has two logs of this form. One is for the losers, whose values differ from the winner's,
+// and the other for the readings that only agreed, so that a review of a day without withdrawals
+// needn't read past those.
 //
-// The readings that only agreed have a second log of the same form, so that a review of a day
-// without withdrawals needn't read past them.
+// A reading is logged each time it's outranked, and just before it's replaced. So a reader has to
+// drop repeats, and any loser that a kill left still in agreement with the sample.
 import io
-import ./batches { Loser }
+import ./batches { Outranked }
 import ./grid { Span }
 import ./obstacles { DiskFailure }
 import ./readings { Reading }
@@ -24,24 +25,24 @@ fn read_record(record: [u8]) -> (Int, Slot) {
   (tick, slots.decode(tick, record[16..]))
 }
 
-// Whether these records read back as just these losers.
-spec fn spells(records: [u8], losers: [Loser]) -> Bool {
-  records.size == losers.size * record_size and every i in 0..losers.size {
+// Whether these records read back as just these readings.
+spec fn spells(records: [u8], outranked: [Outranked]) -> Bool {
+  records.size == outranked.size * record_size and every i in 0..outranked.size {
     read_record(records[i * record_size..(i + 1) * record_size])
-      == (losers[i].tick, :held(losers[i].reading))
+      == (outranked[i].tick, :held(outranked[i].reading))
   }
 }
 
-fn records_of(losers: [Loser]) -> List<u8> {
-  claim spells(result, losers)
+fn records_of(outranked: [Outranked]) -> List<u8> {
+  claim spells(result, outranked)
 
   var records = List<u8>()
-  for at, loser in losers {
-    invariant spells(records, losers[..at])
+  for at, one in outranked {
+    invariant spells(records, outranked[..at])
 
-    records.put_le64(u64.wrap(loser.tick))
+    records.put_le64(u64.wrap(one.tick))
     records.put_le64(0)
-    records.extend(slots.encode(loser.tick, loser.reading))
+    records.extend(slots.encode(one.tick, one.reading))
   }
 
   records
@@ -53,31 +54,31 @@ pub fn check_access(folder: io.Folder, name: Str) {
 }
 
 // Opens a log, or makes it, unless there's nothing to add.
-pub fn open_for(losers: [Loser], folder: io.Folder, name: Str) -> io.Appender? {
-  if losers.is_empty() { none } else { folder.open_appender(name) }
+pub fn open_for(outranked: [Outranked], folder: io.Folder, name: Str) -> io.Appender? {
+  if outranked.is_empty() { none } else { folder.open_appender(name) }
 }
 
 // Whether a log ends partway through a record.
 pub fn is_torn(log: io.Appender) -> Bool { log.size % record_size != 0 }
 
-// Drops a log's torn end, if it has one, and returns once the losers are durable.
-pub fn append(take log: io.Appender, losers: [Loser]) {
+// Drops a log's torn end, if it has one, and returns once the readings are durable.
+pub fn append(take log: io.Appender, outranked: [Outranked]) {
   proved require log.added.is_empty()
 
   claim if succeeds { io.Appender.sync returned _ }
   claim before io.Appender.sync(_) { io.Appender.add returned _ }
 
-  // Every loser is added to this log, in line with its earlier records.
+  // Every reading is added to this log, in line with its earlier records.
   claim before io.Appender.sync(synced) {
     synced.file.name == old log.file.name
-      and spells(synced.added, losers)
+      and spells(synced.added, outranked)
       and synced.size % record_size == 0
   }
 
   // No whole record is cut off.
   claim before io.Appender.cut_to(torn, size) { torn.size - record_size < size <= torn.size }
 
-  records = records_of(losers)
+  records = records_of(outranked)
   {
     log.cut_to(log.size - log.size % record_size)
     log.add(records)
@@ -184,7 +185,7 @@ fn Outline.add(edit self, stretch: Int, offset: Int) {
 }
 
 // Returns the losers of these stretches. Sections that are close together are read as one.
-fn Outline.read(self, log: io.File, first: Int, last: Int) -> List<Loser> {
+fn Outline.read(self, log: io.File, first: Int, last: Int) -> List<Outranked> {
   var extents = List<Extent>()
   for section in @sections {
     if section.last < first or section.first > last { continue }
@@ -196,7 +197,7 @@ fn Outline.read(self, log: io.File, first: Int, last: Int) -> List<Loser> {
   }
 
   span = @span_of(first, last)
-  var found = List<Loser>()
+  var found = List<Outranked>()
   found.reserve(@counts[first..last + 1].sum())
   for extent in extents {
     _ = each_record(log.reader(extent.start, extent.end - extent.start), (_, loser) => {
@@ -210,7 +211,7 @@ fn Outline.read(self, log: io.File, first: Int, last: Int) -> List<Loser> {
 // Adds the conflicts between a window's samples and these losers, which are within it.
 pub fn Review.compare(
   edit self,
-  take losers: List<Loser>,
+  take losers: List<Outranked>,
   window: Span,
   read_samples: fn(Span) -> Run fails io.Error,
 ) {
@@ -230,12 +231,12 @@ pub fn Review.compare(
 
 // Passes on each record of a part of a log, with its offset, and returns how many are damaged. Part
 // of a record at the end is one of those.
-fn each_record(take reader: io.Reader, visit: fn(Int, Loser)) -> Int {
+fn each_record(take reader: io.Reader, visit: fn(Int, Outranked)) -> Int {
   var damaged = 0
   while reader.fill(record_size) >= record_size {
     (tick, slot) = read_record(reader.buffered()[..record_size])
     match slot {
-      :held(reading) => visit(reader.position(), Loser { tick, reading })
+      :held(reading) => visit(reader.position(), Outranked { tick, reading })
       :damaged => damaged += 1
       :missing => {}  // A power cut can leave zeros in place of records that weren't synced.
     }
@@ -260,8 +261,8 @@ fn Progress.catch_up(edit self, log: io.File, window: Span, visit: fn(Int, Int))
   end = size / record_size * record_size
   if end < @size { fail log.error(:changed) }
   if end == @size and @is_torn { return 0 }  // That one has been counted.
-  damaged = each_record(log.reader(@size, size - @size), (offset, loser) => {
-    if window.start <= loser.tick < window.end { visit(offset, loser.tick) }
+  damaged = each_record(log.reader(@size, size - @size), (offset, one) => {
+    if window.start <= one.tick < window.end { visit(offset, one.tick) }
   })
 
   @size = end
@@ -271,7 +272,7 @@ fn Progress.catch_up(edit self, log: io.File, window: Span, visit: fn(Int, Int))
 
 // Which of the readings that share a value get logged depends on their order of arrival. But the
 // best of them always is, if the value loses, so a review shows just that one.
-fn best_of_each_value(take losers: List<Loser>) -> List<Loser> {
+fn best_of_each_value(take losers: List<Outranked>) -> List<Outranked> {
   losers.sort_with((a, b) => {
     if (a.tick, a.reading.value) == (b.tick, b.reading.value) {
       a.reading.outranks(b.reading)
@@ -318,14 +319,14 @@ fn Index.add(edit self, tick: Int, offset: Int) {
 }
 
 // Returns what the log had at the last `catch_up` for the piece that begins at this tick.
-pub fn Index.read(self, log: io.File, start: Int) -> List<Loser> {
+pub fn Index.read(self, log: io.File, start: Int) -> List<Outranked> {
   require start == @piece_start(start)
 
   extents = @extents.get(start) else return []
-  var found = List<Loser>()
+  var found = List<Outranked>()
   for extent in extents {
     reader = log.reader(extent.start, extent.end - extent.start)
-    if each_record(reader, (_, loser) => found.push(loser)) > 0 { fail log.error(:changed) }
+    if each_record(reader, (_, one) => found.push(one)) > 0 { fail log.error(:changed) }
   }
 
   found

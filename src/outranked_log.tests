@@ -2,32 +2,37 @@ import system { FakeDisk }
 
 with Fs, Disk, FileInfo, FileControl = FakeDisk.new()
 
-fn loser(tick: Int, value: i32, revision: Int = 0) -> Loser {
-  Loser { tick, reading: Reading { value, revision, shift: 0, packet: 0 } }
+fn loser(tick: Int, value: i32, revision: Int = 0) -> Outranked {
+  Outranked { tick, reading: Reading { value, revision, shift: 0, packet: 0 } }
 }
 
-fn add_to_log(folder: io.Folder, losers: [Loser]) { append(folder.open_appender("log"), losers) }
+fn add_to_log(folder: io.Folder, losers: [Outranked]) {
+  append(folder.open_appender("log"), losers)
+}
 
 // Returns the number of damaged records.
-fn each_loser(log: io.File, visit: fn(Loser)) -> Int {
+fn each_loser(log: io.File, visit: fn(Outranked)) -> Int {
   each_record(log.reader(), (_, one) => visit(one))
 }
 
-fn logged(folder: io.Folder) -> List<Loser> {
-  var losers = List<Loser>()
+fn logged(folder: io.Folder) -> List<Outranked> {
+  var losers = List<Outranked>()
   expect each_loser(folder.open("log"), one => losers.push(one)) == 0
   losers
 }
 
 // Reviews a day that has no samples, so every loser is a conflict.
-fn reviewed(folder: io.Folder, window: Span) -> List<Loser> {
+fn reviewed(folder: io.Folder, window: Span) -> List<Outranked> {
   var outline = Outline.new(window)
   outline
     .review(folder.open("log"), window.start, losers_per_review, span => Run.empty(span)).conflicts
-    .map(conflict => Loser { tick: conflict.tick, reading: conflict.lost })
+    .map(conflict => Outranked { tick: conflict.tick, reading: conflict.lost })
 }
 
-test "what's appended reads back in order, after a power cut" (first: [Loser], second: [Loser]) {
+test "what's appended reads back in order, after a power cut" (
+  first: [Outranked],
+  second: [Outranked],
+) {
   for losers in [first, second] { add_to_log(io.Folder.open_or_create("quakes"), losers) }
 
   Disk.restart(0)
@@ -48,7 +53,7 @@ test "a record of zeros isn't damage, part of one at the end is, and neither hid
   add_to_log(folder, [loser(5, 0)])
   expect logged(folder) == [loser(5, 0)]
   folder.open_to_write("log").add(List.filled(each(1, 31), each(u8(0), 1)))
-  var losers = List<Loser>()
+  var losers = List<Outranked>()
   expect each_loser(folder.open("log"), one => losers.push(one)) == 1
   expect losers == [loser(5, 0)]
 }
@@ -57,7 +62,7 @@ test "a damaged record hides no other" {
   folder = io.Folder.open_or_create("quakes")
   add_to_log(folder, [loser(5, 1), loser(6, 1), loser(7, 1), loser(8, 1)])
   for record in [0, 2] { folder.open_to_write("log").write_at(record * 32 + 16, [9]) }
-  var losers = List<Loser>()
+  var losers = List<Outranked>()
   expect each_loser(folder.open("log"), one => losers.push(one)) == 2
   expect losers == [loser(6, 1), loser(8, 1)]
 }
@@ -65,7 +70,7 @@ test "a damaged record hides no other" {
 test "a value that lost several times is reviewed once, with its best reading" {
   folder = io.Folder.open_or_create("quakes")
   best = loser(5, 1, revision: 2)
-  var losers: List<Loser> = [loser(5, 1), loser(6, 1), loser(5, 2), loser(5, 1, revision: 1)]
+  var losers: List<Outranked> = [loser(5, 1), loser(6, 1), loser(5, 2), loser(5, 1, revision: 1)]
   losers.insert(each(0..=4), best)
   add_to_log(folder, losers)
   expect reviewed(folder, Span { start: 0, end: 10 }) == [best, loser(5, 2), loser(6, 1)]
@@ -103,11 +108,12 @@ test "a larger log is reviewed in a few parts that fit, and no loser is left out
   crowding = each(1, 200)
   losers = List.filled_by(ticks.size, i => loser(ticks[i] / crowding, i32(i)))
   add_to_log(folder, losers)
-  var rest = Span { start: 0, end: 864_000_000 }, listed = List<Loser>(), reviews = 0
+  var rest = Span { start: 0, end: 864_000_000 }, listed = List<Outranked>(), reviews = 0
   var outline = Outline.new(rest)
   while rest.size() > 0 {
     found = outline.review(folder.open("log"), rest.start, limit, span => Run.empty(span))
-    part = found.conflicts.map(conflict => Loser { tick: conflict.tick, reading: conflict.lost })
+    part =
+      found.conflicts.map(conflict => Outranked { tick: conflict.tick, reading: conflict.lost })
     expect part.size <= limit
       or found.rest.start == rest.start + ticks_per_stretch
       or rest.size() < ticks_per_stretch
@@ -127,7 +133,7 @@ test "an index finds each piece's records, in a log that grows between its turns
   piece_size: Limit,
 ) {
   folder = io.Folder.open_or_create("quakes")
-  var index = Index.new(Span { start: -7, end: 8 }, piece_size), all = List<Loser>()
+  var index = Index.new(Span { start: -7, end: 8 }, piece_size), all = List<Outranked>()
   for ticks in turns {
     added = ticks.map(tick => loser(tick, i32(all.size)))
     add_to_log(folder, added)
@@ -149,7 +155,7 @@ test "a review begins where it's told to, and sees what was logged since the las
   starts: [Tick; 3],
 ) {
   folder = io.Folder.open_or_create("quakes")
-  var outline = Outline.new(Span { start: 0, end: 864_000_000 }), all = List<Loser>()
+  var outline = Outline.new(Span { start: 0, end: 864_000_000 }), all = List<Outranked>()
   for turn, ticks in turns {
     added = List.filled_by(ticks.size, i => loser(ticks[i] / 200, i32(all.size + i)))
     add_to_log(folder, added)
@@ -160,8 +166,10 @@ test "a review begins where it's told to, and sees what was logged since the las
     from = starts[turn] / 200
     found = outline.review(folder.open("log"), from, losers_per_review, span => Run.empty(span))
     expect found.damaged_records == 2 * (turn + 1)
-    expect found.conflicts.map(conflict => Loser { tick: conflict.tick, reading: conflict.lost })
-      == all.filter(one => one.tick >= from).sorted_by(one => one.tick)
+    expect found.conflicts.map(conflict => Outranked {
+      tick: conflict.tick,
+      reading: conflict.lost,
+    }) == all.filter(one => one.tick >= from).sorted_by(one => one.tick)
   }
 }
 
