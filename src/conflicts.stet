@@ -3,8 +3,7 @@ import ./archive { Archive }
 import ./channels { Channel }
 import ./extract { details_text, value_text }
 import ./grid { Span }
-import ./outranked_log { Conflict }
-import ./reviews
+import ./reviews { Conflict }
 
 pub const header = "channel,time,kept,kept_revision,kept_shift_ns,kept_packet,"
   + "lost,lost_revision,lost_shift_ns,lost_packet\n"

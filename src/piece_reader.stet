@@ -6,7 +6,7 @@ import ./channels { Channel }
 import ./day_files { agreed_name, days_with, losers_name, offset_of, read_run, samples_name }
 import ./grid { Span }
 import ./ledger_file { DamagedLedger, Watch }
-import ./outranked_log { Index }
+import ./log_maps { Index }
 import ./pieces { Piece }
 import ./scopes { Scope }
 
@@ -84,6 +84,5 @@ pub fn IndexedLog.read(
   edit damaged: Int,
 ) -> List<Outranked> {
   log = folder.open(@name) catch io.Error { reason: :missing, .. } { return [] }
-  damaged += @index.catch_up(log)
-  @index.read(log, piece.start)
+  @index.read(log, piece.start, edit damaged)
 }
