@@ -4,7 +4,8 @@ import io
 import tasks
 import unix { FileInfo }
 import ./archive { Archive }
-import ./packets { Arrival, Splitter }
+import ./intake { Ending }
+import ./packets { Arrival }
 import ./reservations { PipeTaken, Reservation }
 
 pub type Source {
@@ -106,24 +107,13 @@ pub fn Source.read(
   is_named = @path is not none and @reservation is not none
   if is_named and not @listen(archive) and not @await_new_pipe(archive) { return }
   loop {
-    var reader = @reader(), splitter = Splitter.new(), has_ended = false
-    while not has_ended and not tasks.is_canceled() {
-      match @next_chunk(edit reader) {
-        :chunk(bytes) => if not deliver(splitter.add(bytes)) { return }
-        :end => has_ended = true
-        :silence => if @is_replaced() { break }
-      }
-    }
-
-    // A file keeps what hasn't been read, along with the line that the stop fell in.
-    if not has_ended and reader.size() is not none { return }
-
-    is_cut_short = not has_ended or tasks.is_canceled()
-    var last: List<Arrival> = if is_cut_short { splitter.add(last_words(edit reader)) } else { [] }
-    if splitter.finish() is some(arrival) { last.push(arrival) }
+    var reader = @reader()
+    interval: Duration? = if @pipe is none { none } else { check_interval }
+    Ending { last, is_at_end } =
+      intake.read(edit reader, interval, () => @is_replaced(), deliver) else return
 
     // This comes before `deliver`, which may wait.
-    goes_on = @pipe is not none and (follows or not has_ended) and not tasks.is_canceled()
+    goes_on = @pipe is not none and (follows or not is_at_end) and not tasks.is_canceled()
     if not goes_on or not @reopen() { @close() }
     if not deliver(last) or not goes_on { return }
     if @reservation is none and not @await_new_pipe(archive) { return }
@@ -192,44 +182,4 @@ fn Source.close(edit self) {
 
 fn Source.reader(self) -> io.Reader {
   if @pipe is some(pipe) { pipe.reader() } else { io.reader_or_stdin(@path) }
-}
-
-type Heard = chunk(bytes: List<u8>) | silence | end
-
-// Silence is a wait that was canceled, or a named pipe that had nothing for `check_interval`.
-fn Source.next_chunk(self, edit reader: io.Reader) -> Heard {
-  is_pipe = @pipe is not none
-  limit = if is_pipe { check_interval } else { forever }
-  next = tasks.limit_waits(limit, () => reader.next()) catch e {
-    if e.reason is :canceled or (e.reason is :busy and is_pipe) { return :silence }
-    fail e
-  }
-
-  if next is some(bytes) { :chunk(bytes) } else { :end }
-}
-
-// Linux lets a pipe hold this much, and a read takes at least a page of it, if there's that much.
-const pipe_capacity = 1 << 20
-const page_size = 4096
-
-// Returns what's still in the pipe when the recorder leaves it, which its writer takes for sent.
-// On a busy machine a time limit can run out while the pipe is still full. So this makes many short
-// tries, and only counts those that found little, which also ends a writer's trickle.
-fn last_words(edit reader: io.Reader) -> List<u8> {
-  var quiet_tries = 0
-  while quiet_tries < 10 {
-    had = reader.buffered().size
-    is_done = tasks.uncanceled(10ms, () => {
-      _ = reader.fill(pipe_capacity) catch io.Error { reason: :busy | :canceled, .. } {
-        return false
-      }
-
-      true
-    })
-
-    if is_done { break }
-    if reader.buffered().size - had < page_size { quiet_tries += 1 }
-  }
-
-  copy reader.buffered()
 }
