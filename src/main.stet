@@ -3,7 +3,6 @@ import cli
 import io
 import sockets
 import system
-import tasks
 import ./archive { Archive }
 import ./channels { Channel }
 import ./conflicts
@@ -18,8 +17,8 @@ import ./recorder
 import ./recovery
 import ./reservations
 import ./reviews
-import ./sources
 import ./sparse_copy
+import ./startup
 import ./stations
 import ./windows { Instant, Window }
 import ./withdrawals { Withdraw }
@@ -85,11 +84,7 @@ const grace = 30s
 
 fn run_record(path: Path, operands: [cli.FileOrDash], options: Record) -> u8 {
   target = Archive.open_or_create(path)
-  var inputs = sources.prepare(operands, target) catch e {
-    record_inherited(target, operands) catch cause { Log.line("seismic: {cause}") }
-    fail e
-  }
-
+  var inputs = startup.prepare(operands, target)
   (tally, received) = sockets.until_signal([:int, :term, :hup], grace, () => {
     recorder.record(target, edit inputs, follows: not options.once)
   })
@@ -100,18 +95,6 @@ fn run_record(path: Path, operands: [cli.FileOrDash], options: Record) -> u8 {
   )
   if received is some(signal) { Signals.exit_with_signal(signal) }
   if tally.blocked > 0 { failed } else if tally.refused > 0 { met_damage } else { 0 }
-}
-
-// How long a recorder that can't start gives the stations that its shell has let in.
-const last_call = 3s
-
-// A pipe that the shell has opened can't be left for the next recorder, so this files what it gets.
-fn record_inherited(target: Archive, operands: [cli.FileOrDash]) {
-  var inputs = sources.prepare_inherited(operands, target)
-  _ = tasks.cancel_when(
-    () => recorder.record(target, edit inputs, follows: false),
-    () => { _ = tasks.sleep(last_call) },
-  )
 }
 
 fn run_extract(path: Path, channel: Channel, options: Extract) -> u8 {

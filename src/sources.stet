@@ -6,59 +6,22 @@ import unix { FileInfo }
 import ./archive { Archive }
 import ./intake { Ending }
 import ./packets { Arrival }
-import ./reservations { PipeTaken, Reservation }
+import ./reservations { Reservation }
 
 pub type Source {
   pub readonly name: Text,
-  path: Path? = none,
+  pub readonly path: Path? = none,
   // Opening a named pipe lets in a writer that's waiting, and only that handle sees it leave.
   pipe: io.File? = none,
   reservation: Reservation? = none,
 }
 
-// Filing a batch has five files open at most, and looking up a pipe meanwhile takes a few more.
-const working_files = 8
-
-// Finds whatever would stop the recorder from starting, and reserves the named pipes. It opens none
-// of them, so if it fails, their stations are still waiting.
-pub fn prepare(operands: [cli.FileOrDash], archive: Archive) -> List<Source> {
-  // A pipe may only seem to be taken, if it was made anew just now. See `Reservation`.
-  prepared = prepare_each(operands, archive) catch PipeTaken { .. } {
-    prepare_each(operands, archive)
-  }
-
-  // These faults would otherwise only show once the stations had been let in.
-  if prepared.any(source => source.reservation is not none) {
-    for source in prepared {
-      if source.path is some(path) and io.stat(path)?.kind == :folder {
-        fail io.error(path, :is_folder)
-      }
-    }
-
-    reservations.check_can_open(archive, prepared.size + working_files)
-  }
-
-  prepared
-}
-
-fn prepare_each(operands: [cli.FileOrDash], archive: Archive) -> List<Source> {
-  operands.map(operand => Source.prepare(operand, archive))
-}
-
-// Prepares what it can of the named pipes that were open before the recorder ran, as in `- < pipe`.
-pub fn prepare_inherited(operands: [cli.FileOrDash], archive: Archive) -> List<Source> {
-  operands.filter_map(operand => {
-    if not is_descriptor(operand.text()) { return none }
-    source = Source.prepare(operand, archive) catch _ { return none }
-    if source.reservation is none { none } else { source }
-  })
-}
-
-fn is_descriptor(name: Str) -> Bool {
+pub fn is_descriptor(name: Str) -> Bool {
   name is "-" | "/dev/stdin" or name.starts_with("/dev/fd/") or name.starts_with("/proc/self/fd/")
 }
 
-fn Source.prepare(operand: cli.FileOrDash, archive: Archive) -> Source {
+// Checks a source, and reserves it if it's a named pipe, which it doesn't open.
+pub fn Source.prepare(operand: cli.FileOrDash, archive: Archive) -> Source {
   var source = Source { name: operand.text(), path: operand.path() }
   if source.path is some(path) {
     if FileInfo.check_access(path, :read) is :failed(reason) { fail io.error(path, reason) }
@@ -74,6 +37,8 @@ fn Source.prepare(operand: cli.FileOrDash, archive: Archive) -> Source {
 
   source
 }
+
+pub fn Source.has_named_pipe(self) -> Bool { @reservation is not none }
 
 fn Source.reserve(edit self, pipe: io.Stat, archive: Archive, wait: Duration = 0s) {
   if @reservation is some(held) and held.is_for(pipe) { return }
