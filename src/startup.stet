@@ -3,9 +3,10 @@ import cli
 import io
 import tasks
 import ./archive { Archive }
+import ./named_pipes { is_descriptor }
 import ./recorder
 import ./reservations { PipeTaken }
-import ./sources { Source, is_descriptor }
+import ./sources { Source }
 
 // Finds whatever would stop the recorder from starting, and reserves the named pipes. It opens none
 // of them, so if it fails, their stations are still waiting. Any that the shell has let in are
@@ -29,7 +30,7 @@ fn check_and_reserve(operands: [cli.FileOrDash], archive: Archive) -> List<Sourc
   // These faults would otherwise only show once the stations had been let in.
   if prepared.any(source => source.has_named_pipe()) {
     for source in prepared {
-      if source.path is some(path) and io.stat(path)?.kind == :folder {
+      if source.path() is some(path) and io.stat(path)?.kind == :folder {
         fail io.error(path, :is_folder)
       }
     }
