@@ -77,3 +77,34 @@ test "a flag may be repeated, since no value is lost" with scenarios {
     expect_output("{command} {flag} {flag}", run_command("{command} {flag}").stdout)
   })
 }
+
+test "a window that ends before it starts is refused, in every command" with scenarios {
+  command = each(
+    "extract nowhere A@1",
+    "extract nowhere A@1 --every 2 --details",
+    "gaps nowhere",
+    "conflicts nowhere",
+    "withdrawals nowhere",
+    "withdraw nowhere A@1 --reason ''",
+    "simulate A@1",
+  )
+
+  with_tool(() => {
+    expect run_command("{command} {window(1, 0)}")
+      == CommandResult { exit_code: 2, stderr: "seismic: --from is after --to (see --help)\n" }
+  })
+}
+
+test "a value that's wrong by itself is named before a window that's backward" with scenarios {
+  (command, option) = each(
+    ("extract nowhere A@1", "--every"),
+    ("withdraw nowhere A@1 --reason bad", "--revision"),
+    ("withdraw nowhere A@1 --reason bad", "--packet"),
+    ("simulate A@1", "--seed"),
+  )
+
+  with_tool(() => {
+    result = run_command("{command} {window(1, 0)} {option} x")
+    expect result.exit_code == 2 and result.stderr.starts_with("seismic: {option} ")
+  })
+}
