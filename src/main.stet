@@ -26,14 +26,22 @@ import ./withdrawing
 
 // Files seismic samples by time, however late they come, and tells missing ones from zeros.
 type Command =
-  | record(archive: cli.File, sources: Sources, Record)  // file the packets from pipes or files
-  | extract(archive: cli.File, channel: Channel, Extract)  // print a window of samples as CSV
-  | gaps(archive: cli.File, channels: List<Channel>, Query)  // list the stretches that are missing
-  | conflicts(archive: cli.File, channels: List<Channel>, Query)  // list the values that lost
-  | withdraw(archive: cli.File, channel: Channel, Withdraw)  // hide bad readings from the queries
-  | restore(archive: cli.File, channel: Channel, number: Int)  // end a withdrawal
-  | withdrawals(archive: cli.File, channels: List<Channel>, Window)  // list the withdrawals
-  | simulate(channel: Channel, Simulate)  // print the packets of an unreliable station
+  // file the packets from pipes or files
+  | record(archive: cli.File, sources: Sources, Record)
+  // print a window of samples as CSV
+  | extract(archive: cli.File, channel: Channel, Window, Extract)
+  // list the stretches that are missing
+  | gaps(archive: cli.File, channels: List<Channel>, Window, Query)
+  // list the values that lost
+  | conflicts(archive: cli.File, channels: List<Channel>, Window, Query)
+  // hide bad readings from the queries
+  | withdraw(archive: cli.File, channel: Channel, Window, Withdraw)
+  // end a withdrawal
+  | restore(archive: cli.File, channel: Channel, number: Int)
+  // list the withdrawals
+  | withdrawals(archive: cli.File, channels: List<Channel>, Window)
+  // print the packets of an unreliable station
+  | simulate(channel: Channel, Simulate)
 
 Command is cli.Cli
 
@@ -46,35 +54,37 @@ data Record {
 }
 
 data Extract {
-  from: Instant,               // the start of the window, as a date or an RFC 3339 time
-  to: Instant,                 // its end, which isn't part of it
   details: Bool,               // add each sample's revision, shift and packet
   raw: Bool,                   // ignore withdrawals
   interval: IntervalSeconds?,  // print the min, max and swing of each interval of this length
 }
-  where not from.is_after(to), "--from is after --to",
-    interval is none or not details, "--every can't be used with --details"
 
-Extract is cli.Cli {
-  from as "--from TIME", to as "--to TIME", interval as "--every SECONDS"
-}
+Extract is cli.Cli { interval as "--every SECONDS" }
 
 data Query {
-  from: Instant,  // the start of the window, as a date or an RFC 3339 time
-  to: Instant,    // its end, which isn't part of it
-  raw: Bool,      // ignore withdrawals
-} where not from.is_after(to), "--from is after --to"
+  raw: Bool,  // ignore withdrawals
+}
 
-Query is cli.Cli { from as "--from TIME", to as "--to TIME" }
-
+// Its window has fields of its own, since the help describes them differently.
 data Simulate {
   from: Instant,  // when the station starts to measure
   to: Instant,    // when it stops
   seed: Int = 1,  // stations with the same seed feel the same tremors
   perfect: Bool,  // send every packet once, in order and on time
-} where not from.is_after(to), "--from is after --to"
+}
 
 Simulate is cli.Cli { from as "--from TIME", to as "--to TIME" }
+
+fn Simulate.window(self) -> Window { Window { from: @from, to: @to } }
+
+fn Command.window(self) -> Window? {
+  match self {
+    :extract(_, _, window, _) | :withdraw(_, _, window, _) | :withdrawals(_, _, window) => window
+    :gaps(_, _, window, _) | :conflicts(_, _, window, _) => window
+    :simulate(_, options) => options.window()
+    :record(_, _, _) | :restore(_, _, _) => none
+  }
+}
 
 const failed: u8 = 1
 const met_damage: u8 = 3
@@ -97,16 +107,20 @@ fn run_record(path: Path, operands: [cli.FileOrDash], options: Record) -> u8 {
   if tally.blocked > 0 { failed } else if tally.refused > 0 { met_damage } else { 0 }
 }
 
-fn run_extract(path: Path, channel: Channel, options: Extract) -> u8 {
+fn run_extract(path: Path, channel: Channel, window: Window, options: Extract) -> u8 {
+  if options.details and options.interval is not none {
+    return refuse("--every can't be used with --details")
+  }
+
   source = Archive.open_to_read(path)
   warn_of_unknown(source, [channel])
-  window = Window { from: options.from, to: options.to }.span(channel.rate)
+  span = window.span(channel.rate)
   var damaged = 0
   io.with_stdout(add => {
     damaged = if options.interval is some(seconds) {
-      overview.print(source, channel, window, seconds, options.raw, add)
+      overview.print(source, channel, span, seconds, options.raw, add)
     } else {
-      extract.print(source, channel, window, options.details, options.raw, add)
+      extract.print(source, channel, span, options.details, options.raw, add)
     }
   })
 
@@ -114,13 +128,15 @@ fn run_extract(path: Path, channel: Channel, options: Extract) -> u8 {
 }
 
 // The queries that go through the channels in turn.
-table Listing | header: Str {
-  gaps        | gaps.header
-  conflicts   | conflicts.header
-  withdrawals | withdrawals.header
+type Listing = gaps(is_raw: Bool) | conflicts(is_raw: Bool) | withdrawals
+
+table header_of(listing: Listing) -> Str {
+  :gaps(_)      => gaps.header
+  :conflicts(_) => conflicts.header
+  :withdrawals  => withdrawals.header
 }
 
-fn run_listing(listing: Listing, path: Path, named: [Channel], query: Query) -> u8 {
+fn run_listing(listing: Listing, path: Path, named: [Channel], window: Window) -> u8 {
   // A channel that couldn't be read never passes for one that has nothing to list.
   claim if succeeds {
     result == failed
@@ -134,9 +150,9 @@ fn run_listing(listing: Listing, path: Path, named: [Channel], query: Query) -> 
   if channels.is_empty() { return io.report(failed, "seismic: no channel has reported") }
   var damaged = 0, is_complete = true
   io.with_stdout(add => {
-    add(listing.header)
+    add(header_of(listing))
     for channel in channels {
-      if not list_channel(listing, source, channel, query, edit damaged, add) {
+      if not list_channel(listing, source, channel, window, edit damaged, add) {
         is_complete = false
       }
     }
@@ -151,17 +167,17 @@ fn list_channel(
   listing: Listing,
   source: Archive,
   channel: Channel,
-  query: Query,
+  window: Window,
   edit damaged: Int,
   add: fn([u8]) fails io.Error,
 ) -> Bool {
-  span = Window { from: query.from, to: query.to }.span(channel.rate)
+  span = window.span(channel.rate)
   {
     match listing {
-      :gaps =>
-        gaps.print(source, channel, span, query.raw, edit damaged, row => write_row(row, add))
-      :conflicts =>
-        conflicts.print(source, channel, span, query.raw, edit damaged, row => write_row(row, add))
+      :gaps(is_raw) =>
+        gaps.print(source, channel, span, is_raw, edit damaged, row => write_row(row, add))
+      :conflicts(is_raw) =>
+        conflicts.print(source, channel, span, is_raw, edit damaged, row => write_row(row, add))
       :withdrawals => withdrawals.print(source, channel, span, row => write_row(row, add))
     }
   } catch cause {
@@ -184,10 +200,11 @@ fn write_row(row: [u8], add: fn([u8]) fails io.Error) {
   add(row) catch cause { fail OutputLost { cause } }
 }
 
-fn run_withdraw(path: Path, channel: Channel, options: Withdraw) -> u8 {
+fn run_withdraw(path: Path, channel: Channel, window: Window, options: Withdraw) -> u8 {
   claim before Console.print(_) { withdrawing.withdraw returned _ }
 
-  scope = options.scope(channel.rate) else return refuse("the window has no sample time")
+  scope =
+    options.scope(window.span(channel.rate)) else return refuse("the window has no sample time")
   reason = options.checked_reason()
     else return refuse("--reason must have 1 to 200 characters, and no control character")
   (number, effect) = withdrawing.withdraw(Archive.open_to_edit(path), channel, scope, reason)
@@ -208,10 +225,10 @@ fn run_restore(path: Path, channel: Channel, number: Int) -> u8 {
 fn refuse(mistake: LogLine) -> u8 { cli.report(cli.invalid("seismic", mistake)) }
 
 fn run_simulate(channel: Channel, options: Simulate) -> u8 {
-  window = Window { from: options.from, to: options.to }.span(channel.rate)
+  span = options.window().span(channel.rate)
 
   // Each packet is a write of its own, so that stations can share a pipe.
-  stations.transmit(channel, window, options.seed, options.perfect, text => io.write_stdout(text))
+  stations.transmit(channel, span, options.seed, options.perfect, text => io.write_stdout(text))
   0
 }
 
@@ -234,15 +251,19 @@ fn report_damage(count: Int) -> u8 {
 }
 
 fn run(command: Command) -> u8 {
+  if command.window() is some(asked) and asked.is_backward() {
+    return refuse("--from is after --to")
+  }
+
   match command {
     :record(path, operands, options) => run_record(path.path(), operands, options)
-    :extract(path, channel, options) => run_extract(path.path(), channel, options)
-    :gaps(path, named, query) => run_listing(:gaps, path.path(), named, query)
-    :conflicts(path, named, query) => run_listing(:conflicts, path.path(), named, query)
-    :withdraw(path, channel, options) => run_withdraw(path.path(), channel, options)
+    :extract(path, channel, window, options) => run_extract(path.path(), channel, window, options)
+    :gaps(path, named, window, query) => run_listing(:gaps(query.raw), path.path(), named, window)
+    :conflicts(path, named, window, query) =>
+      run_listing(:conflicts(query.raw), path.path(), named, window)
+    :withdraw(path, channel, window, options) => run_withdraw(path.path(), channel, window, options)
     :restore(path, channel, number) => run_restore(path.path(), channel, number)
-    :withdrawals(path, named, Window { from, to }) =>
-      run_listing(:withdrawals, path.path(), named, Query { from, to, raw: false })
+    :withdrawals(path, named, window) => run_listing(:withdrawals, path.path(), named, window)
     :simulate(channel, options) => run_simulate(channel, options)
   }
 }

@@ -20,13 +20,19 @@ pub Instant is Shown, FromText {
   }
 }
 
-pub fn Instant.is_after(self, other: Instant) -> Bool { @at.to_parts() > other.at.to_parts() }
-
 pub data Window {
   from: Instant,  // the start of the window, as a date or an RFC 3339 time
   to: Instant,    // its end, which isn't part of it
-} where not from.is_after(to), "--from is after --to"
+}
 
 pub Window is cli.Cli { from as "--from TIME", to as "--to TIME" }
 
-pub fn Window.span(self, rate: Rate) -> Span { grid.span_between(@from.at, @to.at, rate) }
+// This isn't a `where`, which would be tested before the options that follow, and hide their
+// faults.
+pub fn Window.is_backward(self) -> Bool { @from.at.to_parts() > @to.at.to_parts() }
+
+pub fn Window.span(self, rate: Rate) -> Span {
+  require not @is_backward()
+
+  grid.span_between(@from.at, @to.at, rate)
+}

@@ -3,12 +3,11 @@ import cli
 import system
 import ./archive { Archive }
 import ./channels { Channel }
-import ./grid { Rate, Span }
+import ./grid { Span }
 import ./ledger_file
 import ./ledgers { Reason, Withdrawal }
 import ./readings { Fingerprint, Revision }
 import ./scopes { Scope }
-import ./windows { Instant, Window }
 
 pub data PacketOption { fingerprint: Fingerprint }
 
@@ -24,24 +23,17 @@ pub PacketOption is Shown, FromText {
 }
 
 pub data Withdraw {
-  from: Instant,          // the start of the window, as a date or an RFC 3339 time
-  to: Instant,            // its end, which isn't part of it
   reason: cli.AnyText,    // why, in 1 to 200 characters
   revision: Revision?,    // only withdraw the readings of this revision
   packet: PacketOption?,  // only withdraw the readings of the packet with this fingerprint
-} where not from.is_after(to), "--from is after --to"
+}
 
 pub Withdraw is cli.Cli {
-  from as "--from TIME",
-  to as "--to TIME",
-  reason as "--reason TEXT",
-  revision as "--revision N",
-  packet as "--packet FINGERPRINT"
+  reason as "--reason TEXT", revision as "--revision N", packet as "--packet FINGERPRINT"
 }
 
 // Returns none if the window has no sample time.
-pub fn Withdraw.scope(self, rate: Rate) -> Scope? {
-  span = Window { from: @from, to: @to }.span(rate)
+pub fn Withdraw.scope(self, span: Span) -> Scope? {
   if span.size() == 0 { return none }
   Scope { span, revision: @revision, packet: @packet?.fingerprint }
 }
