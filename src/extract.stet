@@ -24,14 +24,7 @@ pub fn details_text(slot: Slot) -> Text {
 }
 
 // `second_text` is kept from one row to the next, since most rows share it.
-type Rows {
-  rate: Rate,
-  has_details: Bool,
-  next_tick: Int,
-  second_text: Text,
-  text: Text = "",
-  damaged: Int = 0,
-}
+type Rows { rate: Rate, has_details: Bool, next_tick: Int, second_text: Text, text: Text = "" }
 
 fn Rows.push(edit self, slot: Slot, add: fn([u8]) fails io.Error) {
   if @next_tick % @rate == 0 { @second_text = grid.second_text(@next_tick / @rate) }
@@ -42,29 +35,33 @@ fn Rows.push(edit self, slot: Slot, add: fn([u8]) fails io.Error) {
   if @has_details { @text.add(",{details_text(slot)}") }
   @text.push('\n')
   add(@text)
-  if slot is :damaged { @damaged += 1 }
   @next_tick += 1
 }
 
-// Returns the number of damaged records and slots. Those slots are printed as missing.
+// Damaged slots are printed as missing, and counted in `damaged` along with damaged records.
 pub fn print(
   archive: Archive,
   channel: Channel,
   window: Span,
   has_details: Bool,
   is_raw: Bool,
+  edit damaged: Int,
   add: fn([u8]) fails io.Error,
-) -> Int {
+) {
   add(if has_details { "time,value,revision,shift_ns,packet\n" } else { "time,value\n" })
   second_text = grid.second_text(window.start.floor_div(channel.rate))
   var rows = Rows { rate: channel.rate, has_details, next_tick: window.start, second_text }
   piece_reader.each_piece(archive, channel, window, is_raw, piece => {
     run = piece.shown()
     while rows.next_tick < run.start { rows.push(:missing, add) }
-    for tick in run.start..run.end() { rows.push(run.slot_at(tick), add) }
-    rows.damaged += piece.damaged_records
+    for tick in run.start..run.end() {
+      slot = run.slot_at(tick)
+      rows.push(slot, add)
+      if slot is :damaged { damaged += 1 }
+    }
+
+    damaged += piece.damaged_records
   })
 
   while rows.next_tick < window.end { rows.push(:missing, add) }
-  rows.damaged
 }

@@ -117,10 +117,10 @@ fn run_extract(path: Path, channel: Channel, window: Window, options: Extract) -
   span = window.span(channel.rate)
   var damaged = 0
   io.with_stdout(add => {
-    damaged = if options.interval is some(seconds) {
-      overview.print(source, channel, span, seconds, options.raw, add)
+    if options.interval is some(seconds) {
+      overview.print(source, channel, span, seconds, options.raw, edit damaged, add)
     } else {
-      extract.print(source, channel, span, options.details, options.raw, add)
+      extract.print(source, channel, span, options.details, options.raw, edit damaged, add)
     }
   })
 

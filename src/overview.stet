@@ -56,19 +56,19 @@ fn Rows.advance(
   }
 }
 
-// Returns the number of damaged records and slots. Those slots count as missing.
+// Damaged slots count as missing, and are counted in `damaged` along with damaged records.
 pub fn print(
   archive: Archive,
   channel: Channel,
   window: Span,
   seconds: IntervalSeconds,
   is_raw: Bool,
+  edit damaged: Int,
   add: fn([u8]) fails io.Error,
-) -> Int {
+) {
   add("time,min,max,swing\n")
   ticks_per_row = seconds * channel.rate
   var rows = Rows { window, rate: channel.rate, ticks_per_row, next_tick: window.start }
-  var damaged = 0
   piece_reader.each_piece(archive, channel, window, is_raw, piece => {
     run = piece.shown()
     rows.advance(run.start, _ => none, add)
@@ -77,5 +77,4 @@ pub fn print(
   })
 
   rows.advance(window.end, _ => none, add)
-  damaged
 }
