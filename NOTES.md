@@ -41,8 +41,8 @@
   isn't kept.
 - Packets that agree on a value aren't a conflict. A value that lost is listed once for its instant,
   with the best-ranked packet that had it. But each time that it's sent again, the recorder counts
-  it and adds it to `.losers`. `.agreed` grows with repeats too, and neither log is ever shortened
-  by a whole record.
+  it and adds it to `.losers`. `.agreed` grows with repeats too, and nothing clears either log
+  out.
 
 ### Starting a recorder
 - A recorder lets no station in until it has checked every source and reserved every pipe. Each name
